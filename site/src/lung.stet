@@ -1,0 +1,50 @@
+// The grid, and the part of it that a lung covers.
+
+pub const grid_width = 16
+pub const grid_size = 256
+
+// A place in the grid, counted along the rows. Every u8 is one, so a step never leaves the grid.
+pub type Cell = u8
+
+pub table Side | opposite: Side | offset: u8 | dx: Int | dy: Int {
+  up           | :down          | 240        | 0       | -1
+  right        | :left          | 1          | 1       | 0
+  down         | :up            | 16         | 0       | 1
+  left         | :right         | 255        | -1      | 0
+}
+
+pub fn neighbor(cell: Cell, side: Side) -> Cell { cell +% side.offset }
+pub fn column_of(cell: Cell) -> Int { Int(cell) % grid_width }
+pub fn row_of(cell: Cell) -> Int { Int(cell) / grid_width }
+
+// The grid's outermost cells are left empty, since a step from one would wrap around.
+pub fn cell_at(column: Int, row: Int) -> Cell? {
+  if not (0 < column < grid_width - 1 and 0 < row < grid_width - 1) { return none }
+  u8(row * grid_width + column)
+}
+
+pub type Lung {
+  pub readonly cells: List<Cell>,
+  // The cell where air comes in, which it does from above.
+  pub readonly windpipe: Cell,
+  covers: [Bool; grid_size],
+}
+  claim every cell: Cell { @covers[cell] == @cells.has(cell) }
+  claim @covers[@windpipe] and not @covers[neighbor(@windpipe, :up)]
+
+pub fn Lung.of(cells: [Cell], windpipe: Cell) -> Lung? {
+  var covers = [false; grid_size]
+  for cell in cells { covers[cell] = true }
+  if not covers[windpipe] or covers[neighbor(windpipe, :up)] { return none }
+  Lung { cells, windpipe, covers }
+}
+
+pub fn Lung.has(self, cell: Cell) -> Bool { @covers[cell] }
+
+// The place just above the windpipe's cell, which is outside the lung.
+pub fn Lung.throat(self) -> Cell { neighbor(@windpipe, :up) }
+
+// Whether the lung has a cell on both sides of this border.
+pub fn Lung.spans(self, cell: Cell, side: Side) -> Bool {
+  @has(cell) and @has(neighbor(cell, side))
+}
