@@ -27,8 +27,11 @@ pub fn rank_from(a: Rank, b: Rank, c: Rank, d: Rank) -> Int {
   claim result == if ties > 1 { highest + 1 } else { highest }
 
   best = max(max(a, b), max(c, d))
-  second = max(min(max(a, b), max(c, d)), max(min(a, b), min(c, d)))
-  if best == second { best + 1 } else { best }
+  if best == second_highest(a, b, c, d) { best + 1 } else { best }
+}
+
+pub fn second_highest(a: Rank, b: Rank, c: Rank, d: Rank) -> Rank {
+  max(min(max(a, b), max(c, d)), max(min(a, b), min(c, d)))
 }
 
 // How many of a cell's four sides pass the test.

@@ -48,3 +48,22 @@ pub fn Lung.throat(self) -> Cell { neighbor(@windpipe, :up) }
 pub fn Lung.spans(self, cell: Cell, side: Side) -> Bool {
   @has(cell) and @has(neighbor(cell, side))
 }
+
+// The cells that can be reached from `start`, nearest first.
+pub fn flood(start: Cell, can_cross: fn(Cell, Side) -> Bool) -> List<Cell> {
+  var reached: List<Cell> = [start], done = 0
+  var is_reached = [false; grid_size]
+  is_reached[start] = true
+  while done < reached.size {
+    cell = reached[done]
+    done += 1
+    for side in Side.all {
+      next = neighbor(cell, side)
+      if is_reached[next] or not can_cross(cell, side) { continue }
+      is_reached[next] = true
+      reached.push(next)
+    }
+  }
+
+  reached
+}
