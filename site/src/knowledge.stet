@@ -30,7 +30,7 @@ fn exit(cell: Cell, side: Side) -> Int { Int(cell) * 4 + Int(side) }
 pub type Knowledge {
   pub readonly least: [Rank; grid_size] = [0; grid_size],
   pub readonly most: [Rank; grid_size] = [rank_limit; grid_size],
-  possible_exits: [Bool; exit_count] = [false; exit_count],
+  possible_exits: [Bool; exit_count] = [true; exit_count],
   passages: [Bool; exit_count] = [false; exit_count],
 }
 
@@ -85,29 +85,49 @@ pub spec fn Knowledge.allows(self, airway: Airway, lung: Lung) -> Bool {
   }
 }
 
+// Whether no answer to the board has been ruled out.
+pub spec fn Knowledge.is_right_about(self, board: Board) -> Bool {
+  every airway: Airway {
+    if solves(airway, board) { @allows(airway, board.lung) }
+  }
+}
+
 // What the outline of the lung and the numbers in it say outright.
 pub fn Knowledge.new(board: Board) -> Knowledge {
-  claim every airway: Airway {
-    if solves(airway, board) { result.allows(airway, board.lung) }
-  }
+  claim result.is_right_about(board)
 
-  lung = board.lung
   var known = Knowledge {}
-  for cell in lung.cells {
-    known.least[cell] = 1
+  for cell in board.lung.cells {
+    invariant known.is_right_about(board)
+
+    known.learn(:at_least(cell, 1))
     if board.clues[cell] is :rank(rank) {
-      known.least[cell] = rank
-      known.most[cell] = rank
+      known.learn(:at_least(cell, rank))
+      known.learn(:at_most(cell, rank))
     }
 
     for side in Side.all {
-      is_source = if cell == lung.windpipe { side == :up } else { lung.spans(cell, side) }
-      known.possible_exits[exit(neighbor(cell, side), side.opposite)] = is_source
+      invariant known.is_right_about(board)
+
+      if outline_at(board.lung, cell, side) is some(fact) { known.learn(fact) }
     }
   }
 
-  known.learn(:passage(lung.windpipe, :up))
   known
+}
+
+// Air comes down the windpipe and nowhere else, and never flows back into it.
+fn outline_at(lung: Lung, cell: Cell, side: Side) -> Fact? {
+  claim every airway: Airway {
+    if airway.fills(lung) and lung.has(cell) and result is some(fact) {
+      fact.is_true_of(airway, lung)
+    }
+  }
+
+  next = neighbor(cell, side)
+  if cell == lung.windpipe and side == :up { return :feeds(next, :down) }
+  if not lung.has(next) { return :wall(cell, side) }
+  if next == lung.windpipe { :never_feeds(cell, side) } else { none }
 }
 
 pub fn Knowledge.learn(edit self, fact: Fact) {

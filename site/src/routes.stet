@@ -60,7 +60,7 @@ fn leads_upstream(known: Knowledge, member: Cell, way: Side, cell: Cell, side: S
     and (member != cell or way != side)
 }
 
-fn is_sealed(known: Knowledge, pocket: [Cell], cell: Cell, side: Side) -> Bool {
+pub fn is_sealed(known: Knowledge, pocket: [Cell], cell: Cell, side: Side) -> Bool {
   pocket.has(cell) and pocket.all(member => {
     count_sides(way => {
       leads_upstream(known, member, way, cell, side) and not pocket.has(neighbor(member, way))
@@ -99,7 +99,7 @@ pub fn best_fork(known: Knowledge, cell: Cell) -> Rank {
   min(made + 1, known.most[cell])
 }
 
-fn is_closed(known: Knowledge, reach: [Cell], cell: Cell) -> Bool {
+pub fn is_closed(known: Knowledge, reach: [Cell], cell: Cell) -> Bool {
   reach.has(cell) and reach.all(member => {
     count_sides(way => known.may_feed(member, way) and not reach.has(neighbor(member, way))) == 0
   })

@@ -1,9 +1,11 @@
 // Solves a board by deduction alone. It never guesses, so whatever it finds is the only answer.
-import ./clues { Board }
+import ./airway { Airway }
+import ./clues { Board, solves }
 import ./junction
 import ./knowledge { Fact, Knowledge }
 import ./lung { Cell, Side, grid_size, neighbor }
 import ./routes
+import ./soundness
 
 // How much a rule looks at: a cell as a whole, one of its sides, all that the cell could reach, or
 // the routes through one of its sides.
@@ -67,6 +69,8 @@ data Solver {
 
 // Everything that the rules can work out from the clues.
 pub fn solve(board: Board) -> Knowledge {
+  claim result.is_right_about(board)
+
   var solver = Solver { known: Knowledge(board) }
   while solver.has_learned {
     solver.has_learned = false
@@ -98,7 +102,17 @@ fn Solver.try_on_sides(edit self, board: Board, rules: [Rule], cell: Cell) {
 }
 
 fn Solver.apply(edit self, board: Board, rule: Rule, cell: Cell, side: Side) {
+  claim if (old @known).is_right_about(board) { @known.is_right_about(board) }
+
   fact = deduce(@known, board, rule, cell, side) else return
+  prove every airway: Airway {
+    if solves(airway, board) and @known.allows(airway, board.lung) {
+      fact.is_true_of(airway, board.lung)
+    }
+  } by {
+    soundness.rule_is_sound(@known, board, rule, cell, side, airway)
+  }
+
   @known.learn(fact)
   @has_learned = true
   if fact is :at_least(ranked, _) | :at_most(ranked, _) {
