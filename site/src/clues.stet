@@ -1,11 +1,12 @@
 // A lung with its clues, and the one line of text that it's written as.
-import ./airway { Airway, Rank }
+import ./airway { Airway }
 import ./lung { Cell, Lung, cell_at, grid_size }
 
 // The highest rank that a clue or a note can show.
 pub const top_rank = 5
 
-pub type Clue = blank | rank(Rank) | fork
+pub type ClueRank = Int where 1 <= it <= top_rank
+pub type Clue = blank | rank(ClueRank) | fork
 
 pub data Board { lung: Lung, clues: [Clue; grid_size] = [Clue.blank; grid_size] }
 
@@ -47,5 +48,23 @@ fn clue_for(symbol: u8) -> Clue? {
     'Y' => :fork
     '1'..='5' => :rank(Int(symbol - '0'))
     else => none
+  }
+}
+
+pub fn Board.to_text(self) -> Text {
+  rows = List.filled_by(@lung.height(), row => {
+    List.filled_by(@lung.width(), column => @symbol_at(column + 1, row + 1)).join("")
+  })
+
+  rows.join("/")
+}
+
+fn Board.symbol_at(self, column: Int, row: Int) -> Text {
+  cell = cell_at(column, row) else return "-"
+  if not @lung.has(cell) { return "-" }
+  match @clues[cell] {
+    :blank => "."
+    :fork => "Y"
+    :rank(rank) => "{rank}"
   }
 }

@@ -41,6 +41,10 @@ pub fn Lung.of(cells: [Cell], windpipe: Cell) -> Lung? {
 
 pub fn Lung.has(self, cell: Cell) -> Bool { @covers[cell] }
 
+// A lung starts in the grid's second row and column, and has the windpipe down its middle.
+pub fn Lung.width(self) -> Int { column_of(@windpipe) * 2 - 1 }
+pub fn Lung.height(self) -> Int { @cells.map(row_of).max() else 0 }
+
 // The place just above the windpipe's cell, which is outside the lung.
 pub fn Lung.throat(self) -> Cell { neighbor(@windpipe, :up) }
 
