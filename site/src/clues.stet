@@ -6,6 +6,8 @@ import ./lung { Cell, Lung, cell_at, grid_size }
 pub const top_rank = 5
 
 pub type ClueRank = Int where 1 <= it <= top_rank
+pub const all_ranks: List<ClueRank> = [1, 2, 3, 4, 5]
+
 pub type Clue = blank | rank(ClueRank) | fork
 
 pub data Board { lung: Lung, clues: [Clue; grid_size] = [Clue.blank; grid_size] }

@@ -1,5 +1,7 @@
 import ./clues { Board }
-import ./lung { Cell, Side, cell_at, grid_size }
+import ./lung { Cell, Lung, Side, cell_at, grid_size }
+import ./puzzle { Puzzle }
+import ./sketch { Sketch }
 
 pub fn board(text: Str) -> Board { Board.parse(text) else panic("that isn't a board") }
 
@@ -24,3 +26,23 @@ pub fn sources_from(text: Str) -> [Side; grid_size] {
 
   sources
 }
+
+// Draws a passage from each cell towards the neighbor that its arrow points to. A dot draws
+// nothing.
+pub fn sketch_from(lung: Lung, text: Str) -> Sketch {
+  var sketch = Sketch(lung)
+  sources = sources_from(text)
+  for row, line in text.split('/').list() {
+    for column, arrow in line.bytes {
+      cell = at(column, row)
+      if arrow is '.' | '-' or cell == lung.windpipe { continue }
+      if sketch.draw(lung, cell, sources[cell], :passage) is some(refusal) {
+        panic("{refusal.name}")
+      }
+    }
+  }
+
+  sketch
+}
+
+pub fn puzzle_from(text: Str) -> Puzzle { Puzzle.parse(text) else panic("that isn't a puzzle") }
