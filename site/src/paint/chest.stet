@@ -1,0 +1,78 @@
+// Everything behind the airway: the ribs, the two lungs and their cells.
+import browser
+import ../geometry { Point, center }
+import ../lung { Cell, Lung, column_of, grid_size, row_of }
+import ./colors { aired_tissue, airless_tissue, bone, pleura }
+import ./shapes { Pen, box, fill, outline }
+
+pub fn ribs(pen: Pen, lung: Lung) {
+  middle = center(lung.windpipe).x
+  count = lung.height() + 1
+  for index in 0..count {
+    down = F64(index) / F64(count - 1)
+    y = 0.55 + F64(index) * 0.94
+    reach = (F64(lung.width()) / 2.0 + 0.85) * (0.55 + 0.45 * (down * 1.9).sin())
+    for way in [-1.0, 1.0] {
+      fade = pen.create_linear_gradient(middle, 0, middle + way * reach, 0)
+      fade.add_color_stop(0, bone.css(alpha: 0.0))
+      fade.add_color_stop(0.8, bone.css(alpha: 0.1))
+      fade.add_color_stop(1, bone.css(alpha: 0.0))
+      pen.begin_path()
+      pen.move_to(middle + way * 0.5, y)
+      pen.bezier_curve_to(
+        middle + way * reach * 0.5,
+        y - 0.4,
+        middle + way * reach,
+        y - 0.1,
+        middle + way * reach,
+        y + 0.85,
+      )
+      pen.line_width = 0.3
+      pen.stroke_style = fade
+      pen.stroke()
+    }
+  }
+}
+
+// `air` says how much of it each cell has, from 0 to 1, and `bloom` melts the cells together.
+pub fn lungs(pen: Pen, lung: Lung, air: [F64; grid_size], bloom: F64) {
+  middle = column_of(lung.windpipe)
+  left = lung.cells.filter(cell => column_of(cell) < middle)
+  right = lung.cells.filter(cell => column_of(cell) > middle)
+  for half in [left, right] { sac(pen, half, bloom) }
+
+  for cell in lung.cells {
+    box(pen, center(cell), 0.94, 0.94, 0.16)
+    fill(pen, airless_tissue.mix(aired_tissue, air[cell]).css(alpha: 1.0 - bloom))
+  }
+}
+
+fn sac(pen: Pen, cells: [Cell], bloom: F64) {
+  corners = corners_round(cells)
+  if corners.is_empty() { return }
+  pen.begin_path()
+  for index, corner in corners {
+    before = corners[(index + corners.size - 1) % corners.size].towards(corner, 0.5)
+    after = corners[(index + 1) % corners.size].towards(corner, 0.5)
+    pen.line_to(before.x, before.y)
+    pen.quadratic_curve_to(corner.x, corner.y, after.x, after.y)
+  }
+
+  fill(pen, pleura.mix(aired_tissue, bloom).css())
+  outline(pen, 0.04, aired_tissue.mix(bone, 0.3).css(alpha: 0.45 + 0.5 * bloom))
+}
+
+// A loose polygon round some cells, which goes down their left side and up their right.
+fn corners_round(cells: [Cell]) -> List<Point> {
+  top = cells.map(row_of).min() else return []
+  bottom = (cells.map(row_of).max() else top) + 1
+  var lefts = List<Point>(), rights = List<Point>()
+  for y in top..=bottom {
+    columns = cells.filter(cell => y - 1 <= row_of(cell) <= y).map(column_of)
+    bulge = if y == top { -0.3 } else if y == bottom { 0.3 } else { 0.0 }
+    lefts.push(Point { x: F64(columns.min() else continue) - 0.22, y: F64(y) + bulge })
+    rights.push(Point { x: F64(columns.max() else continue) + 1.22, y: F64(y) + bulge })
+  }
+
+  lefts + rights.reversed()
+}
