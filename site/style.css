@@ -24,4 +24,22 @@ h1 em { font-weight: 400; color: #f2a3b6 }
 
 .stage { grid-area: stage; position: relative }
 
-.stage canvas { position: absolute; inset: 0; width: 100%; height: 100% }
+.stage canvas { position: absolute; inset: 0; width: 100%; height: 100%; touch-action: none; cursor: pointer }
+
+aside {
+  grid-area: panel;
+  display: flex;
+  flex-direction: column;
+  gap: 1rem;
+  padding: 1.25rem 1.5rem 1.5rem;
+  overflow-y: auto;
+}
+
+.breath-meter { display: flex; align-items: center; gap: 0.75rem; color: var(--muted-foreground) }
+.breath-meter progress { flex: 1; width: 0 }
+.breath-meter span { font-variant-numeric: tabular-nums; white-space: nowrap }
+
+#trouble { color: #ffb0a8 }
+#trouble:not(:empty) { margin-top: 0.5rem }
+
+.tools { display: flex; align-items: center; gap: 0.25rem }

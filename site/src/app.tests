@@ -1,5 +1,92 @@
-import test_tabs { open_tab, role }
+import test_tabs
+import ./player { bare_border, canvas, first_visit, loose_passage, rank_one, rank_two, wall }
 
 with test_tabs
 
-test "the page opens on a lung" { expect open_tab("/").is_visible(role(:img, "The lung")) }
+test "dragging from the windpipe draws a passage, and air follows it" {
+  player = first_visit()
+  expect player.aired() == "1 of 23 cells have air" and player.color(1.5, 2.0) == bare_border
+  player.drag([(3.0, 2.0), (1.0, 2.0)])
+  expect player.aired() == "3 of 23 cells have air" and player.color(1.5, 2.0) == rank_one
+}
+
+test "a passage takes the color of its rank, and a loose one has no air" {
+  player = first_visit()
+  player.drag([(2.0, 1.0), (2.0, 3.0)])
+  expect player.aired() == "1 of 23 cells have air" and player.color(2.0, 1.5) == loose_passage
+  player.drag([(3.0, 2.0), (2.0, 2.0)])
+  expect player.color(2.5, 2.0) == rank_two and player.color(2.0, 1.5) == rank_one
+}
+
+test "a drag that starts along a passage rubs out, and draws nothing" {
+  player = first_visit()
+  player.drag([(3.0, 2.0), (1.0, 2.0)])
+  player.drag([(2.0, 2.0), (0.0, 2.0)])
+  expect player.aired() == "2 of 23 cells have air" and player.color(0.5, 2.0) == bare_border
+}
+
+test "a tap on a border makes the tool's mark, and another takes it away" {
+  player = first_visit()
+  player.tap(2.5, 2.0)
+  expect player.aired() == "2 of 23 cells have air"
+  player.tab.click("Wall")
+  player.tap(1.5, 2.0)
+  expect player.color(1.5, 2.2) == wall
+  player.tap(1.5, 2.0)
+  expect player.color(1.5, 2.2) == bare_border
+}
+
+test "the right button makes a wall without changing the tool" {
+  player = first_visit()
+  player.point_at(1.5, 2.0)
+  player.tab.right_click(canvas)
+  expect player.color(1.5, 2.2) == wall
+    and player.tab.attribute("Passage", "aria-pressed") == "true"
+}
+
+test "a loop and a three-way split are refused, with the reason" {
+  player = first_visit()
+  player.drag([(1.0, 1.0), (2.0, 1.0), (2.0, 2.0), (1.0, 2.0), (1.0, 1.0)])
+  expect player.trouble().starts_with("That would close a loop")
+  expect player.color(1.0, 1.5) == bare_border
+  player.tap(2.5, 2.0)
+  expect player.trouble() == ""
+  player.tap(2.0, 2.5)
+  expect player.trouble() == "A passage can't split more than two ways."
+}
+
+test "a clue that's been broken is pointed out until it's mended" {
+  player = first_visit()
+  player.drag([(3.0, 2.0), (5.0, 2.0)])
+  player.tap(4.0, 2.5)
+  expect player.trouble() == "The branches beyond a 1 already make rank 2."
+  expect player.color(4.19, 2.0) == (235, 40, 50)
+  player.tab.click("Undo")
+  expect player.trouble() == "" and player.color(4.19, 2.0) == rank_one
+}
+
+test "a whole drag is one step to undo, and so is starting over" {
+  player = first_visit()
+  expect player.tab.is_disabled("Undo") and player.tab.is_disabled("Start over")
+  player.drag([(3.0, 2.0), (0.0, 2.0)])
+  player.tab.click("Start over")
+  expect player.aired() == "1 of 23 cells have air"
+  player.tab.click("Undo")
+  expect player.aired() == "4 of 23 cells have air"
+  player.tab.click("Undo")
+  expect player.aired() == "1 of 23 cells have air" and player.tab.is_disabled("Undo")
+  player.tab.click("Redo")
+  expect player.aired() == "4 of 23 cells have air"
+}
+
+test "a touch that's interrupted leaves nothing, and a second finger draws nothing" {
+  player = first_visit()
+  (start, left, right) = (player.pixel(3.0, 2.0), player.pixel(1.0, 2.0), player.pixel(6.0, 2.0))
+  player.tab.finger_down(canvas, start.x, start.y)
+  player.tab.finger_move(canvas, left.x, left.y)
+  player.tab.finger_down(canvas, start.x, start.y, finger: 2)
+  player.tab.finger_move(canvas, right.x, right.y, finger: 2)
+  expect player.aired() == "3 of 23 cells have air"
+  player.tab.cancel_touch()
+  expect player.aired() == "1 of 23 cells have air" and player.tab.is_disabled("Undo")
+}

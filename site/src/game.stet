@@ -1,12 +1,64 @@
-// The puzzle that's being played.
+// The puzzle that's being played, and every change that can be made to its sketch.
+import extra/undo
 import ./puzzle { Puzzle }
-import ./sketch { Sketch }
+import ./sketch { Mark, Refusal, Sketch }
+import ./stroke { Border }
 import ./survey { Survey }
 
-pub var puzzle = Puzzle.parse(
-  "---.-.---/--2.-..--/-...-2..-/........./.2..-Y232/2.1.-3.../.2..--.2Y/3..----.."
-) else panic("it's a puzzle")
-
+pub var puzzle = Puzzle.parse("--.-.--/-..-1.-/1.3.11./.1.-..1/..---..") else panic("it's a puzzle")
 pub var sketch = Sketch(@puzzle.board.lung)
 
+// Why the latest mark wasn't made.
+pub var refusal: Refusal? = none
+
+// The sketch as it was after the last whole step. The two differ only during a drag.
+var settled = @sketch
+var history = undo.History<Sketch>.new()
+
+pub live lung = @puzzle.board.lung
 pub live survey = Survey(@puzzle.board, @sketch)
+pub live is_complete = @sketch.completes(@puzzle)
+pub live is_blank = @sketch == Sketch(@lung)
+pub live can_undo = @history.can_undo()
+pub live can_redo = @history.can_redo()
+
+// Makes one mark of a step, which `settle` ends. A finished lung takes no more marks.
+pub fn mark(border: Border, wanted: Mark) {
+  if @is_complete or not @lung.spans(border.cell, border.side) { return }
+  @refusal = @sketch.draw(@puzzle.board.lung, border.cell, border.side, wanted)
+}
+
+// Makes a mark, or rubs it out if it's there already.
+pub fn toggle(border: Border, wanted: Mark) {
+  mark(border, if @sketch.mark(border.cell, border.side) == wanted { :blank } else { wanted })
+  settle()
+}
+
+pub fn settle() {
+  if @sketch == @settled { return }
+  @history.record(replace(edit @settled, @sketch))
+}
+
+pub fn abandon_step() { show(@settled) }
+
+pub fn start_over() {
+  settle()
+  @sketch = Sketch(@lung)
+  @refusal = none
+  settle()
+}
+
+pub fn undo_step() {
+  settle()
+  if @history.undo(edit @settled) { show(@settled) }
+}
+
+pub fn redo_step() {
+  settle()
+  if @history.redo(edit @settled) { show(@settled) }
+}
+
+fn show(take shown: Sketch) {
+  @sketch = shown
+  @refusal = none
+}

@@ -2,6 +2,7 @@
 import browser
 import ./game
 import ./geometry { Frame }
+import ./input
 import ./motion { Motion }
 import ./paint/chest
 import ./paint/marks
@@ -21,8 +22,7 @@ task animate {
   var last_frame = await Window.next_frame() - 16.0
   loop {
     now = await Window.next_frame()
-    is_moving =
-      @motion.advance(game.puzzle.board.lung, game.survey, min(now - last_frame, 50.0) / 1000.0)
+    is_moving = @motion.advance(game.lung, game.survey, min(now - last_frame, 50.0) / 1000.0)
     last_frame = now
     paint(canvas)
     if not is_moving { return }
@@ -51,7 +51,7 @@ fn fresh_pen(canvas: HTMLCanvasElement) -> Pen? {
   pen.reset_transform()
   pen.clear_rect(0, 0, width, height)
 
-  frame = Frame.fitting(game.puzzle.board.lung, box.width, box.height)
+  frame = Frame.fitting(game.lung, box.width, box.height)
   pen.scale(density, density)
   pen.translate(frame.origin.x, frame.origin.y)
   pen.scale(frame.scale, frame.scale)
@@ -65,6 +65,11 @@ pub view Stage() {
     id="lung"
     role="img"
     aria-label="The lung"
+    on.pointerdown={input.press(event)}
+    on.pointermove={input.slide(event)}
+    on.pointerup={input.release(event)}
+    on.pointercancel={input.cancel(event)}
+    on.contextmenu={event.prevent_default()}
     on.mount={ResizeObserver(_ => @resizes += 1).observe(element)}
   ></canvas>
 }

@@ -1,0 +1,65 @@
+// The panel's status line and buttons.
+import icons { Icon }
+import ./game
+import ./input
+import ./stroke { Tool }
+import ./wording { problem_text, refusal_text }
+
+pub view Status() {
+  live aired = game.survey.aired.cells.size
+  live total = game.lung.cells.size
+
+  <section class="status-area">
+    <div class="breath-meter">
+      <progress aria-label="Cells with air" value={@aired} max={@total}></progress>
+      <span id="aired">"{@aired} of {@total} cells have air"</span>
+    </div>
+    <p id="trouble" role="status">
+      if game.refusal is some(refusal) {
+        {refusal_text(refusal)}
+      } else if game.survey.problems.values().first() is some(problem) {
+        {problem_text(problem)}
+      }
+    </p>
+  </section>
+}
+
+pub view Tools() {
+  <div class="tools">
+    <div class="segmented" role="group" aria-label="What to draw">
+      for tool in Tool.all {
+        <button aria-pressed={input.tool == tool} on.click={input.choose_tool(tool)}>
+          <Icon name={if tool == :wall { icons.brick_wall } else { icons.spline }}/>
+          {tool.label}
+        </button>
+      }
+    </div>
+    <button
+      class="ghost icon end"
+      aria-label="Undo"
+      title="Undo"
+      disabled={not game.can_undo}
+      on.click={game.undo_step()}
+    >
+      <Icon name={icons.undo_2}/>
+    </button>
+    <button
+      class="ghost icon"
+      aria-label="Redo"
+      title="Redo"
+      disabled={not game.can_redo}
+      on.click={game.redo_step()}
+    >
+      <Icon name={icons.redo_2}/>
+    </button>
+    <button
+      class="ghost icon"
+      aria-label="Start over"
+      title="Start over"
+      disabled={game.is_blank}
+      on.click={game.start_over()}
+    >
+      <Icon name={icons.eraser}/>
+    </button>
+  </div>
+}

@@ -1,0 +1,70 @@
+// Plays the page as a person would. Cells are given as a column and a row, counted from zero.
+import test_tabs { BrowserTab, TestColor, css, open_tab, wait }
+import ./geometry { Frame, Point }
+import ./lung { Lung }
+import ./species { Species }
+
+pub const canvas = css("#lung")
+
+pub data Player { tab: BrowserTab, lung: Lung }
+
+// The first puzzle, and the paths that make up its answer:
+//
+//     - - . - . - -
+//     - . . - 1 . -
+//     1 . 3 . 1 1 .
+//     . 1 . - . . 1
+//     . . - - - . .
+pub fn first_visit() -> Player {
+  tab = open_tab("/")
+  tab.resize(1200, 800)
+  Player { tab, lung: Species.mouse.lung() }
+}
+
+// A whole number is the center of a cell, so a half is on a border.
+pub fn Player.pixel(self, column: F64, row: F64) -> Point {
+  box = @tab.bounding_box(canvas)
+  Frame.fitting(@lung, box.width, box.height).to_pixel(Point { x: column + 1.5, y: row + 1.5 })
+}
+
+pub fn Player.point_at(self, column: F64, row: F64) {
+  pixel = @pixel(column, row)
+  @tab.point_at(canvas, pixel.x, pixel.y)
+}
+
+pub fn Player.tap(self, column: F64, row: F64) {
+  @point_at(column, row)
+  @tab.pointer_down()
+  @tab.pointer_up()
+}
+
+// Presses at the first place, and goes through the others without letting go.
+pub fn Player.hold_through(self, path: [(F64, F64)]) {
+  for index, (column, row) in path {
+    @point_at(column, row)
+    if index == 0 { @tab.pointer_down() }
+  }
+}
+
+pub fn Player.drag(self, path: [(F64, F64)]) {
+  @hold_through(path)
+  @tab.pointer_up()
+}
+
+pub fn Player.aired(self) -> Text { @tab.texts(css("#aired")).join("") }
+pub fn Player.trouble(self) -> Text { @tab.texts(css("#trouble")).join("") }
+
+// The color at a place, once the picture has stopped moving.
+pub fn Player.color(self, column: F64, row: F64) -> (Int, Int, Int) {
+  wait(1s)
+  pixel = @pixel(column, row)
+  TestColor { r, g, b, .. } = @tab.color_at(canvas, pixel.x, pixel.y)
+  (r, g, b)
+}
+
+pub const rank_one = (255, 246, 232)
+pub const rank_two = (160, 238, 222)
+pub const rank_three = (104, 196, 255)
+pub const loose_passage = (168, 150, 182)
+pub const bare_border = (48, 30, 58)
+pub const wall = (255, 226, 161)
