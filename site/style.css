@@ -43,3 +43,27 @@ aside {
 #trouble:not(:empty) { margin-top: 0.5rem }
 
 .tools { display: flex; align-items: center; gap: 0.25rem }
+
+.note-pad { display: flex; align-items: center; gap: 0.3rem }
+.note-pad span { flex: 1 }
+
+.note-pad button {
+  width: 2.25rem;
+  height: 2.25rem;
+  min-height: 0;
+  padding: 0;
+  border: 2px solid var(--rank);
+  border-radius: 50%;
+  background: var(--night);
+  color: var(--rank);
+  font-weight: 700;
+}
+
+.note-pad button[aria-pressed="true"] { background: var(--rank); color: var(--night) }
+
+/* The canvas has these too, in paint/colors.stet. */
+.rank-1 { --rank: #fff6e8 }
+.rank-2 { --rank: #a0eede }
+.rank-3 { --rank: #68c4ff }
+.rank-4 { --rank: #b2a4ff }
+.rank-5 { --rank: #ffbef0 }

@@ -1,13 +1,21 @@
-import ./controls { Status, Tools }
+import widgets/shortcuts
+import ./controls { NotePad, Status, Tools }
+import ./keys
 import ./stage { Stage }
 
 view Page() {
-  <main class="dark">
+  var listener = shortcuts.Listener()
+
+  <main
+    class="dark"
+    on.keydown={if @listener.press(event, keys.commands) is some(action) { keys.run(action) }}
+  >
     <header><h1>"Airways " <em>"by the Numbers"</em></h1></header>
     <div class="stage"><Stage/></div>
     <aside>
       <Status/>
       <Tools/>
+      <NotePad/>
     </aside>
   </main>
 }

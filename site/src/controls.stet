@@ -1,9 +1,11 @@
 // The panel's status line and buttons.
 import icons { Icon }
+import ./clues { all_ranks }
+import ./cursor
 import ./game
 import ./input
 import ./stroke { Tool }
-import ./wording { problem_text, refusal_text }
+import ./wording { cell_text, problem_text, refusal_text }
 
 pub view Status() {
   live aired = game.survey.aired.cells.size
@@ -62,4 +64,30 @@ pub view Tools() {
       <Icon name={icons.eraser}/>
     </button>
   </div>
+}
+
+pub view NotePad() {
+  live noted = if cursor.cell is some(cell) { game.sketch.noted_ranks(cell) } else { [] }
+
+  <div class="note-pad" role="group" aria-label="Notes">
+    <span class="muted">
+      if cursor.takes_notes { "This cell could be" } else { "Tap a cell for notes" }
+    </span>
+    for rank in all_ranks {
+      <button
+        class="rank-{rank}"
+        aria-label="Note rank {rank}"
+        aria-pressed={@noted.has(rank)}
+        disabled={not cursor.takes_notes}
+        on.click={cursor.note(rank)}
+      >
+        "{rank}"
+      </button>
+    }
+  </div>
+  <p id="cursor" class="sr-only" aria-live="polite">
+    if cursor.cell is some(cell) {
+      {cell_text(game.puzzle.board, game.sketch, game.survey, cell)}
+    }
+  </p>
 }

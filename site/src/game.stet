@@ -1,5 +1,7 @@
 // The puzzle that's being played, and every change that can be made to its sketch.
 import extra/undo
+import ./clues { ClueRank }
+import ./lung { Cell }
 import ./puzzle { Puzzle }
 import ./sketch { Mark, Refusal, Sketch }
 import ./stroke { Border }
@@ -31,6 +33,11 @@ pub fn mark(border: Border, wanted: Mark) {
 // Makes a mark, or rubs it out if it's there already.
 pub fn toggle(border: Border, wanted: Mark) {
   mark(border, if @sketch.mark(border.cell, border.side) == wanted { :blank } else { wanted })
+  settle()
+}
+
+pub fn toggle_note(cell: Cell, rank: ClueRank) {
+  @sketch.toggle_note(cell, rank)
   settle()
 }
 

@@ -1,4 +1,5 @@
 // What the pointer does to the sketch.
+import ./cursor
 import ./game
 import ./geometry { Frame, Point }
 import ./sketch { Mark }
@@ -48,7 +49,12 @@ fn Drag.cross(edit self, border: Border) {
 
 pub fn release(event: PointerEvent) {
   held = end_drag(event) else return
-  if held.stroke.tap() is some(:border(border)) { game.toggle(border, held.stroke.tool.mark) }
+  match held.stroke.tap() {
+    some(:border(border)) => game.toggle(border, held.stroke.tool.mark)
+    some(:cell(cell)) => cursor.toggle_at(cell)
+    none => cursor.clear()
+  }
+
   game.settle()
 }
 

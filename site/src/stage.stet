@@ -1,5 +1,6 @@
 // The canvas, which is painted again only while something on it is changing.
 import browser
+import ./cursor
 import ./game
 import ./geometry { Frame }
 import ./input
@@ -15,7 +16,7 @@ var motion = Motion {}
 var resizes = 0
 
 task animate {
-  restart on game.puzzle, game.sketch, @resizes
+  restart on game.puzzle, game.sketch, cursor.cell, @resizes
 
   await next_draw()
   canvas = document.element("canvas#lung")
@@ -37,6 +38,8 @@ fn paint(canvas: HTMLCanvasElement) {
   marks.walls(pen, board.lung, game.sketch)
   tree.passages(pen, board.lung, game.sketch, game.survey, @motion)
   marks.clues(pen, board, game.sketch, game.survey)
+  marks.notes(pen, board, game.sketch)
+  if cursor.cell is some(cell) { marks.cursor(pen, cell) }
 }
 
 // Wipes the canvas, and gives a pen that draws in the picture's units.

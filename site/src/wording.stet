@@ -1,6 +1,8 @@
 // What the page says about the sketch.
-import ./sketch { Refusal }
-import ./survey { Problem }
+import ./clues { Board }
+import ./lung { Cell, Side, column_of, row_of }
+import ./sketch { Mark, Refusal, Sketch }
+import ./survey { Problem, Survey }
 
 pub table refusal_text(refusal: Refusal) -> Str {
   :outside           => "That's outside the lung."
@@ -16,4 +18,24 @@ pub fn problem_text(problem: Problem) -> Text {
     :cannot_fork => "A fork has no way left to split in two."
     :walled_off => "Walls have cut a cell off from the windpipe."
   }
+}
+
+// A cell in words, for someone who can't see the picture.
+pub fn cell_text(board: Board, sketch: Sketch, survey: Survey, cell: Cell) -> Text {
+  var parts: List<Text> = ["Row {row_of(cell)}, column {column_of(cell)}"]
+  match board.clues[cell] {
+    :blank => {}
+    :fork => parts.push("Marked as a fork")
+    :rank(rank) => parts.push("Marked {rank}")
+  }
+
+  for mark in [Mark.passage, Mark.wall] {
+    sides = Side.all.filter(side => sketch.mark(cell, side) == mark).map(side => "{side.name}")
+    if not sides.is_empty() { parts.push("A {mark.name} {sides.join(", ")}") }
+  }
+
+  if survey.aired.has(cell) { parts.push("Rank {survey.tree.ranks[cell]} so far") }
+  notes = sketch.noted_ranks(cell).map(rank => "{rank}")
+  if not notes.is_empty() { parts.push("Noted {notes.join(", ")}") }
+  parts.join(". ") + "."
 }

@@ -9,6 +9,7 @@ import ./colors { alarm, gold, ivory, night, rank_color }
 import ./shapes { Pen, box, disc, fill, line, outline, ring, write }
 
 const badge_radius = 0.265
+const note_width = 0.165
 
 pub fn walls(pen: Pen, lung: Lung, sketch: Sketch) {
   for cell in lung.cells {
@@ -66,4 +67,24 @@ fn warning(pen: Pen, at: Point) {
   pen.set_line_dash([0.09, 0.1])
   outline(pen, 0.045, alarm.mix(ivory, 0.55).css())
   pen.set_line_dash(List<F64>())
+}
+
+// A fork's notes sit below its mark.
+pub fn notes(pen: Pen, board: Board, sketch: Sketch) {
+  for cell in board.lung.cells {
+    ranks = sketch.noted_ranks(cell)
+    if ranks.is_empty() { continue }
+    at = center(cell) + Point { y: if board.clues[cell] == :blank { 0.0 } else { 0.3 } }
+    box(pen, at, F64(ranks.size) * note_width + 0.1, 0.3, 0.07)
+    fill(pen, night.css(alpha: 0.8))
+    for index, rank in ranks {
+      offset = Point { x: (F64(index) - F64(ranks.size - 1) / 2.0) * note_width }
+      write(pen, "{rank}", at + offset, 0.25, rank_color(F64(rank)).css(), style: "italic 500")
+    }
+  }
+}
+
+pub fn cursor(pen: Pen, cell: Cell) {
+  box(pen, center(cell), 0.9, 0.9, 0.15)
+  outline(pen, 0.05, ivory.css())
 }

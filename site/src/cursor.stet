@@ -1,0 +1,52 @@
+// The chosen cell, which takes notes and is where the keyboard draws.
+import ./clues { ClueRank }
+import ./game
+import ./lung { Cell, Side, neighbor }
+import ./sketch { Mark }
+import ./stroke { Border }
+
+const widest_gap = 4
+
+var chosen: Cell? = none
+
+// A cell that was chosen in another lung may not be in this one.
+pub live cell: Cell? = if @chosen is some(it) and game.lung.has(it) { it } else { none }
+
+// A cell that shows its rank has no need of notes.
+pub live takes_notes =
+  @cell is some(it) and game.puzzle.board.clues[it] is not :rank(_) and not game.is_complete
+
+pub fn toggle_at(tapped: Cell) {
+  @chosen = if @chosen == tapped { none } else { tapped }
+}
+
+pub fn clear() { @chosen = none }
+
+// The first move only shows the cursor. Later ones can hop over the gap between the lungs.
+pub fn move(side: Side) {
+  var next = @cell else {
+    @chosen = game.lung.windpipe
+    return
+  }
+
+  for _ in 0..widest_gap + 1 {
+    next = neighbor(next, side)
+    if game.lung.has(next) {
+      @chosen = next
+      return
+    }
+  }
+}
+
+// The cursor follows a passage, so that a whole branch can be drawn with the arrows.
+pub fn draw(side: Side, mark: Mark) {
+  from = @cell else game.lung.windpipe
+  @chosen = from
+  if not game.lung.spans(from, side) { return }
+  game.toggle(Border { cell: from, side }, mark)
+  if mark == :passage and game.refusal is none { @chosen = neighbor(from, side) }
+}
+
+pub fn note(rank: ClueRank) {
+  if @takes_notes and @cell is some(it) { game.toggle_note(it, rank) }
+}
