@@ -32,6 +32,11 @@ pub table Rule     | scope: Scope {
   only_route       | :route
 }
 
+// The sides to try a rule on. One that's about a cell as a whole ignores its side.
+pub fn Rule.sides(self) -> [Side] {
+  if @scope is :cell | :reach { Side.all[..1] } else { Side.all }
+}
+
 // Something new that the rule shows at this side of this cell.
 pub fn deduce(known: Knowledge, board: Board, rule: Rule, cell: Cell, side: Side) -> Fact? {
   if not board.lung.has(cell) { return none }

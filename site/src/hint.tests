@@ -1,0 +1,66 @@
+import ./helpers { at, puzzle_from }
+
+const samples = [
+  "--.-.--/-..-1.-/1.3.11./.1.-..1/..---..",
+  "--.-.--/-.3-22-/3....../...-Y../1Y.-.../YY.--YY/..---..",
+]
+
+test "hints lead to the answer from any part of it" (
+  kept: [Bool; 34],
+  walled: [Bool; 34],
+  is_fox: Bool,
+) {
+  puzzle = puzzle_from(samples[Int(is_fox)])
+  lung = puzzle.board.lung
+  var sketch = Sketch(lung)
+  for index, cell in lung.cells {
+    if kept[index] {
+      _ = sketch.draw(lung, cell, puzzle.answer.sources[cell], :passage)
+    }
+
+    if walled[index] and not puzzle.answer.joins(lung, cell, :right) {
+      _ = sketch.draw(lung, cell, :right, :wall)
+    }
+  }
+
+  // Only the first hint is asked for, since each leads to another part of the answer.
+  hint = find(puzzle, sketch) else {
+    expect sketch.completes(puzzle)
+    return
+  }
+
+  before = copy sketch
+  follow(hint, puzzle.board, edit sketch)
+  expect hint is :argument(_) and sketch != before and mistake_in(puzzle, sketch) is none
+}
+
+test "a wrong passage, wall or note comes before anything else, and following the hint rubs it out" {
+  puzzle = puzzle_from(samples[0])
+  lung = puzzle.board.lung
+  var sketch = Sketch(lung)
+  _ = sketch.draw(lung, at(2, 2), :right, :wall)
+  _ = sketch.draw(lung, at(0, 3), :right, :passage)
+  sketch.toggle_note(at(3, 2), 1)
+  for _ in 0..3 {
+    hint = find(puzzle, sketch) else panic("there's a mistake")
+    expect hint is not :argument(_)
+    follow(hint, puzzle.board, edit sketch)
+  }
+
+  expect sketch == Sketch(lung)
+}
+
+test "an argument has no step that it could do without" {
+  puzzle = puzzle_from(samples[0])
+  var sketch = Sketch(puzzle.board.lung)
+  while find(puzzle, sketch) is some(:argument(argument)) {
+    for index in 0..argument.steps.size - 1 {
+      others = argument.steps[..index] + argument.steps[index + 1..]
+      expect replay(puzzle.board, argument.steps[0].known, others) is none
+    }
+
+    follow(:argument(argument), puzzle.board, edit sketch)
+  }
+
+  expect sketch.completes(puzzle)
+}
