@@ -67,3 +67,20 @@ aside {
 .rank-3 { --rank: #68c4ff }
 .rank-4 { --rank: #b2a4ff }
 .rank-5 { --rank: #ffbef0 }
+
+.hint { display: flex; flex-direction: column; gap: 0.6rem }
+
+.hint.open {
+  padding: 0.75rem;
+  border: 1px solid #ffd16659;
+  border-radius: var(--radius);
+  background: #ffd1660f;
+}
+
+.hint ol { display: grid; gap: 0.5rem; margin: 0; padding: 0; list-style: none }
+.hint:not(.open) { gap: 0 }
+.hint li { margin: 0; color: var(--muted-foreground) }
+.hint li[aria-current="true"] { color: #fff6e8 }
+.hint li button { display: block; text-align: start; line-height: 1.5; white-space: normal }
+
+.letter { padding: 0 0.3em; border-radius: 4px; background: #ffd166; color: var(--night) }

@@ -1,5 +1,6 @@
 import widgets/shortcuts
 import ./controls { NotePad, Status, Tools }
+import ./hint_card { HintCard }
 import ./keys
 import ./stage { Stage }
 
@@ -16,6 +17,7 @@ view Page() {
       <Status/>
       <Tools/>
       <NotePad/>
+      <HintCard/>
     </aside>
   </main>
 }

@@ -1,6 +1,7 @@
 // The puzzle that's being played, and every change that can be made to its sketch.
 import extra/undo
 import ./clues { ClueRank }
+import ./hint { Hint }
 import ./lung { Cell }
 import ./puzzle { Puzzle }
 import ./sketch { Mark, Refusal, Sketch }
@@ -38,6 +39,12 @@ pub fn toggle(border: Border, wanted: Mark) {
 
 pub fn toggle_note(cell: Cell, rank: ClueRank) {
   @sketch.toggle_note(cell, rank)
+  settle()
+}
+
+pub fn follow(advice: Hint) {
+  hint.follow(advice, @puzzle.board, edit @sketch)
+  @refusal = none
   settle()
 }
 

@@ -1,7 +1,7 @@
 // Finds a hint: a mistake to rub out, or else the shortest argument for one more border.
 import ./clues { Board, all_ranks, top_rank }
 import ./knowledge { Fact, Knowledge }
-import ./lung { Cell, Side }
+import ./lung { Cell, Side, distance, neighbor }
 import ./puzzle { Puzzle }
 import ./sketch { Mark, Sketch }
 import ./solver { Rule, deduce }
@@ -12,8 +12,15 @@ const most_notes = 2
 // One use of a rule, with what was known just before it.
 pub data Step { rule: Rule, cell: Cell, side: Side, fact: Fact, known: Frozen<Knowledge> }
 
+pub fn Step.other(self) -> Cell { neighbor(@cell, @side) }
+
 // Steps that end by deciding the border that the last of them is at.
-pub data Argument { steps: List<Step>, mark: Mark }
+pub data Argument {
+  steps: List<Step>,
+  mark: Mark,
+  // All that the sketch shows at a glance, whether or not the steps need it.
+  ground: Frozen<Knowledge>,
+}
 
 pub type Hint = wrong_mark(Cell, Side) | wrong_notes(Cell) | argument(Argument)
 
@@ -61,15 +68,17 @@ fn knowledge_from(board: Board, sketch: Sketch) -> Knowledge {
 // borders to be decided are those with the shallowest arguments.
 fn best_argument(board: Board, take start: Knowledge) -> Argument? {
   var search = Search { known: start }
+  search.run_routine(board)
+  ground = Frozen.of(copy search.known)
   var arguments = List<Argument>()
   var spare_rounds = 1
   loop {
-    while search.run_round(board, is_routine) {}
+    search.run_routine(board)
     first = search.steps.size
     if not search.run_round(board, _ => true) { break }
     for index in first..search.steps.size {
       if decision_of(search.steps[index]) is some(mark) {
-        arguments.push(trim(board, search.steps[..=index], mark))
+        arguments.push(Argument { steps: trim(board, search.steps[..=index]), mark, ground })
       }
     }
 
@@ -79,7 +88,10 @@ fn best_argument(board: Board, take start: Knowledge) -> Argument? {
     spare_rounds -= 1
   }
 
-  arguments.min_by(argument => (length_of(argument), argument.mark != :passage))
+  arguments.min_by(argument => {
+    goal = argument.steps[argument.steps.size - 1]
+    (length_of(argument), argument.mark != :passage, distance(goal.cell, board.lung.windpipe))
+  })
 }
 
 fn length_of(argument: Argument) -> Int { argument.steps.count(step => not is_routine(step)) }
@@ -94,6 +106,10 @@ pub fn is_routine(step: Step) -> Bool {
 }
 
 data Search { known: Knowledge, steps: List<Step> = [] }
+
+fn Search.run_routine(edit self, board: Board) {
+  while @run_round(board, is_routine) {}
+}
 
 // Takes every wanted step that's possible now. Returns false if there are none.
 fn Search.run_round(edit self, board: Board, is_wanted: fn(Step) -> Bool) -> Bool {
@@ -134,16 +150,13 @@ pub fn decision_of(step: Step) -> Mark? {
 }
 
 // Leaves out each step that the last one can do without, starting from the end.
-fn trim(board: Board, steps: [Step], mark: Mark) -> Argument {
+fn trim(board: Board, steps: [Step]) -> List<Step> {
   var kept: List<Step> = [steps[steps.size - 1]]
   for step in reverse steps[..steps.size - 1] {
     if replay(board, step.known, kept) is none { kept.insert(0, step) }
   }
 
-  Argument {
-    steps: replay(board, steps[0].known, kept) else panic("nothing needed was left out"),
-    mark,
-  }
+  replay(board, steps[0].known, kept) else panic("nothing that's needed was left out")
 }
 
 // Takes the steps again from another start. It's none unless they all follow, and decide the
@@ -174,7 +187,8 @@ fn write_down(step: Step, board: Board, edit sketch: Sketch) {
   if step.fact is :at_least(cell, _) | :at_most(cell, _) and board.clues[cell] is not :rank(_) {
     known = step.known_after()
     (least, most) = (known.least[cell], known.most[cell])
-    if most > top_rank or most - least >= most_notes { return }
+    is_plain_tip = Side.all.all(side => not known.may_feed(cell, side))
+    if is_plain_tip or most > top_rank or most - least >= most_notes { return }
 
     // The player may already have ruled out a rank in between.
     noted = sketch.noted_ranks(cell)

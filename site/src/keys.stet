@@ -6,8 +6,17 @@ import ./game
 import ./input
 import ./lung { Side }
 import ./stroke { Tool }
+import ./tutor
 
-pub type Action = move(Side) | draw(Side) | note(ClueRank) | choose(Tool) | deselect | undo | redo
+pub type Action =
+  | move(Side)
+  | draw(Side)
+  | note(ClueRank)
+  | choose(Tool)
+  | hint
+  | deselect
+  | undo
+  | redo
 
 fn command(id: Action, label: Str, keys: Str) -> Command<Action> {
   Command { id, label, keys: Keys.of(keys) else panic("that isn't a shortcut") }
@@ -21,7 +30,8 @@ pub const commands: List<Command<Action>> = Side.all.map(
   + [
     command(:choose(:passage), "Draw passages", "p"),
     command(:choose(:wall), "Draw walls", "w"),
-    command(:deselect, "Put the cursor away", "escape"),
+    command(:hint, "Hint, or its next line", "h"),
+    command(:deselect, "Put away the cursor and the hint", "escape"),
     command(:undo, "Undo", "mod+z"),
     command(:redo, "Redo", "mod+shift+z"),
   ]
@@ -32,7 +42,11 @@ pub fn run(action: Action) {
     :draw(side) => cursor.draw(side, input.tool.mark)
     :note(rank) => cursor.note(rank)
     :choose(tool) => input.choose_tool(tool)
-    :deselect => cursor.clear()
+    :hint => tutor.advance()
+    :deselect => {
+      cursor.clear()
+      tutor.dismiss()
+    }
     :undo => game.undo_step()
     :redo => game.redo_step()
   }

@@ -22,6 +22,11 @@ pub fn Fact.is_true_of(self, airway: Airway, lung: Lung) -> Bool {
   }
 }
 
+// The rank that a fact names, or zero if it's about a border.
+pub fn Fact.rank(self) -> Rank {
+  if self is :at_least(_, rank) | :at_most(_, rank) { rank } else { 0 }
+}
+
 const exit_count = grid_size * 4
 
 // An exit is one side of one cell, so every border is two exits.

@@ -17,6 +17,11 @@ pub fn neighbor(cell: Cell, side: Side) -> Cell { cell +% side.offset }
 pub fn column_of(cell: Cell) -> Int { Int(cell) % grid_width }
 pub fn row_of(cell: Cell) -> Int { Int(cell) / grid_width }
 
+// How many steps apart two cells are.
+pub fn distance(a: Cell, b: Cell) -> Int {
+  (column_of(a) - column_of(b)).abs() + (row_of(a) - row_of(b)).abs()
+}
+
 // The grid's outermost cells are left empty, since a step from one would wrap around.
 pub fn cell_at(column: Int, row: Int) -> Cell? {
   if not (0 < column < grid_width - 1 and 0 < row < grid_width - 1) { return none }

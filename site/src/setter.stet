@@ -3,7 +3,7 @@
 import random { Rng }
 import ./airway { Airway, grow }
 import ./clues { Board, Clue, ClueRank }
-import ./lung { Cell, Lung, Side, column_of, grid_size, neighbor, row_of }
+import ./lung { Cell, Lung, Side, distance, grid_size, neighbor }
 import ./puzzle { Puzzle }
 import ./solver
 
@@ -154,9 +154,7 @@ fn Draft.rank_clue(self, cell: Cell) -> Clue {
 
 // The cells within two steps of the spot.
 fn Draft.patch(self, spot: Cell) -> List<Cell> {
-  @board.lung.cells.filter(cell => {
-    (column_of(cell) - column_of(spot)).abs() + (row_of(cell) - row_of(spot)).abs() <= 2
-  })
+  @board.lung.cells.filter(cell => distance(cell, spot) <= 2)
 }
 
 fn pick<T: Copy>(items: [T], edit rng: Rng) -> T { items[rng.below(items.size)] }

@@ -6,9 +6,11 @@ import ./geometry { Frame }
 import ./input
 import ./motion { Motion }
 import ./paint/chest
+import ./paint/lesson
 import ./paint/marks
 import ./paint/shapes { Pen }
 import ./paint/tree
+import ./tutor
 
 var motion = Motion {}
 
@@ -16,7 +18,7 @@ var motion = Motion {}
 var resizes = 0
 
 task animate {
-  restart on game.puzzle, game.sketch, cursor.cell, @resizes
+  restart on game.puzzle, game.sketch, cursor.cell, tutor.lesson, @resizes
 
   await next_draw()
   canvas = document.element("canvas#lung")
@@ -35,11 +37,13 @@ fn paint(canvas: HTMLCanvasElement) {
   board = game.puzzle.board
   chest.ribs(pen, board.lung)
   chest.lungs(pen, board.lung, @motion.air, 0.0)
+  if tutor.lesson is some(shown) { lesson.shading(pen, shown) }
   marks.walls(pen, board.lung, game.sketch)
   tree.passages(pen, board.lung, game.sketch, game.survey, @motion)
   marks.clues(pen, board, game.sketch, game.survey)
   marks.notes(pen, board, game.sketch)
   if cursor.cell is some(cell) { marks.cursor(pen, cell) }
+  if tutor.lesson is some(shown) { lesson.pointers(pen, shown) }
 }
 
 // Wipes the canvas, and gives a pen that draws in the picture's units.
