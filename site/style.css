@@ -84,3 +84,16 @@ aside {
 .hint li button { display: block; text-align: start; line-height: 1.5; white-space: normal }
 
 .letter { padding: 0 0.3em; border-radius: 4px; background: #ffd166; color: var(--night) }
+
+.finish {
+  display: grid;
+  gap: 0.6rem;
+  justify-items: start;
+  padding: 1rem;
+  border: 1px solid #f2a3b666;
+  border-radius: var(--radius);
+  background: #e5738f1f;
+}
+
+.finish > * { margin: 0 }
+.finish h2 { font-family: var(--font-heading); font-size: 1.5rem; font-style: italic; color: #fff6e8 }

@@ -1,5 +1,6 @@
 import widgets/shortcuts
-import ./controls { NotePad, Status, Tools }
+import ./controls { Finish, NotePad, Status, Tools }
+import ./game
 import ./hint_card { HintCard }
 import ./keys
 import ./stage { Stage }
@@ -16,8 +17,12 @@ view Page() {
     <aside>
       <Status/>
       <Tools/>
-      <NotePad/>
-      <HintCard/>
+      if game.is_complete {
+        <Finish/>
+      } else {
+        <NotePad/>
+        <HintCard/>
+      }
     </aside>
   </main>
 }

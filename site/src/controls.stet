@@ -91,3 +91,15 @@ pub view NotePad() {
     }
   </p>
 }
+
+pub view Finish() {
+  live tips = game.survey.tips().size.with_noun("tip", "tips")
+  live rank = game.survey.tree.ranks[game.lung.windpipe]
+
+  <section class="finish" role="status">
+    <h2>"It breathes."</h2>
+    <p>
+      "One tree fills all {game.lung.cells.size} cells, from {@tips} to a windpipe of rank {@rank}."
+    </p>
+  </section>
+}

@@ -16,8 +16,7 @@ pub fn heading(side: Side) -> Point { Point { x: F64(side.dx), y: F64(side.dy) }
 // The middle of one of a cell's borders.
 pub fn doorway(cell: Cell, side: Side) -> Point { center(cell) + heading(side) * 0.5 }
 
-// The room that's left round the grid, for the windpipe above and for the lung to swell into.
-const side_margin = 0.6
+// The room that's left above and below the grid, for the windpipe and for the lung to swell into.
 const top_margin = 1.0
 const bottom_margin = 0.9
 const largest_cell = 104.0
@@ -26,6 +25,8 @@ const largest_cell = 104.0
 pub data Frame { scale: F64, origin: Point }
 
 pub fn Frame.fitting(lung: Lung, width: F64, height: F64) -> Frame {
+  // A phone can't spare much at the sides.
+  side_margin = if width < 600.0 { 0.55 } else { 1.05 }
   across = F64(lung.width()) + side_margin * 2.0
   down = F64(lung.height()) + top_margin + bottom_margin
   scale = min(min(width / across, height / down), largest_cell)

@@ -1,11 +1,10 @@
 import icons { Icon }
-import ./game
 import ./tutor { Lesson }
 
 pub view HintCard() {
   <section class="hint" class.open={tutor.lesson is not none} aria-label="Hint">
     <div class="row">
-      <button class="primary" disabled={game.is_complete} on.click={tutor.advance()}>
+      <button class="primary" on.click={tutor.advance()}>
         <Icon name={icons.lightbulb}/>
         if tutor.lesson is some(lesson) { {next_move(lesson)} } else { "Hint" }
       </button>

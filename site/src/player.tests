@@ -8,7 +8,7 @@ pub const canvas = css("#lung")
 
 pub data Player { tab: BrowserTab, lung: Lung }
 
-// The first puzzle, and the paths that make up its answer:
+// A new player gets the first mouse:
 //
 //     - - . - . - -
 //     - . . - 1 . -
@@ -49,6 +49,21 @@ pub fn Player.hold_through(self, path: [(F64, F64)]) {
 pub fn Player.drag(self, path: [(F64, F64)]) {
   @hold_through(path)
   @tab.pointer_up()
+}
+
+// The passage that's left out is the one at (1.5, 3).
+pub fn Player.draw_all_but_the_last(self) {
+  @drag([(3.0, 2.0), (0.0, 2.0), (0.0, 4.0), (1.0, 4.0)])
+  @drag([(2.0, 2.0), (2.0, 0.0)])
+  @tap(1.5, 1.0)
+  @tap(1.0, 2.5)
+  @drag([(3.0, 2.0), (4.0, 2.0), (4.0, 3.0), (5.0, 3.0), (5.0, 4.0), (6.0, 4.0), (6.0, 2.0)])
+  @drag([(6.0, 2.0), (5.0, 2.0), (5.0, 1.0), (4.0, 1.0), (4.0, 0.0)])
+}
+
+pub fn Player.solve_first(self) {
+  @draw_all_but_the_last()
+  @tap(1.5, 3.0)
 }
 
 pub fn Player.aired(self) -> Text { @tab.texts(css("#aired")).join("") }

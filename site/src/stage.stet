@@ -22,28 +22,43 @@ task animate {
 
   await next_draw()
   canvas = document.element("canvas#lung")
-  var last_frame = await Window.next_frame() - 16.0
+  if Window.matches_media("(prefers-reduced-motion: reduce)") {
+    @motion = Motion.at_rest(game.lung, game.survey, game.is_complete)
+    return paint(canvas)
+  }
+
+  if not game.is_complete { @motion = Motion { air: @motion.air, ranks: @motion.ranks } }
+  var seconds = 1.0 / 60.0, last_frame: F64? = none
   loop {
     now = await Window.next_frame()
-    is_moving = @motion.advance(game.lung, game.survey, min(now - last_frame, 50.0) / 1000.0)
+
+    // A hidden tab gets no frames, so a long gap counts as a short one.
+    if last_frame is some(last) { seconds = min(now - last, 50.0) / 1000.0 }
     last_frame = now
+    is_flowing = @motion.flow(game.lung, game.survey, seconds)
+    if game.is_complete { @motion.breathe(seconds) }
     paint(canvas)
-    if not is_moving { return }
+    if not is_flowing and not game.is_complete { return }
   }
 }
 
 fn paint(canvas: HTMLCanvasElement) {
   pen = fresh_pen(canvas) else return
   board = game.puzzle.board
+  chest.expand(pen, board.lung, @motion.swell())
   chest.ribs(pen, board.lung)
-  chest.lungs(pen, board.lung, @motion.air, 0.0)
+  chest.lungs(pen, board.lung, @motion)
   if tutor.lesson is some(shown) { lesson.shading(pen, shown) }
-  marks.walls(pen, board.lung, game.sketch)
+  tree.alveoli(pen, game.survey, @motion)
   tree.passages(pen, board.lung, game.sketch, game.survey, @motion)
+
+  pen.global_alpha = 1.0 - @motion.bloom
+  marks.walls(pen, board.lung, game.sketch)
   marks.clues(pen, board, game.sketch, game.survey)
   marks.notes(pen, board, game.sketch)
   if cursor.cell is some(cell) { marks.cursor(pen, cell) }
   if tutor.lesson is some(shown) { lesson.pointers(pen, shown) }
+  pen.global_alpha = 1.0
 }
 
 // Wipes the canvas, and gives a pen that draws in the picture's units.

@@ -51,6 +51,10 @@ fn follow_air(lung: Lung, sketch: Sketch) -> Survey {
   Survey { aired, tree: grow(aired, sources) else panic("a sketch is always a legal tree") }
 }
 
+pub fn Survey.tips(self) -> List<Cell> {
+  @aired.cells.filter(cell => @tree.branch_count(@aired, cell) == 0)
+}
+
 // Whether the cell's clue is true of what's drawn so far.
 pub fn Survey.meets_clue(self, board: Board, sketch: Sketch, cell: Cell) -> Bool {
   match board.clues[cell] {

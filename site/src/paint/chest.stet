@@ -1,9 +1,10 @@
 // Everything behind the airway: the ribs, the two lungs and their cells.
 import browser
 import ../geometry { Point, center }
-import ../lung { Cell, Lung, column_of, grid_size, row_of }
-import ./colors { aired_tissue, airless_tissue, bone, pleura }
-import ./shapes { Pen, box, fill, outline }
+import ../lung { Cell, Lung, column_of, row_of }
+import ../motion { Motion }
+import ./colors { aired_tissue, airless_tissue, alveolus, bone, pleura }
+import ./shapes { Pen, box, disc, fill, outline }
 
 pub fn ribs(pen: Pen, lung: Lung) {
   middle = center(lung.windpipe).x
@@ -34,20 +35,42 @@ pub fn ribs(pen: Pen, lung: Lung) {
   }
 }
 
-// `air` says how much of it each cell has, from 0 to 1, and `bloom` melts the cells together.
-pub fn lungs(pen: Pen, lung: Lung, air: [F64; grid_size], bloom: F64) {
+// Stretches all that's painted after it, away from the top of the windpipe.
+pub fn expand(pen: Pen, lung: Lung, swell: F64) {
+  top = Point { x: center(lung.windpipe).x, y: 0.4 }
+  pen.translate(top.x, top.y)
+  pen.scale(1.0 + 0.06 * swell, 1.0 + 0.055 * swell)
+  pen.translate(-top.x, -top.y)
+}
+
+// The cells of a finished lung melt together.
+pub fn lungs(pen: Pen, lung: Lung, motion: Motion) {
   middle = column_of(lung.windpipe)
   left = lung.cells.filter(cell => column_of(cell) < middle)
   right = lung.cells.filter(cell => column_of(cell) > middle)
-  for half in [left, right] { sac(pen, half, bloom) }
+  for half in [left, right] { sac(pen, half, motion) }
 
   for cell in lung.cells {
     box(pen, center(cell), 0.94, 0.94, 0.16)
-    fill(pen, airless_tissue.mix(aired_tissue, air[cell]).css(alpha: 1.0 - bloom))
+    fill(pen, airless_tissue.mix(aired_tissue, motion.air[cell]).css(alpha: 1.0 - motion.bloom))
+  }
+
+  if motion.bloom > 0.0 {
+    for cell in left + right { sponge(pen, cell, motion) }
   }
 }
 
-fn sac(pen: Pen, cells: [Cell], bloom: F64) {
+// Faint bubbles, which the golden angle scatters so that no two cells look alike.
+fn sponge(pen: Pen, cell: Cell, motion: Motion) {
+  color = alveolus.css(alpha: 0.14 * motion.bloom)
+  for index in 0..5 {
+    angle = F64(Int(cell) * 5 + index) * 2.4
+    at = center(cell) + Point { x: angle.cos(), y: angle.sin() } * (0.22 + 0.05 * F64(index))
+    disc(pen, at, (0.11 + 0.045 * (angle * 1.7).sin()) * (0.9 + 0.3 * motion.swell()), color)
+  }
+}
+
+fn sac(pen: Pen, cells: [Cell], motion: Motion) {
   corners = corners_round(cells)
   if corners.is_empty() { return }
   pen.begin_path()
@@ -58,8 +81,11 @@ fn sac(pen: Pen, cells: [Cell], bloom: F64) {
     pen.quadratic_curve_to(corner.x, corner.y, after.x, after.y)
   }
 
-  fill(pen, pleura.mix(aired_tissue, bloom).css())
-  outline(pen, 0.04, aired_tissue.mix(bone, 0.3).css(alpha: 0.45 + 0.5 * bloom))
+  pen.shadow_color = aired_tissue.css(alpha: motion.bloom * 0.7)
+  pen.shadow_blur = 25.0 + 45.0 * motion.swell()
+  fill(pen, pleura.mix(aired_tissue.mix(alveolus, 0.22 * motion.swell()), motion.bloom).css())
+  pen.shadow_color = "transparent"
+  outline(pen, 0.04, aired_tissue.mix(bone, 0.3).css(alpha: 0.45 + 0.5 * motion.bloom))
 }
 
 // A loose polygon round some cells, which goes down their left side and up their right.

@@ -18,6 +18,7 @@ pub const gold = rgb(255.0, 209.0, 102.0)
 pub const alarm = rgb(235.0, 40.0, 50.0)
 pub const airless_tissue = rgb(74.0, 48.0, 80.0)
 pub const aired_tissue = rgb(196.0, 84.0, 112.0)
+pub const alveolus = rgb(255.0, 190.0, 196.0)
 pub const pleura = rgb(48.0, 30.0, 58.0)
 pub const airless_passage = rgb(168.0, 150.0, 182.0)
 

@@ -6,8 +6,8 @@ import ../lung { Cell, Lung, Side, neighbor }
 import ../motion { Motion }
 import ../sketch { Sketch }
 import ../survey { Survey }
-import ./colors { Color, airless_passage, night, rank_color }
-import ./shapes { Pen, line }
+import ./colors { Color, aired_tissue, airless_passage, alveolus, ivory, night, rank_color }
+import ./shapes { Pen, disc, line, ring }
 
 // One end of a tube.
 data End { at: Point, radius: F64, color: Color }
@@ -39,6 +39,7 @@ pub fn passages(pen: Pen, lung: Lung, sketch: Sketch, survey: Survey, motion: Mo
   }
 
   cartilage(pen, trunk)
+  if motion.bloom > 0.0 { drifting_air(pen, tubes[..tubes.size - 1], motion) }
 }
 
 fn end_for(cell: Cell, at: Point, motion: Motion) -> End {
@@ -125,5 +126,33 @@ fn paint_tube(pen: Pen, tube: Tube, margin: F64) {
     pen.begin_path()
     pen.arc(end.at.x, end.at.y, end.radius + margin, 0, tau)
     pen.fill()
+  }
+}
+
+// Air sacs open round every tip of a finished lung, and fill with each breath.
+pub fn alveoli(pen: Pen, survey: Survey, motion: Motion) {
+  size = motion.bloom * (0.82 + 0.3 * motion.swell())
+  if size == 0.0 { return }
+  for cell in survey.tips() {
+    source = heading(survey.tree.sources[cell])
+    for index in 1..=6 {
+      angle = source.y.atan2(source.x) + tau * F64(index) / 7.0
+      at = center(cell) + Point { x: angle.cos(), y: angle.sin() } * (0.25 * size)
+      disc(pen, at, 0.135 * size, alveolus.css())
+      ring(pen, at, 0.135 * size, 0.02, aired_tissue.css())
+      disc(pen, at - Point { x: 0.04, y: 0.04 } * size, 0.035 * size, ivory.css(alpha: 0.8))
+    }
+  }
+}
+
+// Specks of air drift out along the tubes as the lung fills, and back as it empties.
+fn drifting_air(pen: Pen, tubes: [Tube], motion: Motion) {
+  drift = motion.swell() * 3.0
+  color = night.css(alpha: 0.3 * motion.bloom)
+  for tube in tubes {
+    for offset in [0.0, 0.5] {
+      share = drift + offset - (drift + offset).floor()
+      disc(pen, tube.point_at(share), tube.radius_at(share) * 0.36, color)
+    }
   }
 }
