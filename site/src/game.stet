@@ -1,15 +1,24 @@
 // The puzzle that's being played, and every change that can be made to its sketch.
+import storage
 import extra/undo
 import ./clues { ClueRank }
 import ./hint { Hint }
 import ./lung { Cell }
+import ./progress { Progress }
 import ./puzzle { Puzzle }
 import ./sketch { Mark, Refusal, Sketch }
+import ./species { Species }
 import ./stroke { Border }
 import ./survey { Survey }
 
-pub var puzzle = Puzzle.parse("--.-.--/-..-1.-/1.3.11./.1.-..1/..---..") else panic("it's a puzzle")
-pub var sketch = Sketch(@puzzle.board.lung)
+const first_board = "--.-.--/-..-1.-/1.3.11./.1.-..1/..---.."
+
+live saved = storage.slot("airways", Progress {}, on.outside_change: catch_up())
+
+pub var puzzle =
+  playable(@saved.value.current) else playable(first_board) else panic("it's a puzzle")
+
+pub var sketch = @saved.value.sketch_of(@puzzle.board)
 
 // Why the latest mark wasn't made.
 pub var refusal: Refusal? = none
@@ -51,6 +60,7 @@ pub fn follow(advice: Hint) {
 pub fn settle() {
   if @sketch == @settled { return }
   @history.record(replace(edit @settled, @sketch))
+  save()
 }
 
 pub fn abandon_step() { show(@settled) }
@@ -64,15 +74,41 @@ pub fn start_over() {
 
 pub fn undo_step() {
   settle()
-  if @history.undo(edit @settled) { show(@settled) }
+  if not @history.undo(edit @settled) { return }
+  show(@settled)
+  save()
 }
 
 pub fn redo_step() {
   settle()
-  if @history.redo(edit @settled) { show(@settled) }
+  if not @history.redo(edit @settled) { return }
+  show(@settled)
+  save()
 }
 
 fn show(take shown: Sketch) {
   @sketch = shown
   @refusal = none
+}
+
+fn playable(text: Str) -> Puzzle? {
+  found = try Puzzle.parse(text)
+  if Species.of(found.board.lung) is none { none } else { found }
+}
+
+fn save() {
+  (board, drawn, is_done) = (copy @puzzle.board, copy @settled, @is_complete)
+  @saved.change(it => it.keep(board, drawn, is_done))
+}
+
+// Another tab has saved something. If that changed this lung, an undo here would wipe out its work.
+fn catch_up() {
+  theirs = @saved.value.sketch_of(@puzzle.board)
+  if theirs != @settled { begin_at(theirs) }
+}
+
+fn begin_at(take start: Sketch) {
+  @settled = start
+  @history.clear()
+  show(@settled)
 }

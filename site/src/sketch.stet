@@ -1,10 +1,12 @@
 // What the player has drawn. It may be wrong, but it never has a loop or a three-way split.
+import json { Json }
 import ./airway { count_sides }
 import ./clues { ClueRank, all_ranks }
 import ./lung { Cell, Lung, Side, flood, grid_size, neighbor }
 import ./puzzle { Puzzle }
 
 pub type Mark = blank | passage | wall
+pub Mark is Json
 
 pub type Refusal = outside | splits_three_ways | closes_loop
 

@@ -19,3 +19,5 @@ table outline(species: Species) -> Str {
 pub fn Species.lung(self) -> Lung {
   (Board.parse(outline(self)) else panic("every outline is a board")).lung
 }
+
+pub fn Species.of(lung: Lung) -> Species? { Species.all.first_where(it => it.lung() == lung) }

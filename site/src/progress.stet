@@ -1,0 +1,49 @@
+// What's kept in the browser between visits. Puzzles go by their boards' text.
+import json { Json }
+import ./clues { Board, ClueRank }
+import ./lung { Cell, Lung, Side }
+import ./sketch { Mark, Sketch }
+
+// One cell's share of a sketch.
+pub data SavedCell {
+  cell: Cell,
+  right: Mark = :blank,
+  down: Mark = :blank,
+  notes: List<ClueRank> = [],
+}
+
+pub data Progress {
+  current: Text = "",
+  sketches: Map<Text, List<SavedCell>> = Map(),
+  // A puzzle stays here even if it's started over.
+  finished: List<Text> = [],
+}
+
+SavedCell is Json
+pub Progress is Json
+
+pub fn Progress.keep(edit self, board: Board, sketch: Sketch, is_complete: Bool) {
+  name = board.to_text()
+  cells = board.lung.cells.map(cell => SavedCell {
+    cell,
+    right: sketch.mark(cell, :right),
+    down: sketch.mark(cell, :down),
+    notes: sketch.noted_ranks(cell),
+  })
+
+  marked = cells.filter(saved => saved != SavedCell { cell: saved.cell })
+  if marked.is_empty() { _ = @sketches.swap_remove(name) } else { @sketches[name] = marked }
+  if is_complete and not @finished.has(name) { @finished.push(name) }
+}
+
+// Each mark is drawn again, so that damaged data can't make a sketch that breaks the rules.
+pub fn Progress.sketch_of(self, board: Board) -> Sketch {
+  var sketch = Sketch(board.lung)
+  for saved in @sketches.get(board.to_text()) else [] {
+    _ = sketch.draw(board.lung, saved.cell, :right, saved.right)
+    _ = sketch.draw(board.lung, saved.cell, :down, saved.down)
+    sketch.set_notes(saved.cell, saved.notes)
+  }
+
+  sketch
+}
