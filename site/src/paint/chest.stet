@@ -81,11 +81,16 @@ fn sac(pen: Pen, cells: [Cell], motion: Motion) {
     pen.quadratic_curve_to(corner.x, corner.y, after.x, after.y)
   }
 
-  pen.shadow_color = aired_tissue.css(alpha: motion.bloom * 0.7)
-  pen.shadow_blur = 25.0 + 45.0 * motion.swell()
+  if motion.bloom > 0.0 { glow(pen, motion) }
   fill(pen, pleura.mix(aired_tissue.mix(alveolus, 0.22 * motion.swell()), motion.bloom).css())
-  pen.shadow_color = "transparent"
   outline(pen, 0.04, aired_tissue.mix(bone, 0.3).css(alpha: 0.45 + 0.5 * motion.bloom))
+}
+
+// Layers of faint outline cost far less for each frame than a blurred shadow.
+fn glow(pen: Pen, motion: Motion) {
+  for layer in 1..=6 {
+    outline(pen, F64(layer) * (0.05 + 0.06 * motion.swell()), aired_tissue.css(alpha: 0.06 * motion.bloom))
+  }
 }
 
 // A loose polygon round some cells, which goes down their left side and up their right.
