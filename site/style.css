@@ -17,7 +17,15 @@ main {
   background: radial-gradient(ellipse at 36% 45%, #1c2b4d, var(--night) 70%);
 }
 
-main > header { grid-area: header; padding: 1.5rem 1.5rem 0 }
+main > header {
+  grid-area: header;
+  display: flex;
+  flex-wrap: wrap;
+  align-items: center;
+  justify-content: space-between;
+  gap: 0.75rem;
+  padding: 1.5rem 1.5rem 0;
+}
 
 h1 { font-size: 1.7rem; font-weight: 600; color: #fff6e8 }
 h1 em { font-weight: 400; color: #f2a3b6 }

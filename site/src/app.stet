@@ -3,6 +3,7 @@ import ./controls { Finish, NotePad, Status, Tools }
 import ./game
 import ./hint_card { HintCard }
 import ./keys
+import ./library { Chooser }
 import ./stage { Stage }
 
 view Page() {
@@ -12,7 +13,7 @@ view Page() {
     class="dark"
     on.keydown={if @listener.press(event, keys.commands) is some(action) { keys.run(action) }}
   >
-    <header><h1>"Airways " <em>"by the Numbers"</em></h1></header>
+    <header><h1>"Airways " <em>"by the Numbers"</em></h1><Chooser/></header>
     <div class="stage"><Stage/></div>
     <aside>
       <Status/>

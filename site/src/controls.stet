@@ -4,6 +4,7 @@ import ./clues { all_ranks }
 import ./cursor
 import ./game
 import ./input
+import ./library { NextButton }
 import ./stroke { Tool }
 import ./wording { cell_text, problem_text, refusal_text }
 
@@ -101,5 +102,6 @@ pub view Finish() {
     <p>
       "One tree fills all {game.lung.cells.size} cells, from {@tips} to a windpipe of rank {@rank}."
     </p>
+    <NextButton/>
   </section>
 }

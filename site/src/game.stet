@@ -1,6 +1,7 @@
 // The puzzle that's being played, and every change that can be made to its sketch.
 import storage
 import extra/undo
+import ./atlas
 import ./clues { ClueRank }
 import ./hint { Hint }
 import ./lung { Cell }
@@ -11,12 +12,10 @@ import ./species { Species }
 import ./stroke { Border }
 import ./survey { Survey }
 
-const first_board = "--.-.--/-..-1.-/1.3.11./.1.-..1/..---.."
-
 live saved = storage.slot("airways", Progress {}, on.outside_change: catch_up())
 
 pub var puzzle =
-  playable(@saved.value.current) else playable(first_board) else panic("it's a puzzle")
+  playable(@saved.value.current) else playable(atlas.boards(:mouse)[0]) else panic("it's a puzzle")
 
 pub var sketch = @saved.value.sketch_of(@puzzle.board)
 
@@ -27,12 +26,22 @@ pub var refusal: Refusal? = none
 var settled = @sketch
 var history = undo.History<Sketch>.new()
 
+pub live progress = @saved.value
 pub live lung = @puzzle.board.lung
 pub live survey = Survey(@puzzle.board, @sketch)
 pub live is_complete = @sketch.completes(@puzzle)
 pub live is_blank = @sketch == Sketch(@lung)
 pub live can_undo = @history.can_undo()
 pub live can_redo = @history.can_redo()
+
+pub fn open(text: Str) {
+  settle()
+  chosen = playable(text) else return
+  @saved.change(it => it.current = text)
+  if chosen.board == @puzzle.board { return }
+  @puzzle = chosen
+  begin_at(@saved.value.sketch_of(@puzzle.board))
+}
 
 // Makes one mark of a step, which `settle` ends. A finished lung takes no more marks.
 pub fn mark(border: Border, wanted: Mark) {

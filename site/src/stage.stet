@@ -17,6 +17,13 @@ var motion = Motion {}
 // This goes up whenever the canvas changes size.
 var resizes = 0
 
+// Air flows into a lung afresh when it's opened.
+task empty_lung {
+  restart on game.puzzle
+
+  @motion = Motion {}
+}
+
 task animate {
   restart on game.puzzle, game.sketch, cursor.cell, tutor.lesson, @resizes
 

@@ -89,7 +89,11 @@ fn sac(pen: Pen, cells: [Cell], motion: Motion) {
 // Layers of faint outline cost far less for each frame than a blurred shadow.
 fn glow(pen: Pen, motion: Motion) {
   for layer in 1..=6 {
-    outline(pen, F64(layer) * (0.05 + 0.06 * motion.swell()), aired_tissue.css(alpha: 0.06 * motion.bloom))
+    outline(
+      pen,
+      F64(layer) * (0.05 + 0.06 * motion.swell()),
+      aired_tissue.css(alpha: 0.06 * motion.bloom),
+    )
   }
 }
 

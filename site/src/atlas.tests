@@ -1,0 +1,28 @@
+import ./helpers { puzzle_from }
+import ./hint
+import ./sketch { Sketch }
+
+test "every puzzle is forced, fits its species, and leaves most of its cells blank" {
+  for species in Species.all {
+    puzzles = boards(species).map(text => puzzle_from(text))
+    expect Set.of(puzzles.map(puzzle => puzzle.answer.sources)).size == 8
+    for index, puzzle in puzzles {
+      expect puzzle.board.lung == species.lung()
+        and puzzle.board.to_text() == boards(species)[index]
+      expect puzzle.board.clue_count() * 2 < puzzle.board.lung.cells.size
+    }
+  }
+}
+
+test "hints alone finish every puzzle, and never make a mistake" {
+  set_time_limit(120s)
+  puzzle =
+    puzzle_from(boards(each(Species.mouse, Species.fox, Species.human, Species.whale))[each(0..8)])
+  var sketch = Sketch(puzzle.board.lung)
+  while hint.find(puzzle, sketch) is some(found) {
+    expect found is :argument(_)
+    hint.follow(found, puzzle.board, edit sketch)
+  }
+
+  expect sketch.completes(puzzle)
+}

@@ -1,0 +1,100 @@
+// Which puzzle is which, and the dialog for choosing one.
+import icons { Icon }
+import widgets/dialog
+import ./atlas
+import ./game
+import ./species { Species }
+
+var is_choosing = false
+
+live species = Species.of(game.lung) else Species.mouse
+live name = game.puzzle.board.to_text()
+
+live title = if atlas.boards(@species).find(@name) is some(index) {
+  "{@species.label} {index + 1}"
+} else {
+  "Fresh {@species.name}"
+}
+
+// The next puzzle that isn't finished, going round to the start if need be.
+live next_board: Text? = {
+  all = Species.all.flat_map(it => atlas.boards(it))
+  here = all.find(@name) else all.find(atlas.boards(@species)[0]) else 0
+  (all[here..] + all[..here]).first_where(board => not game.progress.finished.has(board))
+}
+
+fn choose(board: Str) {
+  game.open(board)
+  @is_choosing = false
+}
+
+pub view NextButton() {
+  <button
+    class="primary"
+    on.click={if @next_board is some(board) { choose(board) } else { @is_choosing = true }}
+  >
+    "Next lung"
+    <Icon name={icons.arrow_right}/>
+  </button>
+}
+
+pub view Chooser() {
+  <button id="chooser" title="Choose a lung" aria-haspopup="dialog" on.click={@is_choosing = true}>
+    {@title}
+    <Icon name={icons.chevron_down}/>
+  </button>
+  if @is_choosing {
+    <dialog.Dialog class="library" aria-label="Choose a lung" on.close={@is_choosing = false}>
+      <header>
+        <h2>"Choose a lung"</h2>
+        <button class="ghost icon" aria-label="Close" on.click={@is_choosing = false}>
+          <Icon name={icons.x}/>
+        </button>
+      </header>
+      for shelf in Species.all { <Shelf shelved={shelf}/> }
+    </dialog.Dialog>
+  }
+}
+
+view Shelf(shelved: Species) {
+  live boards = atlas.boards(shelved).list()
+  live done = @boards.count(board => game.progress.finished.has(board))
+
+  <section class="shelf">
+    <h3>
+      {shelved.label} <small>
+        "{shelved.lung().cells.size} cells, {@done} of {@boards.size} breathing"
+      </small>
+    </h3>
+    <div>
+      for index, board in @boards key index {
+        <Choice board={board} label="{shelved.label} {index + 1}">"{index + 1}"</Choice>
+      }
+    </div>
+  </section>
+}
+
+view Choice(board: Str, label: Str, children: view()) {
+  live is_finished = game.progress.finished.has(board)
+  live is_started = game.progress.sketches.has(board) and not @is_finished
+
+  <button
+    class="choice"
+    class.finished={@is_finished}
+    class.started={@is_started}
+    aria-label={
+      if @is_finished {
+        "{label}, finished"
+      } else if @is_started {
+        "{label}, started"
+      } else {
+        "{label}"
+      }
+    }
+    aria-current={board == @name}
+    autofocus={board == @name}
+    on.click={choose(board)}
+  >
+    children()
+  </button>
+}

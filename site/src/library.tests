@@ -1,0 +1,45 @@
+import test_tabs { css }
+import ./player { Player, first_visit }
+
+with test_tabs
+
+fn title_of(player: Player) -> Text { player.tab.texts(css("#chooser")).join("") }
+
+fn switch_to(player: Player, label: Str) {
+  player.tab.click(css("#chooser"))
+  player.tab.click(label)
+}
+
+test "each lung keeps its own sketch, and the one that's open is remembered" {
+  player = first_visit()
+  player.drag([(3.0, 2.0), (1.0, 2.0)])
+  switch_to(player, "Human 3")
+  expect player.aired() == "1 of 49 cells have air" and player.tab.is_disabled("Undo")
+  player.tab.reload()
+  expect title_of(player) == "Human 3"
+  switch_to(player, "Mouse 1, started")
+  expect player.aired() == "3 of 23 cells have air"
+}
+
+test "a hint doesn't follow the player to another lung" {
+  player = first_visit()
+  player.tab.click("Hint")
+  switch_to(player, "Mouse 2")
+  expect player.tab.count(css(".hint li")) == 0
+}
+
+test "a finished lung is counted, even after starting over, and leads to the next" {
+  player = first_visit()
+  player.solve_first()
+  player.tab.click("Next lung")
+  expect title_of(player) == "Mouse 2" and player.aired() == "1 of 23 cells have air"
+  switch_to(player, "Mouse 1, finished")
+  player.tab.click("Start over")
+  player.tab.click(css("#chooser"))
+  expect player.tab.texts(css(".shelf small")) == [
+    "23 cells, 1 of 8 breathing",
+    "34 cells, 0 of 8 breathing",
+    "49 cells, 0 of 8 breathing",
+    "76 cells, 0 of 8 breathing",
+  ]
+}
