@@ -1,3 +1,4 @@
+import site
 import widgets/shortcuts
 import ./controls { Finish, NotePad, Status, Tools }
 import ./game
@@ -5,6 +6,8 @@ import ./hint_card { HintCard }
 import ./keys
 import ./library { Chooser }
 import ./stage { Stage }
+
+const config = site.Config { base: "./", wasm: ["site/src/nursery"] }
 
 view Page() {
   var listener = shortcuts.Listener()

@@ -43,6 +43,11 @@ pub fn open(text: Str) {
   begin_at(@saved.value.sketch_of(@puzzle.board))
 }
 
+pub fn open_fresh(species: Species, text: Str) {
+  open(text)
+  @saved.change(it => it.add_fresh(species, text))
+}
+
 // Makes one mark of a step, which `settle` ends. A finished lung takes no more marks.
 pub fn mark(border: Border, wanted: Mark) {
   if @is_complete or not @lung.spans(border.cell, border.side) { return }

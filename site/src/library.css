@@ -10,3 +10,8 @@ h2 { margin: 0; font-family: var(--font-heading); font-size: 1.4rem }
 .choice.started { background: linear-gradient(to top, #b8486a 45%, #4a3050 45%) }
 .choice.finished { background: #ffbec4; color: var(--night) }
 .choice[aria-current="true"] { box-shadow: 0 0 0 2px var(--night), 0 0 0 4px #ffd166 }
+
+.grow { width: 2.5rem; height: 2.5rem; padding: 0; border-style: dashed; border-radius: 50% }
+.grow[aria-busy="true"] :global(svg) { display: none }
+
+p { min-height: 3em; margin-top: 1.1rem }

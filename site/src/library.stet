@@ -1,11 +1,17 @@
 // Which puzzle is which, and the dialog for choosing one.
 import icons { Icon }
+import worker
 import widgets/dialog
 import ./atlas
 import ./game
+import ./nursery
 import ./species { Species }
 
 var is_choosing = false
+
+// The species that the setter was last asked for, and whether it came back with nothing.
+var ordered: Species? = none
+var has_setter_failed = false
 
 live species = Species.of(game.lung) else Species.mouse
 live name = game.puzzle.board.to_text()
@@ -25,6 +31,29 @@ live next_board: Text? = {
 
 fn choose(board: Str) {
   game.open(board)
+  close()
+}
+
+// A lung that arrived later would take the place of the one that's being played.
+fn close() {
+  grow.stop()
+  @is_choosing = false
+  @has_setter_failed = false
+}
+
+action grow(wanted: Species) {
+  restart if running
+
+  @ordered = wanted
+  @has_setter_failed = false
+  seed = Random.below(1_000_000_000)
+  made = await worker.run(() => nursery.fresh_board(wanted, seed))
+  some(some(board)) = made else {
+    @has_setter_failed = true
+    return
+  }
+
+  game.open_fresh(wanted, board)
   @is_choosing = false
 }
 
@@ -44,14 +73,23 @@ pub view Chooser() {
     <Icon name={icons.chevron_down}/>
   </button>
   if @is_choosing {
-    <dialog.Dialog class="library" aria-label="Choose a lung" on.close={@is_choosing = false}>
+    <dialog.Dialog class="library" aria-label="Choose a lung" on.close={close()}>
       <header>
         <h2>"Choose a lung"</h2>
-        <button class="ghost icon" aria-label="Close" on.click={@is_choosing = false}>
+        <button class="ghost icon" aria-label="Close" on.click={close()}>
           <Icon name={icons.x}/>
         </button>
       </header>
       for shelf in Species.all { <Shelf shelved={shelf}/> }
+      <p class="muted" role="status">
+        if grow.running {
+          "The setter is taking away clues for as long as the tree stays forced…"
+        } else if @has_setter_failed {
+          "The setter couldn't finish that one. Try again."
+        } else {
+          "The sprout grows a fresh puzzle, which takes the place of that size's last fresh one."
+        }
+      </p>
     </dialog.Dialog>
   }
 }
@@ -70,6 +108,18 @@ view Shelf(shelved: Species) {
       for index, board in @boards key index {
         <Choice board={board} label="{shelved.label} {index + 1}">"{index + 1}"</Choice>
       }
+      if game.progress.fresh.get(shelved.name) is some(board) {
+        <Choice board={board} label="Fresh {shelved.name}"><Icon name={icons.leaf}/></Choice>
+      }
+      <button
+        class="grow"
+        aria-label="Grow a fresh {shelved.name}"
+        title="Grow a fresh {shelved.name}"
+        aria-busy={grow.running and @ordered == shelved}
+        on.click={grow(shelved)}
+      >
+        <Icon name={icons.sprout}/>
+      </button>
     </div>
   </section>
 }

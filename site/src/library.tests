@@ -1,4 +1,4 @@
-import test_tabs { css }
+import test_tabs { becomes_true, css, wait }
 import ./player { Player, first_visit }
 
 with test_tabs
@@ -42,4 +42,28 @@ test "a finished lung is counted, even after starting over, and leads to the nex
     "49 cells, 0 of 8 breathing",
     "76 cells, 0 of 8 breathing",
   ]
+}
+
+test "a fresh lung can be grown, played, and found again until the next replaces it" {
+  set_time_limit(120s)
+  player = first_visit()
+  switch_to(player, "Grow a fresh fox")
+  expect becomes_true(5s, () => title_of(player) == "Fresh fox")
+  player.tab.press("shift+left")
+  player.tab.reload()
+  expect player.aired() == "2 of 34 cells have air"
+  switch_to(player, "Mouse 2")
+  switch_to(player, "Fresh fox, started")
+  expect player.aired() == "2 of 34 cells have air"
+  switch_to(player, "Grow a fresh fox")
+  expect becomes_true(5s, () => player.aired() == "1 of 34 cells have air")
+  expect (player.tab.stored(:local, "airways") else "").contains(`"sketches":{}`)
+}
+
+test "closing the dialog calls off a fresh lung" {
+  player = first_visit()
+  switch_to(player, "Grow a fresh mouse")
+  player.tab.click("Close")
+  wait(1s)
+  expect title_of(player) == "Mouse 1"
 }

@@ -1,8 +1,10 @@
 // What's kept in the browser between visits. Puzzles go by their boards' text.
 import json { Json }
+import ./atlas
 import ./clues { Board, ClueRank }
-import ./lung { Cell, Lung, Side }
+import ./lung { Cell }
 import ./sketch { Mark, Sketch }
+import ./species { Species }
 
 // One cell's share of a sketch.
 pub data SavedCell {
@@ -17,6 +19,8 @@ pub data Progress {
   sketches: Map<Text, List<SavedCell>> = Map(),
   // A puzzle stays here even if it's started over.
   finished: List<Text> = [],
+  // The latest puzzle that was grown for each species, by the species' name.
+  fresh: Map<Text, Text> = Map(),
 }
 
 SavedCell is Json
@@ -34,6 +38,14 @@ pub fn Progress.keep(edit self, board: Board, sketch: Sketch, is_complete: Bool)
   marked = cells.filter(saved => saved != SavedCell { cell: saved.cell })
   if marked.is_empty() { _ = @sketches.swap_remove(name) } else { @sketches[name] = marked }
   if is_complete and not @finished.has(name) { @finished.push(name) }
+}
+
+// The one that it replaces is forgotten, so that what's saved can't grow without end.
+pub fn Progress.add_fresh(edit self, species: Species, board: Str) {
+  replaced = replace(edit @fresh.get_or_insert(species.name, ""), board)
+  if replaced == board or atlas.boards(species).has(replaced) { return }
+  _ = @sketches.swap_remove(replaced)
+  @finished.retain(name => name != replaced)
 }
 
 // Each mark is drawn again, so that damaged data can't make a sketch that breaks the rules.
