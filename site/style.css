@@ -4,15 +4,28 @@
 
 :root {
   --night: #0d1426;
+  --hint: #1d2230;
   --font-heading: "Iowan Old Style", "Palatino Linotype", Palatino, Georgia, serif;
+  --font-size: 15px;
   --radius: 10px;
 }
 
 body { background: var(--night) }
 
+main, dialog {
+  --background: #0d1426;
+  --card: #172038;
+  --popover: #172038;
+  --muted: #1b2540;
+  --secondary: #26324f;
+  --accent: #303e60;
+}
+
+dialog.library { width: 33rem }
+
 main {
   display: grid;
-  grid-template: "stage header" auto "stage panel" minmax(0, 1fr) / minmax(0, 1fr) 24rem;
+  grid-template: "stage header" auto "stage panel" minmax(0, 1fr) / minmax(0, 1fr) 27rem;
   height: 100dvh;
   background: radial-gradient(ellipse at 36% 45%, #1c2b4d, var(--night) 70%);
 }
@@ -27,7 +40,7 @@ main > header {
   padding: 1.5rem 1.5rem 0;
 }
 
-h1 { font-size: 1.7rem; font-weight: 600; color: #fff6e8 }
+h1 { margin: 0; font-size: 1.55rem; font-weight: 600; color: #fff6e8 }
 h1 em { font-weight: 400; color: #f2a3b6 }
 
 .stage { grid-area: stage; position: relative }
@@ -47,8 +60,12 @@ aside {
 .breath-meter progress { flex: 1; width: 0 }
 .breath-meter span { font-variant-numeric: tabular-nums; white-space: nowrap }
 
+/* Trouble takes the place of the advice, so the buttons below never move. */
+#trouble, .advice { margin: 0 }
+#trouble:not(:empty), .advice { min-height: 2lh; margin-top: 0.5rem }
 #trouble { color: #ffb0a8 }
-#trouble:not(:empty) { margin-top: 0.5rem }
+#trouble:not(:empty) + .advice { display: none }
+.advice { color: #b9c4da }
 
 .tools { display: flex; align-items: center; gap: 0.25rem }
 
@@ -82,9 +99,10 @@ aside {
   padding: 0.75rem;
   border: 1px solid #ffd16659;
   border-radius: var(--radius);
-  background: #ffd1660f;
+  background: var(--hint);
 }
 
+.hint.open > .row { position: sticky; top: -1px; padding-block: 0.25rem; background: var(--hint) }
 .hint ol { display: grid; gap: 0.5rem; margin: 0; padding: 0; list-style: none }
 .hint:not(.open) { gap: 0 }
 .hint li { margin: 0; color: var(--muted-foreground) }
@@ -105,3 +123,26 @@ aside {
 
 .finish > * { margin: 0 }
 .finish h2 { font-family: var(--font-heading); font-size: 1.5rem; font-style: italic; color: #fff6e8 }
+
+/* On a phone the lung stays in sight, and only the panel below it scrolls. */
+@media (max-aspect-ratio: 1 / 1) {
+  main {
+    grid-template: "header" auto "stage" minmax(0, 3fr) "panel" minmax(0, 2fr) / minmax(0, 1fr);
+    background: radial-gradient(ellipse at 50% 32%, #1c2b4d, var(--night) 70%);
+  }
+
+  main > header { flex-wrap: nowrap; padding: 0.6rem 1rem 0 }
+  h1 { font-size: clamp(1rem, 5vw, 1.7rem) }
+  aside { gap: 0.6rem; padding: 0 max(1rem, 50% - 16rem) 1rem }
+
+  /* A hint needs the room, so it comes first. */
+  .hint.open, .finish { order: -1 }
+}
+
+@media (min-aspect-ratio: 1 / 1) and (max-width: 900px) {
+  main { grid-template-columns: minmax(0, 1fr) 21rem }
+  main > header { padding: 0.6rem 1rem 0 }
+  h1 { font-size: 1.1rem }
+  aside { gap: 0.6rem; padding: 0.6rem 1rem 1rem }
+  .hint.open, .finish { order: -1 }
+}

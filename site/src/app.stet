@@ -2,6 +2,7 @@ import site
 import widgets/shortcuts
 import ./controls { Finish, NotePad, Status, Tools }
 import ./game
+import ./guide { Guide }
 import ./hint_card { HintCard }
 import ./keys
 import ./library { Chooser }
@@ -27,6 +28,7 @@ view Page() {
         <NotePad/>
         <HintCard/>
       }
+      <Guide/>
     </aside>
   </main>
 }

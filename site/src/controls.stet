@@ -6,7 +6,7 @@ import ./game
 import ./input
 import ./library { NextButton }
 import ./stroke { Tool }
-import ./wording { cell_text, problem_text, refusal_text }
+import ./wording { cell_text, problem_text, refusal_text, tool_text }
 
 pub view Status() {
   live aired = game.survey.aired.cells.size
@@ -24,6 +24,7 @@ pub view Status() {
         {problem_text(problem)}
       }
     </p>
+    if not game.is_complete { <p class="advice">{tool_text(input.tool)}</p> }
   </section>
 }
 

@@ -75,7 +75,7 @@ fn best_argument(board: Board, take start: Knowledge) -> Argument? {
   loop {
     search.run_routine(board)
     first = search.steps.size
-    if not search.run_round(board, _ => true) { break }
+    if not search.run_round(board, Rule.all, _ => true) { break }
     for index in first..search.steps.size {
       if decision_of(search.steps[index]) is some(mark) {
         arguments.push(Argument { steps: trim(board, search.steps[..=index]), mark, ground })
@@ -97,25 +97,26 @@ fn best_argument(board: Board, take start: Knowledge) -> Argument? {
 fn length_of(argument: Argument) -> Int { argument.steps.count(step => not is_routine(step)) }
 
 // Nobody needs a hint for the walls round a full cell, or to follow the air along a passage.
-pub fn is_routine(step: Step) -> Bool {
-  match step.rule {
-    :is_full | :closes_loop | :has_source | :has_two_branches => true
-    :only_source => step.known.is_passage(step.cell, step.side)
-    else => false
-  }
+const routine_rules: List<Rule> = [
+  :is_full, :has_source, :only_source, :has_two_branches, :closes_loop,
+]
+
+fn is_routine(step: Step) -> Bool {
+  if step.rule == :only_source { return step.known.is_passage(step.cell, step.side) }
+  routine_rules.has(step.rule)
 }
 
 data Search { known: Knowledge, steps: List<Step> = [] }
 
 fn Search.run_routine(edit self, board: Board) {
-  while @run_round(board, is_routine) {}
+  while @run_round(board, routine_rules, is_routine) {}
 }
 
 // Takes every wanted step that's possible now. Returns false if there are none.
-fn Search.run_round(edit self, board: Board, is_wanted: fn(Step) -> Bool) -> Bool {
+fn Search.run_round(edit self, board: Board, rules: [Rule], is_wanted: fn(Step) -> Bool) -> Bool {
   before = Frozen.of(copy @known)
   first = @steps.size
-  for rule in Rule.all {
+  for rule in rules {
     for cell in board.lung.cells {
       for side in rule.sides() {
         if not is_wanted(step_at(before, board, rule, cell, side) else continue) { continue }

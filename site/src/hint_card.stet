@@ -2,6 +2,14 @@ import icons { Icon }
 import ./tutor { Lesson }
 
 pub view HintCard() {
+  task show_newest_line {
+    restart on tutor.lesson?.lines_shown
+
+    count = tutor.lesson?.lines_shown else return
+    await next_draw()
+    Window.scroll_into_view("line-{count - 1}")
+  }
+
   <section class="hint" class.open={tutor.lesson is not none} aria-label="Hint">
     <div class="row">
       <button class="primary" on.click={tutor.advance()}>
@@ -16,7 +24,7 @@ pub view HintCard() {
     <ol aria-live="polite">
       if tutor.lesson is some(lesson) {
         for index, line in lesson.explanation.lines[..lesson.lines_shown] key index {
-          <li aria-current={index == lesson.line_in_focus}>
+          <li id="line-{index}" aria-current={index == lesson.line_in_focus}>
             <button class="plain" on.click={tutor.focus_on(index)}>
               <Lettered text={line.text}/>
             </button>

@@ -64,7 +64,7 @@ fn paint(canvas: HTMLCanvasElement) {
   marks.clues(pen, board, game.sketch, game.survey)
   marks.notes(pen, board, game.sketch)
   if cursor.cell is some(cell) { marks.cursor(pen, cell) }
-  if tutor.lesson is some(shown) { lesson.pointers(pen, shown) }
+  if tutor.lesson is some(shown) { lesson.pointers(pen, shown, game.survey.aired) }
   pen.global_alpha = 1.0
 }
 

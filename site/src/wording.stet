@@ -2,7 +2,13 @@
 import ./clues { Board }
 import ./lung { Cell, Side, column_of, row_of }
 import ./sketch { Mark, Refusal, Sketch }
+import ./stroke { Tool }
 import ./survey { Problem, Survey }
+
+pub table tool_text(tool: Tool) -> Str {
+  :passage => "Drag from cell to cell to draw a passage, or tap the border between two."
+  :wall    => "Tap a border, or drag along the lines, to mark where no passage goes."
+}
 
 pub table refusal_text(refusal: Refusal) -> Str {
   :outside           => "That's outside the lung."

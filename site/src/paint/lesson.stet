@@ -3,7 +3,7 @@ import browser
 import ../explanation { letter }
 import ../geometry { Point, center, doorway, heading }
 import ../knowledge { Fact }
-import ../lung { Cell, Side }
+import ../lung { Cell, Lung, Side }
 import ../tutor { Lesson }
 import ./colors { gold, ivory, night }
 import ./marks { border }
@@ -30,8 +30,10 @@ pub fn shading(pen: Pen, lesson: Lesson) {
   }
 }
 
-pub fn pointers(pen: Pen, lesson: Lesson) {
+pub fn pointers(pen: Pen, lesson: Lesson, aired: Lung) {
   for (cell, side) in lesson.explanation.flows {
+    // It's plain which way the air goes in a passage that has some.
+    if aired.has(cell) { continue }
     line(pen, arrowhead(doorway(cell, side), side, 0.1), 0.045, gold.css())
   }
 

@@ -5,18 +5,17 @@ import ../geometry { Point, center, doorway, heading }
 import ../lung { Cell, Lung, Side }
 import ../sketch { Sketch }
 import ../survey { Survey }
-import ./colors { alarm, gold, ivory, night, rank_color }
+import ./colors { alarm, bone, gold, ivory, night, rank_color }
 import ./shapes { Pen, box, disc, fill, line, outline, ring, write }
 
 const badge_radius = 0.265
-const note_width = 0.165
 
 pub fn walls(pen: Pen, lung: Lung, sketch: Sketch) {
   for cell in lung.cells {
     for side in [Side.right, Side.down] {
       if sketch.mark(cell, side) != :wall { continue }
-      line(pen, border(cell, side), 0.15, night.css())
-      line(pen, border(cell, side), 0.08, gold.mix(ivory, 0.45).css())
+      line(pen, border(cell, side), 0.16, bone.mix(night, 0.3).css())
+      line(pen, border(cell, side), 0.11, night.css())
     }
   }
 }
@@ -75,8 +74,9 @@ pub fn notes(pen: Pen, board: Board, sketch: Sketch) {
     ranks = sketch.noted_ranks(cell)
     if ranks.is_empty() { continue }
     at = center(cell) + Point { y: if board.clues[cell] == :blank { 0.0 } else { 0.3 } }
-    box(pen, at, F64(ranks.size) * note_width + 0.1, 0.3, 0.07)
-    fill(pen, night.css(alpha: 0.8))
+    note_width = min(0.24, 0.8 / F64(ranks.size))
+    box(pen, at, F64(ranks.size) * note_width + 0.06, 0.3, 0.07)
+    fill(pen, night.css(alpha: 0.88))
     for index, rank in ranks {
       offset = Point { x: (F64(index) - F64(ranks.size - 1) / 2.0) * note_width }
       write(pen, "{rank}", at + offset, 0.25, rank_color(F64(rank)).css(), style: "italic 500")

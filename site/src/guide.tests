@@ -1,0 +1,26 @@
+import test_tabs { css }
+import ./airway { rank_from }
+import ./player { canvas, first_visit }
+
+with test_tabs
+
+test "the figures follow the rule that they explain" {
+  player = first_visit()
+  expect player.tab.texts(css("figure text")) == ["2", "1", "1", "2", "2", "1"]
+  expect rank_from(1, 1, 0, 0) == 2 and rank_from(2, 1, 0, 0) == 2
+}
+
+test "on a phone, the lung and a hint's newest line are in sight together" {
+  player = first_visit()
+  player.tab.resize(360, 640)
+  for _ in 0..23 { player.tab.press("h") }
+  player.tab.press("escape")
+  expect not player.tab.overflows_horizontally(css("html"))
+  expect not player.tab.overflows_horizontally(css("aside"))
+
+  player.tab.click("Hint")
+  while player.tab.is_visible("Go on") { player.tab.click("Go on") }
+  lung = player.tab.bounding_box(canvas)
+  line = player.tab.bounding_box(css(".hint li[aria-current=true]"))
+  expect lung.y >= 0.0 and lung.y + lung.height <= line.y and line.y + line.height <= 641.0
+}
