@@ -90,3 +90,10 @@ test "a touch that's interrupted leaves nothing, and a second finger draws nothi
   player.tab.cancel_touch()
   expect player.aired() == "1 of 23 cells have air" and player.tab.is_disabled("Undo")
 }
+
+test "clicking and typing at random breaks nothing" {
+  set_time_limit(120s)
+  player = first_visit()
+  player.tab.set_frame_rate(4)
+  player.tab.run_random_steps(60)
+}

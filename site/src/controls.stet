@@ -73,7 +73,7 @@ pub view NotePad() {
 
   <div class="note-pad" role="group" aria-label="Notes">
     <span class="muted">
-      if cursor.takes_notes { "This cell could be" } else { "Tap a cell for notes" }
+      if cursor.takes_notes { "It could be rank" } else { "Tap a cell for notes" }
     </span>
     for rank in all_ranks {
       <button

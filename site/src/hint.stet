@@ -187,7 +187,8 @@ fn write_down(step: Step, board: Board, edit sketch: Sketch) {
   if decision_of(step) is some(mark) { _ = sketch.draw(board.lung, step.cell, step.side, mark) }
   if step.fact is :at_least(cell, _) | :at_most(cell, _) and board.clues[cell] is not :rank(_) {
     known = step.known_after()
-    (least, most) = (known.least[cell], known.most[cell])
+    least = max(known.least[cell], if board.clues[cell] == :fork { 2 } else { 1 })
+    most = known.most[cell]
     is_plain_tip = Side.all.all(side => not known.may_feed(cell, side))
     if is_plain_tip or most > top_rank or most - least >= most_notes { return }
 

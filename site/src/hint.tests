@@ -1,3 +1,4 @@
+import ./atlas
 import ./helpers { at, puzzle_from }
 
 const samples = [
@@ -63,4 +64,12 @@ test "an argument has no step that it could do without" {
   }
 
   expect sketch.completes(puzzle)
+}
+
+test "a hint never pencils rank one into a fork" {
+  puzzle = puzzle_from(atlas.boards(:human)[4])
+  var sketch = Sketch(puzzle.board.lung)
+  while find(puzzle, sketch) is some(hint) { follow(hint, puzzle.board, edit sketch) }
+  forks = puzzle.board.lung.cells.filter(cell => puzzle.board.clues[cell] == :fork)
+  expect forks.flat_map(cell => sketch.noted_ranks(cell)).min() == 2
 }
