@@ -1,4 +1,4 @@
-// Finds a hint: a mistake to rub out, or else the shortest argument for one more border.
+// Finds a hint: a mistake to rub out, or else a short argument for one more border.
 import ./clues { Board, all_ranks, top_rank }
 import ./knowledge { Fact, Knowledge }
 import ./lung { Cell, Side, distance, neighbor }

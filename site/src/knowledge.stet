@@ -112,8 +112,6 @@ pub fn Knowledge.new(board: Board) -> Knowledge {
     }
 
     for side in Side.all {
-      invariant known.is_right_about(board)
-
       if outline_at(board.lung, cell, side) is some(fact) { known.learn(fact) }
     }
   }

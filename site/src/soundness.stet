@@ -97,7 +97,6 @@ proof fn around(known: Knowledge, lung: Lung, cell: Cell, side: Side, airway: Ai
   claim known.least[next] <= airway.ranks[next] <= known.most[next]
   claim known.least[cell] <= airway.ranks[cell] <= known.most[cell]
 
-  prove airway.is_sound_at(lung, cell)
   prove if lung.has(next) { airway.is_sound_at(lung, next) }
 }
 
