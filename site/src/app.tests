@@ -1,5 +1,8 @@
 import test_tabs
-import ./player { bare_border, canvas, first_visit, loose_passage, rank_one, rank_two, wall }
+import ./player {
+  bare_border, canvas, first_visit, hollow_clue, loose_passage, rank_one, rank_three, rank_two,
+  wall,
+}
 
 with test_tabs
 
@@ -96,4 +99,14 @@ test "clicking and typing at random breaks nothing" {
   player = first_visit()
   player.tab.set_frame_rate(4)
   player.tab.run_random_steps(60)
+}
+
+test "a clue is hollow until the passages make it true" {
+  player = first_visit()
+  player.drag([(3.0, 2.0), (0.0, 2.0)])
+  expect player.color(0.19, 2.0) == rank_one and player.color(2.19, 2.0) == hollow_clue
+  player.drag([(2.0, 2.0), (2.0, 0.0)])
+  player.tap(1.5, 1.0)
+  player.tap(1.0, 2.5)
+  expect player.color(2.19, 2.0) == rank_three and player.color(2.5, 2.0) == rank_three
 }

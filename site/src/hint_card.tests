@@ -44,3 +44,13 @@ test "a hint finds a mistake first, and offers to rub it out" {
   player.tab.click("Rub it out")
   expect player.aired() == "2 of 23 cells have air"
 }
+
+test "the cells that a hint calls shaded are striped, and no others" {
+  player = first_visit()
+  plain = player.color(5.0, 4.0)
+  player.tab.click("Hint")
+
+  // A route of rank 3 can't pass the two 1s, so it can't reach the bottom corner.
+  expect player.color(1.0, 1.0) != plain
+  expect player.color(0.0, 4.0) == plain and player.color(5.0, 4.0) == plain
+}

@@ -82,4 +82,5 @@ pub const rank_two = (160, 238, 222)
 pub const rank_three = (104, 196, 255)
 pub const loose_passage = (168, 150, 182)
 pub const bare_border = (48, 30, 58)
+pub const hollow_clue = (13, 20, 38)
 pub const wall = (13, 20, 38)
