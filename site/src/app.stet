@@ -1,5 +1,6 @@
 import site
 import widgets/shortcuts
+import widgets/tooltips
 import ./controls { Finish, NotePad, Status, Tools }
 import ./game
 import ./guide { Guide }
@@ -30,5 +31,6 @@ view Page() {
       }
       <Guide/>
     </aside>
+    <tooltips.Tooltips/>
   </main>
 }

@@ -1,4 +1,4 @@
-import test_tabs
+import test_tabs { role, wait }
 import ./player {
   bare_border, canvas, first_visit, hollow_clue, loose_passage, rank_one, rank_three, rank_two,
   wall,
@@ -109,4 +109,12 @@ test "a clue is hollow until the passages make it true" {
   player.tap(1.5, 1.0)
   player.tap(1.0, 2.5)
   expect player.color(2.19, 2.0) == rank_three and player.color(2.5, 2.0) == rank_three
+}
+
+test "a button that's only an icon says what it does" {
+  player = first_visit()
+  player.tap(2.5, 2.0)
+  player.tab.hover("Start over")
+  wait(1s)
+  expect player.tab.texts(role(:tooltip)) == ["Start over"]
 }

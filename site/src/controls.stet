@@ -41,7 +41,7 @@ pub view Tools() {
     <button
       class="ghost icon end"
       aria-label="Undo"
-      title="Undo"
+      data-tip="Undo"
       disabled={not game.can_undo}
       on.click={game.undo_step()}
     >
@@ -50,7 +50,7 @@ pub view Tools() {
     <button
       class="ghost icon"
       aria-label="Redo"
-      title="Redo"
+      data-tip="Redo"
       disabled={not game.can_redo}
       on.click={game.redo_step()}
     >
@@ -59,7 +59,7 @@ pub view Tools() {
     <button
       class="ghost icon"
       aria-label="Start over"
-      title="Start over"
+      data-tip="Start over"
       disabled={game.is_blank}
       on.click={game.start_over()}
     >

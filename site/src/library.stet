@@ -68,7 +68,7 @@ pub view NextButton() {
 }
 
 pub view Chooser() {
-  <button id="chooser" title="Choose a lung" aria-haspopup="dialog" on.click={@is_choosing = true}>
+  <button id="chooser" aria-haspopup="dialog" on.click={@is_choosing = true}>
     {@title}
     <Icon name={icons.chevron_down}/>
   </button>
@@ -114,7 +114,7 @@ view Shelf(shelved: Species) {
       <button
         class="grow"
         aria-label="Grow a fresh {shelved.name}"
-        title="Grow a fresh {shelved.name}"
+        data-tip="Grow a fresh {shelved.name}"
         aria-busy={grow.running and @ordered == shelved}
         on.click={grow(shelved)}
       >
