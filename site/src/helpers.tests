@@ -1,7 +1,10 @@
-import ./clues { Board }
+import random
+import ./clues { Board, all_ranks }
 import ./lung { Cell, Lung, Side, cell_at, grid_size }
 import ./puzzle { Puzzle }
-import ./sketch { Sketch }
+import ./setter
+import ./sketch { Mark, Sketch }
+import ./species { Species }
 
 pub fn board(text: Str) -> Board { Board.parse(text) else panic("that isn't a board") }
 
@@ -46,3 +49,35 @@ pub fn sketch_from(lung: Lung, text: Str) -> Sketch {
 }
 
 pub fn puzzle_from(text: Str) -> Puzzle { Puzzle.parse(text) else panic("that isn't a puzzle") }
+
+// The page's setter tries harder, but it makes its puzzles in the same way.
+pub fn fresh_puzzle(species: Species, seed: Int) -> Puzzle {
+  setter.set(species.lung(), seed, 100) else panic("the setter gave up")
+}
+
+// Some of the answer's passages and walls, and notes that have the real rank among others. The seed
+// also picks how much there is of each.
+pub fn part_of_answer(puzzle: Puzzle, seed: Int) -> Sketch {
+  lung = puzzle.board.lung
+  var sketch = Sketch(lung), rng = random.new(seed)
+  (passages, walls, notes) = (rng.float(), rng.float(), rng.float())
+  for cell in lung.cells {
+    for side in [Side.right, Side.down] {
+      mark = right_mark(puzzle, cell, side)
+      if lung.spans(cell, side) and rng.chance(if mark == :wall { walls } else { passages }) {
+        expect sketch.draw(lung, cell, side, mark) is none
+      }
+    }
+
+    if puzzle.board.clues[cell] is :rank(_) or not rng.chance(notes) { continue }
+    for rank in all_ranks {
+      if rank == puzzle.answer.ranks[cell] or rng.chance(0.3) { sketch.toggle_note(cell, rank) }
+    }
+  }
+
+  sketch
+}
+
+pub fn right_mark(puzzle: Puzzle, cell: Cell, side: Side) -> Mark {
+  if puzzle.answer.joins(puzzle.board.lung, cell, side) { :passage } else { :wall }
+}

@@ -1,5 +1,7 @@
 import ./atlas
-import ./helpers { at, puzzle_from }
+import ./helpers { at, fresh_puzzle, part_of_answer, puzzle_from, right_mark }
+import ./nursery
+import ./species { Species }
 
 const samples = [
   "--.-.--/-..-1.-/1.3.11./.1.-..1/..---..",
@@ -72,4 +74,50 @@ test "a hint never pencils rank one into a fork" {
   while find(puzzle, sketch) is some(hint) { follow(hint, puzzle.board, edit sketch) }
   forks = puzzle.board.lung.cells.filter(cell => puzzle.board.clues[cell] == :fork)
   expect forks.flat_map(cell => sketch.noted_ranks(cell)).min() == 2
+}
+
+// Each hint has to add the right mark at its border, and may take nothing away but a wrong rank.
+fn expect_hints_finish(puzzle: Puzzle, take sketch: Sketch) {
+  while find(puzzle, sketch) is some(hint) {
+    :argument(argument) = hint else panic("there's no mistake to point out")
+    goal = argument.steps[argument.steps.size - 1]
+    before = copy sketch
+    follow(hint, puzzle.board, edit sketch)
+    expect before.mark(goal.cell, goal.side) == :blank
+    expect sketch.mark(goal.cell, goal.side) == argument.mark
+    for cell in puzzle.board.lung.cells {
+      for side in Side.all {
+        (was, now) = (before.mark(cell, side), sketch.mark(cell, side))
+        expect now == was or (was == :blank and now == right_mark(puzzle, cell, side))
+      }
+
+      (had, has) = (before.noted_ranks(cell), sketch.noted_ranks(cell))
+      expect has == had or has.any(rank => rank == puzzle.answer.ranks[cell])
+      expect had.is_empty() or has.all(rank => had.has(rank))
+    }
+  }
+
+  expect sketch.completes(puzzle)
+}
+
+test "hints finish a fresh puzzle, from nothing or from the player's marks and notes" (seed: u32) {
+  set_time_limit(120s)
+  puzzle = fresh_puzzle(Species.all[Int(seed) % Species.all.size], seed)
+  expect_hints_finish(puzzle, Sketch(puzzle.board.lung))
+  expect_hints_finish(puzzle, part_of_answer(puzzle, seed))
+}
+
+test "hints alone finish a puzzle that's grown just as the page grows it" {
+  set_time_limit(120s)
+  species = each(Species.mouse, Species.fox, Species.human, Species.whale)
+  puzzle = puzzle_from(nursery.fresh_board(species, 2027) else panic("the setter gave up"))
+  expect puzzle.board.lung == species.lung()
+  expect_hints_finish(puzzle, Sketch(puzzle.board.lung))
+}
+
+test "hints finish any of the 32 from the player's own marks and notes" (seed: u32) {
+  set_time_limit(120s)
+  boards = Species.all.flat_map(species => atlas.boards(species))
+  puzzle = puzzle_from(boards[Int(seed) % boards.size])
+  expect_hints_finish(puzzle, part_of_answer(puzzle, seed))
 }
