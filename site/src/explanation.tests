@@ -1,4 +1,8 @@
-import ./helpers { at, puzzle_from, sketch_from }
+import ./atlas
+import ./helpers { at, fresh_puzzle, part_of_answer, puzzle_from, sketch_from }
+import ./puzzle { Puzzle }
+import ./reader { Reading }
+import ./species { Species }
 
 fn explain(text: Str, arrows: Str) -> Explanation {
   puzzle = puzzle_from(text)
@@ -19,25 +23,55 @@ test "a hint says which rank a branch needs, and shades the room that it has" {
   expect line.shaded.sorted() == room
 }
 
-test "every line of every hint names just the cells that it points at, and shades what it says" {
-  puzzle = puzzle_from(
-    each(mouse, "---.-.---/--..-3.--/-..2-...-/..3.....3/....-.Y../..1.-.Y.1/.2..--23./2.3----1.")
-  )
-  var sketch = Sketch(puzzle.board.lung)
+// Follows hints to the end. Each line has to name just the cells that it points at, shade what it
+// says, and be true, in its words as well as in the fact that's drawn on the lung.
+fn read_every_hint(puzzle: Puzzle, take sketch: Sketch) -> Set<Text> {
+  lung = puzzle.board.lung
+  var shapes = Set<Text>()
   while hint.find(puzzle, sketch) is some(found) {
     explanation = Explanation(puzzle.board, sketch, found)
     expect not explanation.lines.is_empty()
+    expect explanation.flows.all(((cell, side)) => puzzle.answer.feeds(lung, cell, side))
     for line in explanation.lines {
       for index, cell in explanation.named {
         expect line.text.contains("*{letter(index)}*") == line.cells.has(cell)
       }
 
       expect line.text.contains("shaded") == not line.shaded.is_empty()
-      expect line.fact is some(fact) and fact.is_true_of(puzzle.answer, puzzle.board.lung)
+      expect line.fact is some(fact) and fact.is_true_of(puzzle.answer, lung)
+      reading = Reading(line, explanation)
+      if not reading.is_true_of(puzzle) { panic("in {puzzle.board.to_text()}: {line.text}") }
+      shapes.add(reading.shape)
     }
 
     hint.follow(found, puzzle.board, edit sketch)
   }
+
+  shapes
+}
+
+const human = "---.-.---/--..-3.--/-..2-...-/..3.....3/....-.Y../..1.-.Y.1/.2..--23./2.3----1."
+
+test "every line of every hint is true in all 32 puzzles" {
+  set_time_limit(120s)
+  var shapes = Set<Text>()
+  for index, text in Species.all.flat_map(species => atlas.boards(species)) + [human] {
+    puzzle = puzzle_from(text)
+    for start in [Sketch(puzzle.board.lung), part_of_answer(puzzle, index)] {
+      for shape in read_every_hint(puzzle, start) { shapes.add(shape) }
+    }
+  }
+
+  // The reader knows 29 kinds. These puzzles never need the line for a full cell's wall, which goes
+  // without saying, or the one for two branches that meet, which reasons.tests sets up by hand.
+  expect shapes.size == 27
+}
+
+test "every line of every hint is true in a fresh puzzle" {
+  set_time_limit(120s)
+  seed = each(0..24)
+  puzzle = fresh_puzzle(Species.all[seed % Species.all.size], seed)
+  _ = read_every_hint(puzzle, part_of_answer(puzzle, seed))
 }
 
 expect [letter(0), letter(25), letter(26)] == ["A", "Z", "A2"]
