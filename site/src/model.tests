@@ -27,11 +27,17 @@ fn trees_after(chosen: [Int]) -> List<ModelTree> {
 
 fn choices_for(cell: Int) -> List<Int> {
   if cell == model_windpipe { return [-1] }
-  every_cell.filter(other => {
-    across = (cell % model_width - other % model_width).abs()
-    across + (cell / model_width - other / model_width).abs() == 1
-  })
+  every_cell.filter(other => are_adjacent(cell, other))
 }
+
+fn are_adjacent(a: Int, b: Int) -> Bool {
+  (a % model_width - b % model_width).abs() + (a / model_width - b / model_width).abs() == 1
+}
+
+// Every pair of neighbors, the lower first.
+pub const all_borders: List<(Int, Int)> = every_cell.flat_map(a => {
+  every_cell.filter(b => a < b and are_adjacent(a, b)).map(b => (a, b))
+})
 
 fn loops(parents: [Int], start: Int) -> Bool {
   var cell = parents[start]
@@ -86,4 +92,58 @@ pub fn model_solutions(text: Str) -> List<ModelTree> {
       else => tree.ranks[cell] == Int(symbols[cell] - '0')
     })
   })
+}
+
+// What a player has drawn. Each passage or wall is the two cells that it's between, the lower first.
+pub data ModelSketch { passages: List<(Int, Int)> = [], walls: List<(Int, Int)> = [] }
+
+pub fn ModelTree.joins(self, a: Int, b: Int) -> Bool { @parents[a] == b or @parents[b] == a }
+
+// The trees that the player could still end up with, without rubbing anything out.
+pub fn ModelSketch.completions(self) -> List<ModelTree> {
+  all_trees.filter(tree => {
+    @passages.all(((a, b)) => tree.joins(a, b)) and not @walls.any(((a, b)) => tree.joins(a, b))
+  })
+}
+
+// The cells that a player gets to from `start`, over borders that pass the test.
+fn spread(start: Int, is_open: fn((Int, Int)) -> Bool) -> List<Int> {
+  var reached: List<Int> = [start]
+  for _ in every_cell {
+    reached = every_cell.filter(cell => {
+      reached.has(cell) or reached.any(other => {
+        are_adjacent(cell, other) and is_open((min(cell, other), max(cell, other)))
+      })
+    })
+  }
+
+  reached
+}
+
+pub fn ModelSketch.connects(self, a: Int, b: Int) -> Bool {
+  spread(a, border => @passages.has(border)).has(b)
+}
+
+pub fn ModelSketch.is_walled_off(self, cell: Int) -> Bool {
+  not spread(model_windpipe, border => not @walls.has(border)).has(cell)
+}
+
+// The windpipe is a passage too.
+pub fn ModelSketch.passage_count(self, cell: Int) -> Int {
+  @passages.count(((a, b)) => a == cell or b == cell) + Int(cell == model_windpipe)
+}
+
+// Each cell's rank so far, or zero if it has no air.
+pub fn ModelSketch.ranks(self) -> List<Int> {
+  var parents = List.filled(model_size, -1)
+  for _ in every_cell {
+    for (a, b) in @passages {
+      for (from, to) in [(a, b), (b, a)] {
+        has_air = from == model_windpipe or parents[from] >= 0
+        if has_air and parents[from] != to { parents[to] = from }
+      }
+    }
+  }
+
+  every_cell.map(cell => if @connects(model_windpipe, cell) { rank_of(parents, cell) } else { 0 })
 }

@@ -1,4 +1,6 @@
+import random
 import ./helpers { at, board, puzzle_from, sketch_from }
+import ./model { ModelSketch, all_borders }
 import ./survey { Survey }
 
 test "a border has the same mark from both sides" {
@@ -56,4 +58,42 @@ test "no order of strokes leaves a loop" (
   }
 
   expect Survey(open, sketch).aired.has(lung.windpipe)
+}
+
+// A player draws more passages than anything else, and it takes several to close a loop.
+table mark_for(roll: u8) -> Mark {
+  0..=199   => :passage
+  200..=227 => :wall
+  else      => :blank
+}
+
+test "a sketch takes and refuses the same marks as the model" (seed: u32) {
+  lung = board("..../..../....").lung
+  var sketch = Sketch(lung), model = ModelSketch {}, rng = random.new(seed)
+  for _ in 0..40 {
+    border = all_borders[rng.below(all_borders.size)]
+    (a, b) = border
+    mark = mark_for(u8(rng.below(256)))
+    expected: Refusal? = if mark != :passage or model.passages.has(border) {
+      none
+    } else if max(model.passage_count(a), model.passage_count(b)) == 3 {
+      :splits_three_ways
+    } else if model.connects(a, b) {
+      :closes_loop
+    } else {
+      none
+    }
+
+    side = if b == a + 1 { Side.right } else { Side.down }
+    (cell, way) = if rng.chance(0.5) {
+      (lung.cells[a], side)
+    } else {
+      (lung.cells[b], side.opposite)
+    }
+
+    expect sketch.draw(lung, cell, way, mark) == expected
+    if expected is not none { continue }
+    model.passages.retain(other => other != border)
+    if mark == :passage { model.passages.push(border) }
+  }
 }

@@ -1,5 +1,10 @@
-import ./helpers { at, board, sketch_from }
-import ./model { Showing, all_trees, model_board, model_size, model_solutions }
+import random
+import ./atlas
+import ./helpers { at, board, part_of_answer, puzzle_from, sketch_from }
+import ./model {
+  ModelSketch, Showing, all_borders, all_trees, model_board, model_size, model_solutions,
+}
+import ./species { Species }
 
 fn survey_of(clues: Str, arrows: Str) -> Survey {
   Survey(board(clues), sketch_from(board(clues).lung, arrows))
@@ -55,4 +60,66 @@ test "a tree that fills the lung has a problem exactly if the model says that it
   survey = Survey(clues, sketch)
   expect clues.lung.cells.map(cell => Int(survey.tree.ranks[cell])) == tree.ranks
   expect survey.problems.is_empty() == model_solutions(text).has(tree)
+}
+
+test "a sketch with only right passages and walls has no problem, in any of the 32" {
+  puzzle = puzzle_from(atlas.boards(Species.all[each(0..4)])[each(0..8)])
+  for seed in 0..20 {
+    expect Survey(puzzle.board, part_of_answer(puzzle, seed)).problems.is_empty()
+  }
+}
+
+// Marks each border at random, right or wrong, and tells the model of the marks that are taken.
+fn scribble(lung: Lung, seed: Int) -> (Sketch, ModelSketch) {
+  var sketch = Sketch(lung), model = ModelSketch {}, rng = random.new(seed)
+  (passages, walls) = (rng.float(), rng.float() * 0.6)
+  for (a, b) in rng.sample(all_borders, all_borders.size) {
+    (cell, side) = (lung.cells[a], if b == a + 1 { Side.right } else { Side.down })
+    if rng.chance(passages) {
+      if sketch.draw(lung, cell, side, :passage) is none { model.passages.push((a, b)) }
+    } else if rng.chance(walls) {
+      expect sketch.draw(lung, cell, side, :wall) is none
+      model.walls.push((a, b))
+    }
+  }
+
+  (sketch, model)
+}
+
+test "a half-drawn lung has the model's ranks, and a warning only where a clue can't be met" (
+  clued: u16,
+  shown: [Showing; model_size],
+  seed: u32,
+) {
+  text = model_board(all_trees[Int(clued) % all_trees.size], shown)
+  clues = board(text)
+  (sketch, model) = scribble(clues.lung, seed)
+  (ranks, completions) = (model.ranks(), model.completions())
+  survey = Survey(clues, sketch)
+  for index, cell in clues.lung.cells {
+    expect survey.aired.has(cell) == (ranks[index] > 0)
+    expect survey.tree.ranks[cell] == ranks[index]
+    clue = clues.clues[cell]
+    expect survey.meets_clue(clues, sketch, cell) == match clue {
+      :blank => true
+      :fork => model.passage_count(index) == 3
+      :rank(wanted) => ranks[index] == wanted
+    }
+
+    problem = survey.problems.get(cell)
+    expect (problem == :walled_off) == model.is_walled_off(index)
+    match problem {
+      none => expect not (clue is :rank(wanted) and ranks[index] > wanted)
+      some(:walled_off) => expect completions.is_empty()
+      some(:cannot_fork) => expect clue == :fork and completions.all(tree => not tree.forks[index])
+      some(:rank_too_high(wanted, drawn)) => {
+        expect clue == :rank(wanted) and drawn == ranks[index] and drawn > wanted
+        expect completions.all(tree => tree.ranks[index] > wanted)
+      }
+      some(:rank_too_low(wanted, drawn)) => {
+        expect clue == :rank(wanted) and drawn == ranks[index] and drawn < wanted
+        expect completions.all(tree => tree.ranks[index] < wanted)
+      }
+    }
+  }
 }
