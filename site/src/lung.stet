@@ -58,21 +58,95 @@ pub fn Lung.spans(self, cell: Cell, side: Side) -> Bool {
   @has(cell) and @has(neighbor(cell, side))
 }
 
+// Where a cell comes in a list. One that isn't there comes after all that are.
+pub spec fn place(cells: [Cell], cell: Cell) -> Int {
+  opaque
+
+  claim 0 <= result <= cells.size and (result < cells.size) == cells.has(cell)
+  claim if result < cells.size { cells[result] == cell }
+
+  cells.find(cell) else cells.size
+}
+
+pub spec fn has_no_repeats(cells: [Cell]) -> Bool {
+  every at, cell in cells { place(cells, cell) == at }
+}
+
+// Each cell but the first can be entered from one that comes before it.
+pub spec fn spreads_by(cells: [Cell], can_cross: pure fn(Cell, Side) -> Bool) -> Bool {
+  every at in 1..cells.size {
+    any side: Side {
+      spec from = neighbor(cells[at], side)
+      place(cells, from) < at and can_cross(from, side.opposite)
+    }
+  }
+}
+
 // The cells that can be reached from `start`, nearest first.
-pub fn flood(start: Cell, can_cross: fn(Cell, Side) -> Bool) -> List<Cell> {
+pub fn flood(start: Cell, can_cross: pure fn(Cell, Side) -> Bool) -> List<Cell> {
+  claim terminates
+  claim 0 < result.size <= grid_size and result[0] == start
+  claim has_no_repeats(result)
+  claim spreads_by(result, can_cross)
+
+  // Nothing that can be reached is left out.
+  claim every cell in result {
+    every side: Side {
+      if can_cross(cell, side) { result.has(neighbor(cell, side)) }
+    }
+  }
+
   var reached: List<Cell> = [start], done = 0
   var is_reached = [false; grid_size]
   is_reached[start] = true
   while done < reached.size {
+    invariant 0 <= done <= reached.size and 0 < reached.size <= grid_size and reached[0] == start
+    invariant every other: Cell { is_reached[other] == reached.has(other) }
+    invariant has_no_repeats(reached)
+    invariant spreads_by(reached, can_cross)
+    invariant every at in 0..done {
+      every way: Side {
+        if can_cross(reached[at], way) { is_reached[neighbor(reached[at], way)] }
+      }
+    }
+
+    decreases grid_size - done
+
     cell = reached[done]
     done += 1
-    for side in Side.all {
+    for turn, side in Side.all {
+      invariant done <= reached.size <= grid_size
+        and reached[0] == start
+        and reached[done - 1] == cell
+      invariant every other: Cell { is_reached[other] == reached.has(other) }
+      invariant has_no_repeats(reached)
+      invariant spreads_by(reached, can_cross)
+      invariant every at in 0..done {
+        every way: Side {
+          if can_cross(reached[at], way) and (at < done - 1 or Int(way) < turn) {
+            is_reached[neighbor(reached[at], way)]
+          }
+        }
+      }
+
       next = neighbor(cell, side)
       if is_reached[next] or not can_cross(cell, side) { continue }
+      proof push_keeps_places(reached, next)
+      prove neighbor(next, side.opposite) == cell and side.opposite.opposite == side
       is_reached[next] = true
       reached.push(next)
     }
   }
 
   reached
+}
+
+proof fn push_keeps_places(cells: [Cell], next: Cell) {
+  require has_no_repeats(cells) and not cells.has(next)
+  claim has_no_repeats(cells + [next]) and cells.size < grid_size
+  claim every cell: Cell {
+    if cells.has(cell) { place(cells + [next], cell) == place(cells, cell) }
+  }
+
+  pigeonhole_in_range(cells + [next], cell => Int(cell), 0, grid_size)
 }

@@ -94,7 +94,8 @@ pub fn model_solutions(text: Str) -> List<ModelTree> {
   })
 }
 
-// What a player has drawn. Each passage or wall is the two cells that it's between, the lower first.
+// What a player has drawn. Each passage or wall is the two cells that it's between, the lower
+// first.
 pub data ModelSketch { passages: List<(Int, Int)> = [], walls: List<(Int, Int)> = [] }
 
 pub fn ModelTree.joins(self, a: Int, b: Int) -> Bool { @parents[a] == b or @parents[b] == a }
