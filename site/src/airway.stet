@@ -1,7 +1,7 @@
 // The rules of the puzzle: what makes a tree an airway, and how its ranks are counted.
 import ./lung { Cell, Lung, Side, grid_size, neighbor }
 
-// No airway gets near this rank, since each rank takes twice the cells of the one before.
+// This shuts no tree out, since `subtrees.ranks_stay_small` proves that none gets past rank 8.
 pub const rank_limit = 99
 
 // Zero stands for a branch that isn't there.
@@ -69,14 +69,22 @@ fn Airway.rank_from_branches(self, lung: Lung, cell: Cell) -> Int {
   )
 }
 
-// A cell gets its air from one that's nearer the windpipe, splits it at most two ways, and has the
-// rank that its branches give it.
-pub fn Airway.is_sound_at(self, lung: Lung, cell: Cell) -> Bool {
+// A cell gets its air from one that's nearer the windpipe, and splits it at most two ways.
+pub fn Airway.is_rooted_at(self, lung: Lung, cell: Cell) -> Bool {
   parent = @parent(cell)
   (if cell == lung.windpipe { @sources[cell] == :up } else { lung.has(parent) })
     and @depths[parent] < @depths[cell]
     and @branch_count(lung, cell) <= 2
-    and @ranks[cell] == @rank_from_branches(lung, cell)
+}
+
+// Whether the passages keep the rules, whatever the ranks are.
+pub fn Airway.is_tree_in(self, lung: Lung) -> Bool {
+  lung.cells.all(cell => @is_rooted_at(lung, cell))
+}
+
+// The cell also has the rank that its branches give it.
+pub fn Airway.is_sound_at(self, lung: Lung, cell: Cell) -> Bool {
+  @is_rooted_at(lung, cell) and @ranks[cell] == @rank_from_branches(lung, cell)
 }
 
 pub fn Airway.fills(self, lung: Lung) -> Bool { lung.cells.all(cell => @is_sound_at(lung, cell)) }

@@ -1,9 +1,10 @@
 // A board that's known to have exactly one answer. The page can't play any other kind.
-import ./airway { Airway, grow }
+import ./airway { Airway, Rank, grow }
 import ./clues { Board, solves }
-import ./lung { Side, grid_size }
+import ./lung { Cell, Side, grid_size }
 import ./solver
 import ./soundness
+import ./subtrees { rank_by_rule }
 
 pub type Puzzle { pub readonly board: Board, pub readonly answer: Airway }
   claim solves(@answer, @board)
@@ -41,3 +42,33 @@ pub fn Puzzle.of(take board: Board) -> Puzzle? {
 }
 
 pub fn Puzzle.parse(text: Str) -> Puzzle? { Puzzle.of(try Board.parse(text)) }
+
+// The claim on Puzzle only covers ranks that an Airway can hold. This says the same of a tree whose
+// ranks may be any numbers at all.
+pub proof fn has_one_answer(puzzle: Puzzle, tree: Airway, ranks: [Int; grid_size]) {
+  require tree.is_tree_in(puzzle.board.lung)
+  require every cell in puzzle.board.lung.cells {
+    ranks[cell] == rank_by_rule(tree, puzzle.board.lung, ranks, cell)
+      and match puzzle.board.clues[cell] {
+        :blank => true
+        :rank(rank) => ranks[cell] == rank
+        :fork => tree.branch_count(puzzle.board.lung, cell) == 2
+      }
+  }
+
+  claim every cell in puzzle.board.lung.cells { tree.sources[cell] == puzzle.answer.sources[cell] }
+
+  subtrees.ranks_stay_small(tree, puzzle.board.lung, ranks)
+  limited = Airway { ..tree, ranks: as_ranks(ranks) }
+  prove every cell in puzzle.board.lung.cells { limited.ranks[cell] == ranks[cell] }
+  prove every cell in puzzle.board.lung.cells { limited.is_sound_at(puzzle.board.lung, cell) }
+  prove solves(limited, puzzle.board)
+}
+
+spec fn as_ranks(numbers: [Int; grid_size]) -> [Rank; grid_size] {
+  claim every cell: Cell { result[cell] == (Rank.of(numbers[cell]) else 0) }
+
+  var ranks: [Rank; grid_size] = [0; grid_size]
+  for at, number in numbers { ranks[at] = Rank.of(number) else 0 }
+  ranks
+}
