@@ -1,5 +1,6 @@
 // The rules of the puzzle: what makes a tree an airway, and how its ranks are counted.
-import ./lung { Cell, Lung, Side, grid_size, neighbor }
+import ./lung { Cell, Lung, Side, flood, grid_size, neighbor, place }
+import ./subtrees
 
 // This shuts no tree out, since `subtrees.ranks_stay_small` proves that none gets past rank 8.
 pub const rank_limit = 99
@@ -89,26 +90,58 @@ pub fn Airway.is_sound_at(self, lung: Lung, cell: Cell) -> Bool {
 
 pub fn Airway.fills(self, lung: Lung) -> Bool { lung.cells.all(cell => @is_sound_at(lung, cell)) }
 
-// Works out the depths and ranks that go with these sources. It's none if they break a rule.
+// Works out the depths and ranks that go with these sources. It's none just if they break a rule.
 pub fn grow(lung: Lung, sources: [Side; grid_size]) -> Airway? {
+  claim never panics
   claim if result is some(airway) { airway.fills(lung) and airway.sources == sources }
+  claim every tree: Airway {
+    if tree.sources == sources and tree.is_tree_in(lung) { result is not none }
+  }
 
   if sources[lung.windpipe] != :up { return none }
   var airway = Airway { sources }
-  var order: List<Cell> = [lung.windpipe], done = 0
-  airway.depths[lung.windpipe] = 1
-  while done < order.size {
-    cell = order[done]
-    done += 1
-    for side in Side.all {
-      if not airway.feeds(lung, cell, side) { continue }
-      airway.depths[neighbor(cell, side)] = airway.depths[cell] + 1
-      order.push(neighbor(cell, side))
-    }
+  order = flood(lung.windpipe, (cell, side) => airway.feeds(lung, cell, side))
+  prove every cell in order {
+    lung.has(cell)
+      and (cell == lung.windpipe or place(order, airway.parent(cell)) < place(order, cell))
   }
 
-  for cell in reverse order { airway.ranks[cell] = airway.rank_from_branches(lung, cell) }
-  if airway.fills(lung) { airway } else { none }
+  prove every tree: Airway {
+    every cell in lung.cells {
+      if tree.sources == sources and tree.is_tree_in(lung) { order.has(cell) }
+    }
+  } by {
+    subtrees.air_gets_everywhere(tree, lung, order, cell)
+  }
+
+  for at, cell in order {
+    invariant airway.sources == sources
+      and every other: Cell { airway.depths[other] <= at and airway.ranks[other] == 0 }
+    invariant every other in order {
+      if place(order, other) < at { airway.depths[airway.parent(other)] < airway.depths[other] }
+    }
+
+    airway.depths[cell] = airway.depths[airway.parent(cell)] + 1
+  }
+
+  if not airway.is_tree_in(lung) { return none }
+  spec shaped = airway
+  prove every cell in lung.cells { order.has(cell) } by {
+    subtrees.air_gets_everywhere(airway, lung, order, cell)
+  }
+
+  for at, cell in reverse order {
+    invariant airway.sources == sources and airway.depths == shaped.depths
+    invariant every other in order {
+      airway.ranks[other]
+        == if place(order, other) < at { 0 } else { airway.rank_from_branches(lung, other) }
+    }
+
+    proof subtrees.ranks_stay_small(shaped, lung, airway.ranks)
+    airway.ranks[cell] = airway.rank_from_branches(lung, cell)
+  }
+
+  airway
 }
 
 spec fn reaches_windpipe(airway: Airway, lung: Lung, cell: Cell, steps: Int) -> Bool {

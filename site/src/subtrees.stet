@@ -14,6 +14,24 @@ pub spec fn is_below(tree: Airway, lung: Lung, cell: Cell, top: Cell) -> Bool {
       and is_below(tree, lung, parent, top))
 }
 
+// A group that has the windpipe's cell, and each cell that a member feeds, has the whole lung.
+pub proof fn air_gets_everywhere(tree: Airway, lung: Lung, group: [Cell], cell: Cell) {
+  require tree.is_tree_in(lung) and lung.has(cell) and group.has(lung.windpipe)
+  require every member in group {
+    every side: Side {
+      if tree.feeds(lung, member, side) { group.has(neighbor(member, side)) }
+    }
+  }
+
+  claim group.has(cell)
+  decreases tree.depths[cell]
+
+  if cell == lung.windpipe { return }
+  prove tree.is_rooted_at(lung, cell)
+  air_gets_everywhere(tree, lung, group, tree.parent(cell))
+  prove neighbor(tree.parent(cell), tree.sources[cell].opposite) == cell
+}
+
 // Rule 3, for ranks that have no limit. A tip's four missing branches tie at zero, which makes one.
 pub spec fn rank_by_rule(tree: Airway, lung: Lung, ranks: [Int; grid_size], cell: Cell) -> Int {
   highest = max(
