@@ -1,6 +1,7 @@
 // What the player has drawn. It may be wrong, but it never has a loop or a three-way split.
 import json { Json }
 import ./airway { count_sides }
+import ./borders { Borders }
 import ./clues { ClueRank, all_ranks }
 import ./lung { Cell, Lung, Side, flood, grid_size, neighbor }
 import ./puzzle { Puzzle }
@@ -11,56 +12,80 @@ pub Mark is Json
 pub type Refusal = outside | splits_three_ways | closes_loop
 
 pub type Sketch {
-  // Each cell keeps the mark on its right side, and the one below it.
-  rights: [Mark; grid_size] = [Mark.blank; grid_size],
-  downs: [Mark; grid_size] = [Mark.blank; grid_size],
+  pub readonly borders: Borders,
   // The ranks that are penciled in each cell, as one bit for each.
   notes: [u8; grid_size] = [0; grid_size],
 }
   // One passage brings the air, so three is a split two ways.
   claim every cell: Cell { @passage_count(cell) <= 3 }
+  claim @borders.has_no_loop()
 
 // A sketch starts with only the windpipe.
 pub fn Sketch.new(lung: Lung) -> Sketch {
-  var downs = [Mark.blank; grid_size]
-  downs[lung.throat()] = :passage
-  Sketch { downs }
-}
-
-pub fn Sketch.mark(self, cell: Cell, side: Side) -> Mark {
-  match side {
-    :right => @rights[cell]
-    :down => @downs[cell]
-    :left => @rights[neighbor(cell, :left)]
-    :up => @downs[neighbor(cell, :up)]
+  claim result.is_for(lung)
+  claim every cell: Cell { result.noted_ranks(cell).is_empty() }
+  claim every cell: Cell {
+    every side: Side {
+      if lung.spans(cell, side) { result.mark(cell, side) == :blank }
+    }
   }
+
+  var drawn = Borders()
+  spec blank = drawn
+  drawn.set(lung.windpipe, :up, :passage)
+  proof borders.blank_has_gaps(blank, lung.windpipe, :up)
+  proof borders.stays_free_of_loops(blank, drawn, lung.windpipe, :up, :passage)
+  Sketch { borders: drawn }
 }
 
-pub fn Sketch.is_passage(self, cell: Cell, side: Side) -> Bool { @mark(cell, side) == :passage }
+pub fn Sketch.mark(self, cell: Cell, side: Side) -> Mark { @borders.mark(cell, side) }
+
+pub fn Sketch.is_passage(self, cell: Cell, side: Side) -> Bool { @borders.is_passage(cell, side) }
 
 pub fn Sketch.passage_count(self, cell: Cell) -> Int {
   count_sides(side => @is_passage(cell, side))
+}
+
+// Whether the windpipe is drawn, and nothing else is marked on this lung's outline.
+pub fn Sketch.is_for(self, lung: Lung) -> Bool {
+  lung.cells.all(cell => {
+    count_sides(side => {
+      outline = if cell == lung.windpipe and side == :up { Mark.passage } else { Mark.blank }
+      not lung.spans(cell, side) and @mark(cell, side) != outline
+    }) == 0
+  })
+}
+
+// Why a mark can't be made. Only a passage that's new can break a rule.
+pub spec fn Sketch.refusal_for(self, lung: Lung, cell: Cell, side: Side, mark: Mark) -> Refusal? {
+  next = neighbor(cell, side)
+  if not (lung.has(cell) and lung.has(next)) { return :outside }
+  if mark != :passage or @is_passage(cell, side) { return none }
+  if max(@passage_count(cell), @passage_count(next)) + 1 > 3 { return :splits_three_ways }
+  if @borders.has_route(next, cell, grid_size) { :closes_loop } else { none }
 }
 
 // Changes the mark on one border, unless that would break a rule.
 pub fn Sketch.draw(edit self, lung: Lung, cell: Cell, side: Side, mark: Mark) -> Refusal? {
   claim if result is none { @mark(cell, side) == mark } else { identical(self, old self) }
   claim if mark != :passage { (result is none) == lung.spans(cell, side) }
+  claim result == (old self).refusal_for(lung, cell, side, mark)
+
+  // No other border changes, and no note.
+  claim if result is none { @borders.is_marked(old @borders, cell, side, mark) }
+  claim @notes == old @notes
+  claim if (old self).is_for(lung) { @is_for(lung) }
 
   if not lung.spans(cell, side) { return :outside }
   next = neighbor(cell, side)
   if mark == :passage and not @is_passage(cell, side) {
     if @passage_count(cell) == 3 or @passage_count(next) == 3 { return :splits_three_ways }
-    if @joined_to(lung, cell).has(next) { return :closes_loop }
+    if @borders.connects(cell, next) { return :closes_loop }
   }
 
-  match side {
-    :right => @rights[cell] = mark
-    :down => @downs[cell] = mark
-    :left => @rights[next] = mark
-    :up => @downs[next] = mark
-  }
-
+  spec before = @borders
+  @borders.set(cell, side, mark)
+  proof borders.stays_free_of_loops(before, @borders, cell, side, mark)
   none
 }
 
