@@ -180,7 +180,7 @@ spec fn flipped(cut: Cut, gap: Cut) -> Cut {
   moved
 }
 
-spec fn cut_round(group: [Cell]) -> Cut {
+pub spec fn cut_round(group: [Cell]) -> Cut {
   opaque
 
   claim every cell: Cell { result[cell] == group.has(cell) }
@@ -190,7 +190,7 @@ spec fn cut_round(group: [Cell]) -> Cut {
   cut
 }
 
-proof fn routes_stay_within(borders: Borders, cut: Cut, from: Cell, to: Cell, steps: Int) {
+pub proof fn routes_stay_within(borders: Borders, cut: Cut, from: Cell, to: Cell, steps: Int) {
   require borders.is_uncrossed(cut)
   claim if borders.has_route(from, to, steps) { cut[from] == cut[to] }
   decreases max(steps, 0)

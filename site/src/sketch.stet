@@ -1,10 +1,13 @@
 // What the player has drawn. It may be wrong, but it never has a loop or a three-way split.
 import json { Json }
-import ./airway { count_sides }
-import ./borders { Borders }
+import ./airway { Airway, count_sides }
+import ./borders { Borders, Cut }
 import ./clues { ClueRank, all_ranks }
 import ./lung { Cell, Lung, Side, flood, grid_size, neighbor }
 import ./puzzle { Puzzle }
+import ./subtrees { is_below }
+
+part proofs/sketch
 
 pub type Mark = blank | passage | wall
 pub Mark is Json
@@ -94,16 +97,40 @@ pub fn Sketch.joined_to(self, lung: Lung, start: Cell) -> List<Cell> {
   flood(start, (cell, side) => @is_passage(cell, side) and lung.spans(cell, side))
 }
 
+pub spec fn Sketch.has_note(self, cell: Cell, rank: ClueRank) -> Bool {
+  @notes[cell] & note_bit(rank) != 0
+}
+
 pub fn Sketch.noted_ranks(self, cell: Cell) -> List<ClueRank> {
+  claim every rank: ClueRank { result.has(rank) == @has_note(cell, rank) }
+
   all_ranks.filter(rank => @notes[cell] & note_bit(rank) != 0)
 }
 
 pub fn Sketch.set_notes(edit self, cell: Cell, ranks: [ClueRank]) {
+  claim @borders == old @borders
+  claim every other: Cell {
+    every rank: ClueRank {
+      @has_note(other, rank)
+        == if other == cell { ranks.has(rank) } else { (old self).has_note(other, rank) }
+    }
+  }
+
   @notes[cell] = 0
   for rank in ranks { @notes[cell] |= note_bit(rank) }
 }
 
-pub fn Sketch.toggle_note(edit self, cell: Cell, rank: ClueRank) { @notes[cell] ^= note_bit(rank) }
+pub fn Sketch.toggle_note(edit self, cell: Cell, rank: ClueRank) {
+  claim @borders == old @borders
+  claim every other: Cell {
+    every noted: ClueRank {
+      (@has_note(other, noted) != (old self).has_note(other, noted))
+        == (other == cell and noted == rank)
+    }
+  }
+
+  @notes[cell] ^= note_bit(rank)
+}
 
 fn note_bit(rank: ClueRank) -> u8 { u8(1) << rank }
 
@@ -119,4 +146,60 @@ pub fn Sketch.completes(self, puzzle: Puzzle) -> Bool {
   lung.cells.all(cell => {
     count_sides(side => @is_passage(cell, side) != puzzle.answer.joins(lung, cell, side)) == 0
   })
+}
+
+// Whether every passage and wall that's drawn is true of this tree.
+pub spec fn Sketch.is_part_of(self, tree: Airway, lung: Lung) -> Bool {
+  @is_for(lung) and every cell in lung.cells {
+    every side: Side {
+      @mark(cell, side) != if tree.joins(lung, cell, side) { Mark.wall } else { Mark.passage }
+    }
+  }
+}
+
+// A player who's drawing a legal tree is never refused one of its passages, in whatever order.
+pub proof fn takes_every_right_passage(
+  sketch: Sketch,
+  tree: Airway,
+  lung: Lung,
+  cell: Cell,
+  side: Side,
+) {
+  require tree.is_tree_in(lung) and sketch.is_part_of(tree, lung)
+  require lung.spans(cell, side) and tree.joins(lung, cell, side)
+  claim sketch.refusal_for(lung, cell, side, :passage) is none
+
+  if sketch.is_passage(cell, side) { return }
+  next = neighbor(cell, side)
+  subtrees.has_three_passages_at_most(tree, lung, cell)
+  subtrees.has_three_passages_at_most(tree, lung, next)
+  prove tree.joins(lung, next, side.opposite) and not sketch.is_passage(next, side.opposite)
+
+  if tree.feeds(lung, cell, side) {
+    branch_is_cut_off(sketch, tree, lung, next, next, cell)
+  } else {
+    branch_is_cut_off(sketch, tree, lung, cell, next, cell)
+  }
+}
+
+spec fn Sketch.are_joined(self, a: Cell, b: Cell) -> Bool {
+  any side: Side { neighbor(a, side) == b and @is_passage(a, side) }
+}
+
+// The claim on Sketch, in plainer words: no passage closes a chain of three or more cells.
+pub proof fn has_no_loop(sketch: Sketch, chain: [Cell]) {
+  require chain.size >= 3 and chain.all_distinct(cell => cell)
+  require every at in 1..chain.size { sketch.are_joined(chain[at - 1], chain[at]) }
+  claim not sketch.are_joined(chain[chain.size - 1], chain[0])
+
+  (first, last) = (chain[0], chain[chain.size - 1])
+  prove every side: Side {
+    every cut: Cut {
+      if neighbor(last, side) == first { not sketch.borders.is_only_crossing(cut, last, side) }
+    }
+  } by {
+    if sketch.borders.is_only_crossing(cut, last, side) {
+      prove every at in 0..chain.size { cut[chain[at]] == cut[first] }
+    }
+  }
 }

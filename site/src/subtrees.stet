@@ -14,6 +14,16 @@ pub spec fn is_below(tree: Airway, lung: Lung, cell: Cell, top: Cell) -> Bool {
       and is_below(tree, lung, parent, top))
 }
 
+pub proof fn has_three_passages_at_most(tree: Airway, lung: Lung, cell: Cell) {
+  require tree.is_tree_in(lung) and lung.has(cell)
+  claim count_sides(side => tree.joins(lung, cell, side)) == tree.branch_count(lung, cell) + 1 <= 3
+
+  prove tree.is_rooted_at(lung, cell)
+  prove every side: Side {
+    if lung.has(neighbor(cell, side)) { tree.is_rooted_at(lung, neighbor(cell, side)) }
+  }
+}
+
 // A group that has the windpipe's cell, and each cell that a member feeds, has the whole lung.
 pub proof fn air_gets_everywhere(tree: Airway, lung: Lung, group: [Cell], cell: Cell) {
   require tree.is_tree_in(lung) and lung.has(cell) and group.has(lung.windpipe)
