@@ -38,6 +38,9 @@ pub type Lung {
   claim @covers[@windpipe] and not @covers[neighbor(@windpipe, :up)]
 
 pub fn Lung.of(cells: [Cell], windpipe: Cell) -> Lung? {
+  claim (result is not none) == (cells.has(windpipe) and not cells.has(neighbor(windpipe, :up)))
+  claim if result is some(lung) { lung.cells == cells and lung.windpipe == windpipe }
+
   var covers = [false; grid_size]
   for cell in cells { covers[cell] = true }
   if not covers[windpipe] or covers[neighbor(windpipe, :up)] { return none }

@@ -50,6 +50,8 @@ pub fn Progress.add_fresh(edit self, species: Species, board: Str) {
 
 // Each mark is drawn again, so that damaged data can't make a sketch that breaks the rules.
 pub fn Progress.sketch_of(self, board: Board) -> Sketch {
+  claim result.is_for(board.lung)
+
   var sketch = Sketch(board.lung)
   for saved in @sketches.get(board.to_text()) else [] {
     _ = sketch.draw(board.lung, saved.cell, :right, saved.right)

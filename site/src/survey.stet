@@ -1,8 +1,11 @@
 // How a sketch is getting on. This goes only by what's drawn, so it gives nothing away.
 import ./airway { Airway, count_sides, grow }
+import ./borders { Cut }
 import ./clues { Board }
-import ./lung { Cell, Lung, Side, flood, grid_size, neighbor }
+import ./lung { Cell, Lung, Side, flood, grid_size, has_no_repeats, neighbor, place, spreads_by }
 import ./sketch { Sketch }
+
+part proofs/survey
 
 pub type Problem =
   | rank_too_high(wanted: Int, drawn: Int)
@@ -17,7 +20,21 @@ pub data Survey {
   problems: Map<Cell, Problem> = Map(),
 }
 
+// Whether the tree keeps the rules, and has just the sketch's passages wherever it goes. So it's
+// all that they join to the windpipe, and its ranks are theirs.
+pub spec fn Survey.follows(self, sketch: Sketch, lung: Lung) -> Bool {
+  @aired.windpipe == lung.windpipe and @tree.fills(@aired) and every cell in @aired.cells {
+    lung.has(cell) and every side: Side {
+      sketch.is_passage(cell, side) == @tree.joins(@aired, cell, side)
+    }
+  }
+}
+
 pub fn Survey.new(board: Board, sketch: Sketch) -> Survey {
+  require sketch.is_for(board.lung)
+  claim never panics
+  claim result.follows(sketch, board.lung)
+
   var survey = follow_air(board.lung, sketch)
   reachable = flood(board.lung.windpipe, (cell, side) => {
     board.lung.spans(cell, side) and sketch.mark(cell, side) != :wall
@@ -37,17 +54,30 @@ pub fn Survey.new(board: Board, sketch: Sketch) -> Survey {
 }
 
 fn follow_air(lung: Lung, sketch: Sketch) -> Survey {
+  proved require sketch.is_for(lung)
+  claim never panics
+  claim result.follows(sketch, lung) and result.problems.is_empty()
+
   cells = sketch.joined_to(lung, lung.windpipe)
+  proof air_comes_one_way(sketch, lung, cells)
   var sources = [Side.up; grid_size]
-  for cell in cells {
-    for side in Side.all {
+  for at, cell in cells {
+    invariant points_back(sources, sketch, cells, at, 0)
+
+    for turn, side in Side.all {
+      invariant points_back(sources, sketch, cells, at, turn)
+
       if side != sources[cell] and sketch.is_passage(cell, side) {
+        prove leads_back(sketch, cells, neighbor(cell, side), side.opposite)
+          and cells.has(neighbor(cell, side))
         sources[neighbor(cell, side)] = side.opposite
       }
     }
   }
 
+  prove cells.has(lung.windpipe) and not cells.has(lung.throat())
   aired = Lung.of(cells, lung.windpipe) else panic("air always reaches the windpipe's cell")
+  proof makes_a_tree(sketch, lung, aired, sources)
   Survey { aired, tree: grow(aired, sources) else panic("a sketch is always a legal tree") }
 }
 
