@@ -57,7 +57,7 @@ pub fn Airway.branch_count(self, lung: Lung, cell: Cell) -> Int {
   count_sides(side => @feeds(lung, cell, side))
 }
 
-fn Airway.branch_rank(self, lung: Lung, cell: Cell, side: Side) -> Rank {
+pub fn Airway.branch_rank(self, lung: Lung, cell: Cell, side: Side) -> Rank {
   if @feeds(lung, cell, side) { @ranks[neighbor(cell, side)] } else { 0 }
 }
 

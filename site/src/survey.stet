@@ -1,11 +1,14 @@
 // How a sketch is getting on. This goes only by what's drawn, so it gives nothing away.
 import ./airway { Airway, count_sides, grow }
 import ./borders { Cut }
-import ./clues { Board }
+import ./clues { Board, solves }
 import ./lung { Cell, Lung, Side, flood, grid_size, has_no_repeats, neighbor, place, spreads_by }
-import ./sketch { Sketch }
+import ./puzzle { Puzzle }
+import ./sketch { Sketch, takes_every_right_passage }
+import ./subtrees
 
 part proofs/survey
+part proofs/warnings
 
 pub type Problem =
   | rank_too_high(wanted: Int, drawn: Int)
@@ -30,27 +33,80 @@ pub spec fn Survey.follows(self, sketch: Sketch, lung: Lung) -> Bool {
   }
 }
 
+pub spec fn Survey.fills(self, lung: Lung) -> Bool {
+  every cell in lung.cells { @aired.has(cell) }
+}
+
 pub fn Survey.new(board: Board, sketch: Sketch) -> Survey {
   require sketch.is_for(board.lung)
   claim never panics
   claim result.follows(sketch, board.lung)
 
+  // A player who has drawn only right passages and walls is never warned.
+  claim every answer: Airway {
+    if solves(answer, board) and sketch.is_part_of(answer, board.lung) {
+      result.problems.is_empty()
+    }
+  }
+
+  // One who has filled the lung, and isn't warned, has met every clue.
+  claim if result.problems.is_empty() and result.fills(board.lung) { solves(result.tree, board) }
+
   var survey = follow_air(board.lung, sketch)
+  spec bare = survey
   reachable = flood(board.lung.windpipe, (cell, side) => {
     board.lung.spans(cell, side) and sketch.mark(cell, side) != :wall
   })
 
-  for cell in board.lung.cells {
+  for at, cell in board.lung.cells {
+    invariant survey.aired == bare.aired and survey.tree == bare.tree
+    invariant every answer: Airway {
+      if solves(answer, board) and sketch.is_part_of(answer, board.lung) {
+        survey.problems.is_empty()
+      }
+    }
+
+    invariant if survey.problems.is_empty() and bare.fills(board.lung) {
+      every other in board.lung.cells[..at] { clues.meets_clue(bare.tree, board, other) }
+    }
+
     problem = if reachable.has(cell) {
       survey.clue_problem(board, sketch, cell)
     } else {
       some(Problem.walled_off)
     }
 
+    prove every answer: Airway {
+      if solves(answer, board) and sketch.is_part_of(answer, board.lung) { problem is none }
+    } by {
+      subtrees.air_gets_everywhere(answer, board.lung, reachable, cell)
+      right_marks_break_no_clue(survey, board, sketch, answer, cell)
+    }
+
+    proof full_lung_hides_nothing(survey, board, sketch, cell)
     if problem is some(found) { survey.problems[cell] = found }
   }
 
+  proof full_tree_fills(survey, sketch, board.lung)
   survey
+}
+
+// So a player who fills the lung is always told either that it's finished, or what's wrong.
+pub proof fn full_lung_is_finished_or_warned(puzzle: Puzzle, sketch: Sketch) {
+  require sketch.is_for(puzzle.board.lung)
+
+  spec survey = Survey(puzzle.board, sketch)
+  claim if survey.fills(puzzle.board.lung) {
+    sketch.completes(puzzle) == survey.problems.is_empty()
+  }
+
+  lung = puzzle.board.lung
+  if not survey.fills(lung) { return }
+  if sketch.completes(puzzle) { prove sketch.is_part_of(puzzle.answer, lung) }
+  if survey.problems.is_empty() {
+    prove every cell in lung.cells { survey.tree.sources[cell] == puzzle.answer.sources[cell] }
+    prove every cell: Cell { survey.aired.has(cell) == lung.has(cell) }
+  }
 }
 
 fn follow_air(lung: Lung, sketch: Sketch) -> Survey {
@@ -126,6 +182,9 @@ fn Survey.can_open(self, board: Board, sketch: Sketch, cell: Cell, side: Side) -
 }
 
 fn Survey.can_grow(self, board: Board, sketch: Sketch, start: Cell) -> Bool {
-  branch = flood(start, (cell, side) => @tree.feeds(@aired, cell, side))
-  branch.any(cell => Side.all.any(side => @can_open(board, sketch, cell, side)))
+  @branch_from(start).any(cell => Side.all.any(side => @can_open(board, sketch, cell, side)))
+}
+
+fn Survey.branch_from(self, start: Cell) -> List<Cell> {
+  flood(start, (cell, side) => @tree.feeds(@aired, cell, side))
 }
