@@ -1,10 +1,12 @@
 // Finds a hint: a mistake to rub out, or else a short argument for one more border.
-import ./clues { Board, all_ranks, top_rank }
+import ./airway { Airway }
+import ./clues { Board, ClueRank, all_ranks, solves, top_rank }
 import ./knowledge { Fact, Knowledge }
-import ./lung { Cell, Side, distance, neighbor }
+import ./lung { Cell, Lung, Side, distance, neighbor }
 import ./puzzle { Puzzle }
 import ./sketch { Mark, Sketch }
 import ./solver { Rule, deduce }
+import ./soundness
 
 // A hint pencils in a cell's possible ranks only if there are this few.
 const most_notes = 2
@@ -14,6 +16,10 @@ pub data Step { rule: Rule, cell: Cell, side: Side, fact: Fact, known: Frozen<Kn
 
 pub fn Step.other(self) -> Cell { neighbor(@cell, @side) }
 
+pub spec fn Step.is_true_of(self, answer: Airway, lung: Lung) -> Bool {
+  @known.allows(answer, lung) and @fact.is_true_of(answer, lung)
+}
+
 // Steps that end by deciding the border that the last of them is at.
 pub data Argument {
   steps: List<Step>,
@@ -22,16 +28,56 @@ pub data Argument {
   ground: Frozen<Knowledge>,
 }
 
+pub spec fn Argument.is_true_of(self, answer: Airway, lung: Lung) -> Bool {
+  goal = @steps.last() else return false
+  @mark == mark_in(answer, lung, goal.cell, goal.side)
+    and (if goal.fact is :never_feeds(_, _) { @mark == :wall })
+    and every step in @steps { step.is_true_of(answer, lung) }
+}
+
+spec fn mark_in(answer: Airway, lung: Lung, cell: Cell, side: Side) -> Mark {
+  if answer.joins(lung, cell, side) { :passage } else { :wall }
+}
+
+// A cell's notes are right if there are none, or if its real rank is among them.
+spec fn has_right_notes(sketch: Sketch, answer: Airway, cell: Cell) -> Bool {
+  (every rank: ClueRank { not sketch.has_note(cell, rank) })
+    or (any rank: ClueRank { rank == answer.ranks[cell] and sketch.has_note(cell, rank) })
+}
+
+spec fn has_no_mistake(sketch: Sketch, answer: Airway, lung: Lung) -> Bool {
+  sketch.is_part_of(answer, lung)
+    and every cell in lung.cells { has_right_notes(sketch, answer, cell) }
+}
+
 pub type Hint = wrong_mark(Cell, Side) | wrong_notes(Cell) | argument(Argument)
 
 // It's none once the lung is complete.
 pub fn find(puzzle: Puzzle, sketch: Sketch) -> Hint? {
+  require sketch.is_for(puzzle.board.lung)
+
+  // What it calls a mistake is one, and it only argues when there's none. An argument is true.
+  spec answer = puzzle.answer
+  spec lung = puzzle.board.lung
+  claim match result {
+    some(:wrong_mark(cell, side)) => sketch.mark(cell, side) != :blank
+      and sketch.mark(cell, side) != mark_in(answer, lung, cell, side)
+    some(:wrong_notes(cell)) => not has_right_notes(sketch, answer, cell)
+    some(:argument(argument)) =>
+      has_no_mistake(sketch, answer, lung) and argument.is_true_of(answer, lung)
+    none => sketch.completes(puzzle) or has_no_mistake(sketch, answer, lung)
+  }
+
   if sketch.completes(puzzle) { return none }
   if mistake_in(puzzle, sketch) is some(mistake) { return mistake }
   :argument(try best_argument(puzzle.board, knowledge_from(puzzle.board, sketch)))
 }
 
 fn mistake_in(puzzle: Puzzle, sketch: Sketch) -> Hint? {
+  claim if result is none and sketch.is_for(puzzle.board.lung) {
+    has_no_mistake(sketch, puzzle.answer, puzzle.board.lung)
+  }
+
   lung = puzzle.board.lung
   for cell in lung.cells {
     for side in Side.all {
@@ -49,6 +95,12 @@ fn mistake_in(puzzle: Puzzle, sketch: Sketch) -> Hint? {
 }
 
 fn knowledge_from(board: Board, sketch: Sketch) -> Knowledge {
+  claim every answer: Airway {
+    if solves(answer, board) and has_no_mistake(sketch, answer, board.lung) {
+      result.allows(answer, board.lung)
+    }
+  }
+
   var known = Knowledge(board)
   for cell in board.lung.cells {
     for side in Side.all {
@@ -67,12 +119,27 @@ fn knowledge_from(board: Board, sketch: Sketch) -> Knowledge {
 // Reasons outward in rounds, each of which uses only what the rounds before it found. So the first
 // borders to be decided are those with the shallowest arguments.
 fn best_argument(board: Board, take start: Knowledge) -> Argument? {
+  claim every answer: Airway {
+    if solves(answer, board)
+        and (old start).allows(answer, board.lung)
+        and result is some(argument) {
+      argument.is_true_of(answer, board.lung)
+    }
+  }
+
   var search = Search { known: start }
   search.run_routine(board)
   ground = Frozen.of(copy search.known)
   var arguments = List<Argument>()
   var spare_rounds = 1
   loop {
+    invariant every answer: Airway {
+      if solves(answer, board) and (old start).allows(answer, board.lung) {
+        search.is_true_of(answer, board.lung)
+          and every argument in arguments { argument.is_true_of(answer, board.lung) }
+      }
+    }
+
     search.run_routine(board)
     first = search.steps.size
     if not search.run_round(board, Rule.all, _ => true) { break }
@@ -108,12 +175,29 @@ fn is_routine(step: Step) -> Bool {
 
 data Search { known: Knowledge, steps: List<Step> = [] }
 
+// Whether the search has stayed true of any answer that it was true of before.
+spec fn Search.follows_from(self, before: Search, board: Board) -> Bool {
+  every answer: Airway {
+    if solves(answer, board) and before.is_true_of(answer, board.lung) {
+      @is_true_of(answer, board.lung)
+    }
+  }
+}
+
+spec fn Search.is_true_of(self, answer: Airway, lung: Lung) -> Bool {
+  @known.allows(answer, lung) and every step in @steps { step.is_true_of(answer, lung) }
+}
+
 fn Search.run_routine(edit self, board: Board) {
+  claim @follows_from(old self, board)
+
   while @run_round(board, routine_rules, is_routine) {}
 }
 
 // Takes every wanted step that's possible now. Returns false if there are none.
 fn Search.run_round(edit self, board: Board, rules: [Rule], is_wanted: fn(Step) -> Bool) -> Bool {
+  claim @follows_from(old self, board)
+
   before = Frozen.of(copy @known)
   first = @steps.size
   for rule in rules {
@@ -133,7 +217,23 @@ fn Search.run_round(edit self, board: Board, rules: [Rule], is_wanted: fn(Step) 
 }
 
 fn step_at(known: Frozen<Knowledge>, board: Board, rule: Rule, cell: Cell, side: Side) -> Step? {
-  Step { rule, cell, side, fact: try deduce(known, board, rule, cell, side), known }
+  claim if result is some(step) { step.known == known }
+  claim every answer: Airway {
+    if solves(answer, board) and known.allows(answer, board.lung) and result is some(step) {
+      step.is_true_of(answer, board.lung)
+    }
+  }
+
+  fact = try deduce(known, board, rule, cell, side)
+  prove every answer: Airway {
+    if solves(answer, board) and known.allows(answer, board.lung) {
+      fact.is_true_of(answer, board.lung)
+    }
+  } by {
+    soundness.rule_is_sound(known, board, rule, cell, side, answer)
+  }
+
+  Step { rule, cell, side, fact, known }
 }
 
 fn Step.known_after(self) -> Knowledge {
@@ -144,14 +244,40 @@ fn Step.known_after(self) -> Knowledge {
 
 // The mark that the step's border gets, if this is the step that decides it.
 pub fn decision_of(step: Step) -> Mark? {
+  claim if step.fact is :never_feeds(_, _) { result != :passage }
+  claim every lung: Lung {
+    every answer: Airway {
+      if answer.fills(lung) and step.is_true_of(answer, lung) and result is some(mark) {
+        mark == mark_in(answer, lung, step.cell, step.side)
+      }
+    }
+  }
+
   if not step.known.is_undecided(step.cell, step.side) { return none }
   after = step.known_after()
   if after.is_passage(step.cell, step.side) { return :passage }
   if after.is_wall(step.cell, step.side) { :wall } else { none }
 }
 
+// Whether the steps are true of any answer that `start` allows.
+spec fn follow_from(steps: [Step], start: Knowledge, board: Board) -> Bool {
+  every answer: Airway {
+    if solves(answer, board) and start.allows(answer, board.lung) {
+      every step in steps { step.is_true_of(answer, board.lung) }
+    }
+  }
+}
+
+spec fn ends_alike(steps: [Step], others: [Step]) -> Bool {
+  steps.last() is some(a)
+    and others.last() is some(b)
+    and (a.cell, a.side, a.fact) == (b.cell, b.side, b.fact)
+}
+
 // Leaves out each step that the last one can do without, starting from the end.
 fn trim(board: Board, steps: [Step]) -> List<Step> {
+  claim ends_alike(result, steps) and follow_from(result, steps[0].known, board)
+
   var kept: List<Step> = [steps[steps.size - 1]]
   for step in reverse steps[..steps.size - 1] {
     if replay(board, step.known, kept) is none { kept.insert(0, step) }
@@ -163,9 +289,28 @@ fn trim(board: Board, steps: [Step]) -> List<Step> {
 // Takes the steps again from another start. It's none unless they all follow, and decide the
 // border.
 fn replay(board: Board, start: Knowledge, steps: [Step]) -> List<Step>? {
+  claim if result is some(retaken) {
+    ends_alike(retaken, steps) and follow_from(retaken, start, board)
+  }
+
   var known = copy start, retaken = List<Step>()
-  for step in steps {
+  for at, step in steps {
+    invariant follow_from(retaken, start, board) and (at == 0 or ends_alike(retaken, steps[..at]))
+    invariant every answer: Airway {
+      if solves(answer, board) and start.allows(answer, board.lung) {
+        known.allows(answer, board.lung)
+      }
+    }
+
     if deduce(known, board, step.rule, step.cell, step.side) != step.fact { return none }
+    prove every answer: Airway {
+      if solves(answer, board) and known.allows(answer, board.lung) {
+        step.fact.is_true_of(answer, board.lung)
+      }
+    } by {
+      soundness.rule_is_sound(known, board, step.rule, step.cell, step.side, answer)
+    }
+
     retaken.push(Step { ..step, known: Frozen.of(copy known) })
     known.learn(step.fact)
   }
