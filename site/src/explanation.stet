@@ -1,8 +1,9 @@
 // Turns a hint into lines to read, each with the cells to look at meanwhile.
+import ./airway { Airway }
 import ./clues { Board }
 import ./hint { Argument, Hint, Step }
 import ./knowledge { Fact, Knowledge }
-import ./lung { Cell, Side, flood, neighbor }
+import ./lung { Cell, Lung, Side, flood, neighbor }
 import ./reasons { reason_for, reason_for_relay }
 import ./relay { Relay }
 import ./routes
@@ -19,7 +20,18 @@ pub data Explanation {
   flows: List<(Cell, Side)> = [],
 }
 
+// Whether each line comes with a fact to draw on the lung, and it's true of this tree.
+pub spec fn Explanation.is_true_of(self, answer: Airway, lung: Lung) -> Bool {
+  every line in @lines { line.fact is some(fact) and fact.is_true_of(answer, lung) }
+}
+
 pub fn Explanation.new(board: Board, sketch: Sketch, hint: Hint) -> Explanation {
+  claim every answer: Airway {
+    if hint is :argument(argument) and argument.is_true_of(answer, board.lung) {
+      result.is_true_of(answer, board.lung)
+    }
+  }
+
   var explanation = Explanation {}
   match hint {
     :wrong_mark(cell, side) => {

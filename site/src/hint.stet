@@ -7,6 +7,7 @@ import ./puzzle { Puzzle }
 import ./sketch { Mark, Sketch }
 import ./solver { Rule, deduce }
 import ./soundness
+import ./subtrees
 
 // A hint pencils in a cell's possible ranks only if there are this few.
 const most_notes = 2
@@ -321,6 +322,16 @@ fn replay(board: Board, start: Knowledge, steps: [Step]) -> List<Step>? {
 
 // Does what the hint says, and keeps whatever else an argument found on its way.
 pub fn follow(hint: Hint, board: Board, edit sketch: Sketch) {
+  claim if (old sketch).is_for(board.lung) { sketch.is_for(board.lung) }
+
+  // A true argument never leads the player into a mistake.
+  claim every answer: Airway {
+    spec is_true = hint is :argument(argument) and argument.is_true_of(answer, board.lung)
+    if solves(answer, board) and is_true and has_no_mistake(old sketch, answer, board.lung) {
+      has_no_mistake(sketch, answer, board.lung)
+    }
+  }
+
   match hint {
     :wrong_mark(cell, side) => _ = sketch.draw(board.lung, cell, side, :blank)
     :wrong_notes(cell) => sketch.set_notes(cell, [])
@@ -329,13 +340,50 @@ pub fn follow(hint: Hint, board: Board, edit sketch: Sketch) {
 }
 
 fn write_down(step: Step, board: Board, edit sketch: Sketch) {
+  claim if (old sketch).is_for(board.lung) { sketch.is_for(board.lung) }
+  claim every answer: Airway {
+    if is_safe(step, board, old sketch, answer) { has_no_mistake(sketch, answer, board.lung) }
+  }
+
+  draw_decision(step, board, edit sketch)
+  narrow_notes(step, board, edit sketch)
+}
+
+spec fn is_safe(step: Step, board: Board, sketch: Sketch, answer: Airway) -> Bool {
+  solves(answer, board)
+    and step.is_true_of(answer, board.lung)
+    and has_no_mistake(sketch, answer, board.lung)
+}
+
+fn draw_decision(step: Step, board: Board, edit sketch: Sketch) {
+  claim if (old sketch).is_for(board.lung) { sketch.is_for(board.lung) }
+  claim every answer: Airway {
+    if is_safe(step, board, old sketch, answer) { has_no_mistake(sketch, answer, board.lung) }
+  }
+
   if decision_of(step) is some(mark) { _ = sketch.draw(board.lung, step.cell, step.side, mark) }
+}
+
+fn narrow_notes(step: Step, board: Board, edit sketch: Sketch) {
+  claim sketch.borders == old sketch.borders
+  claim every answer: Airway {
+    if is_safe(step, board, old sketch, answer) { has_no_mistake(sketch, answer, board.lung) }
+  }
+
   if step.fact is :at_least(cell, _) | :at_most(cell, _) and board.clues[cell] is not :rank(_) {
     known = step.known_after()
     least = max(known.least[cell], if board.clues[cell] == :fork { 2 } else { 1 })
     most = known.most[cell]
     is_plain_tip = Side.all.all(side => not known.may_feed(cell, side))
     if is_plain_tip or most > top_rank or most - least >= most_notes { return }
+    prove every answer: Airway {
+      if is_safe(step, board, sketch, answer) and board.lung.has(cell) {
+        least <= answer.ranks[cell] <= most
+      }
+    } by {
+      prove known.allows(answer, board.lung)
+      subtrees.fork_is_above_one(answer, board.lung, cell)
+    }
 
     // The player may already have ruled out a rank in between.
     noted = sketch.noted_ranks(cell)

@@ -24,6 +24,16 @@ pub proof fn has_three_passages_at_most(tree: Airway, lung: Lung, cell: Cell) {
   }
 }
 
+pub proof fn fork_is_above_one(tree: Airway, lung: Lung, cell: Cell) {
+  require tree.fills(lung) and lung.has(cell)
+  claim tree.ranks[cell] >= if tree.branch_count(lung, cell) == 2 { 2 } else { 1 }
+
+  prove tree.is_sound_at(lung, cell)
+  prove every side: Side {
+    if lung.has(neighbor(cell, side)) { tree.is_sound_at(lung, neighbor(cell, side)) }
+  }
+}
+
 // A group that has the windpipe's cell, and each cell that a member feeds, has the whole lung.
 pub proof fn air_gets_everywhere(tree: Airway, lung: Lung, group: [Cell], cell: Cell) {
   require tree.is_tree_in(lung) and lung.has(cell) and group.has(lung.windpipe)
