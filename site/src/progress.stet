@@ -27,6 +27,16 @@ SavedCell is Json
 pub Progress is Json
 
 pub fn Progress.keep(edit self, board: Board, sketch: Sketch, is_complete: Bool) {
+  // Saving one lung never touches the work on another, or forgets that one was finished.
+  claim every other: Text {
+    other == board.to_text() or @sketches.get(other) == (old @sketches).get(other)
+  }
+
+  claim every other: Text {
+    @finished.has(other)
+      == ((old @finished).has(other) or (is_complete and other == board.to_text()))
+  }
+
   name = board.to_text()
   cells = board.lung.cells.map(cell => SavedCell {
     cell,
@@ -42,6 +52,17 @@ pub fn Progress.keep(edit self, board: Board, sketch: Sketch, is_complete: Bool)
 
 // The one that it replaces is forgotten, so that what's saved can't grow without end.
 pub fn Progress.add_fresh(edit self, species: Species, board: Str) {
+  claim @fresh.get(species.name) == board
+
+  // No work is lost on any other puzzle, or on one that comes with the page.
+  claim every other: Text {
+    spec is_replaced = other == ((old @fresh).get(species.name) else "") and other != board
+    if not is_replaced or atlas.boards(species).has(other) {
+      @sketches.get(other) == (old @sketches).get(other)
+        and @finished.has(other) == (old @finished).has(other)
+    }
+  }
+
   replaced = replace(edit @fresh.get_or_insert(species.name, ""), board)
   if replaced == board or atlas.boards(species).has(replaced) { return }
   _ = @sketches.swap_remove(replaced)

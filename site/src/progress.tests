@@ -1,4 +1,4 @@
-import ./helpers { board }
+import ./helpers { board, fresh_puzzle, part_of_answer, puzzle_from }
 import ./survey { Survey }
 
 test "any saved cells make a legal sketch, which is then kept exactly" (
@@ -18,4 +18,29 @@ test "any saved cells make a legal sketch, which is then kept exactly" (
   var again = Progress {}
   again.keep(small, sketch, false)
   expect json.decode<Progress>(json.encode(again)).sketch_of(small) == sketch
+}
+
+test "the work on all 32 puzzles is kept side by side, and reads back exactly" {
+  puzzles = Species.all.flat_map(species => atlas.boards(species)).map(text => puzzle_from(text))
+  var progress = Progress {}
+  for seed, puzzle in puzzles {
+    progress.keep(puzzle.board, part_of_answer(puzzle, seed), false)
+  }
+
+  loaded = json.decode<Progress>(json.encode(progress))
+  for seed, puzzle in puzzles {
+    expect loaded.sketch_of(puzzle.board) == part_of_answer(puzzle, seed)
+  }
+}
+
+test "a fresh puzzle that's replaced is forgotten, unless it's also one of the 32" {
+  own = fresh_puzzle(:mouse, 1).board.to_text()
+  first = each(own, atlas.boards(:mouse)[0])
+  puzzle = puzzle_from(first)
+  var progress = Progress {}
+  progress.add_fresh(:mouse, first)
+  progress.keep(puzzle.board, part_of_answer(puzzle, 1), true)
+  progress.add_fresh(:mouse, atlas.boards(:mouse)[1])
+  expect progress.sketches.has(first) == (first != own)
+  expect progress.finished.has(first) == (first != own)
 }

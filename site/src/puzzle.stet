@@ -41,7 +41,12 @@ pub fn Puzzle.of(take board: Board) -> Puzzle? {
   Puzzle { board, answer }
 }
 
-pub fn Puzzle.parse(text: Str) -> Puzzle? { Puzzle.of(try Board.parse(text)) }
+pub fn Puzzle.parse(text: Str) -> Puzzle? {
+  // The text may come from the browser's storage, so it could be anything.
+  claim never panics
+
+  Puzzle.of(try Board.parse(text))
+}
 
 // The claim on Puzzle only covers ranks that an Airway can hold. This says the same of a tree whose
 // ranks may be any numbers at all.
