@@ -295,8 +295,7 @@ fn replay(board: Board, start: Knowledge, steps: [Step]) -> List<Step>? {
   }
 
   var known = copy start, retaken = List<Step>()
-  for at, step in steps {
-    invariant follow_from(retaken, start, board) and (at == 0 or ends_alike(retaken, steps[..at]))
+  for step in steps {
     invariant every answer: Airway {
       if solves(answer, board) and start.allows(answer, board.lung) {
         known.allows(answer, board.lung)

@@ -106,12 +106,6 @@ pub fn flood(start: Cell, can_cross: pure fn(Cell, Side) -> Bool) -> List<Cell> 
     invariant 0 <= done <= reached.size and 0 < reached.size <= grid_size and reached[0] == start
     invariant every other: Cell { is_reached[other] == reached.has(other) }
     invariant has_no_repeats(reached)
-    invariant spreads_by(reached, can_cross)
-    invariant every at in 0..done {
-      every way: Side {
-        if can_cross(reached[at], way) { is_reached[neighbor(reached[at], way)] }
-      }
-    }
 
     decreases grid_size - done
 
@@ -122,8 +116,9 @@ pub fn flood(start: Cell, can_cross: pure fn(Cell, Side) -> Bool) -> List<Cell> 
         and reached[0] == start
         and reached[done - 1] == cell
       invariant every other: Cell { is_reached[other] == reached.has(other) }
-      invariant has_no_repeats(reached)
       invariant spreads_by(reached, can_cross)
+
+      // Every way out of the earlier cells has been taken, and the first few out of this one.
       invariant every at in 0..done {
         every way: Side {
           if can_cross(reached[at], way) and (at < done - 1 or Int(way) < turn) {

@@ -65,8 +65,6 @@ pub proof fn has_one_answer(puzzle: Puzzle, tree: Airway, ranks: [Int; grid_size
 
   subtrees.ranks_stay_small(tree, puzzle.board.lung, ranks)
   limited = Airway { ..tree, ranks: as_ranks(ranks) }
-  prove every cell in puzzle.board.lung.cells { limited.ranks[cell] == ranks[cell] }
-  prove every cell in puzzle.board.lung.cells { limited.is_sound_at(puzzle.board.lung, cell) }
   prove solves(limited, puzzle.board)
 }
 

@@ -36,7 +36,6 @@ pub fn Sketch.new(lung: Lung) -> Sketch {
   var drawn = Borders()
   spec blank = drawn
   drawn.set(lung.windpipe, :up, :passage)
-  proof borders.blank_has_gaps(blank, lung.windpipe, :up)
   proof borders.stays_free_of_loops(blank, drawn, lung.windpipe, :up, :passage)
   Sketch { borders: drawn }
 }

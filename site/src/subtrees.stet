@@ -17,11 +17,6 @@ pub spec fn is_below(tree: Airway, lung: Lung, cell: Cell, top: Cell) -> Bool {
 pub proof fn has_three_passages_at_most(tree: Airway, lung: Lung, cell: Cell) {
   require tree.is_tree_in(lung) and lung.has(cell)
   claim count_sides(side => tree.joins(lung, cell, side)) == tree.branch_count(lung, cell) + 1 <= 3
-
-  prove tree.is_rooted_at(lung, cell)
-  prove every side: Side {
-    if lung.has(neighbor(cell, side)) { tree.is_rooted_at(lung, neighbor(cell, side)) }
-  }
 }
 
 pub proof fn fork_is_above_one(tree: Airway, lung: Lung, cell: Cell) {
@@ -29,9 +24,6 @@ pub proof fn fork_is_above_one(tree: Airway, lung: Lung, cell: Cell) {
   claim tree.ranks[cell] >= if tree.branch_count(lung, cell) == 2 { 2 } else { 1 }
 
   prove tree.is_sound_at(lung, cell)
-  prove every side: Side {
-    if lung.has(neighbor(cell, side)) { tree.is_sound_at(lung, neighbor(cell, side)) }
-  }
 }
 
 // A group that has the windpipe's cell, and each cell that a member feeds, has the whole lung.
@@ -47,9 +39,7 @@ pub proof fn air_gets_everywhere(tree: Airway, lung: Lung, group: [Cell], cell: 
   decreases tree.depths[cell]
 
   if cell == lung.windpipe { return }
-  prove tree.is_rooted_at(lung, cell)
   air_gets_everywhere(tree, lung, group, tree.parent(cell))
-  prove neighbor(tree.parent(cell), tree.sources[cell].opposite) == cell
 }
 
 // Rule 3, for ranks that have no limit. A tip's four missing branches tie at zero, which makes one.
@@ -151,16 +141,5 @@ proof fn is_in_one_branch(tree: Airway, lung: Lung, top: Cell, cell: Cell) {
 
   decreases tree.depths[cell]
 
-  prove every side: Side {
-    if tree.feeds(lung, top, side) {
-      tree.parent(neighbor(top, side)) == top
-        and tree.depths[neighbor(top, side)] > tree.depths[top]
-    }
-  }
-
-  if lung.has(cell) {
-    prove tree.is_rooted_at(lung, cell)
-    is_in_one_branch(tree, lung, top, tree.parent(cell))
-    prove neighbor(tree.parent(cell), tree.sources[cell].opposite) == cell
-  }
+  if lung.has(cell) { is_in_one_branch(tree, lung, top, tree.parent(cell)) }
 }

@@ -131,7 +131,6 @@ fn follow_air(lung: Lung, sketch: Sketch) -> Survey {
     }
   }
 
-  prove cells.has(lung.windpipe) and not cells.has(lung.throat())
   aired = Lung.of(cells, lung.windpipe) else panic("air always reaches the windpipe's cell")
   proof makes_a_tree(sketch, lung, aired, sources)
   Survey { aired, tree: grow(aired, sources) else panic("a sketch is always a legal tree") }

@@ -45,5 +45,4 @@ proof fn stays_in_branch(
   if not (sketch.is_passage(cell, side) and is_below(tree, lung, cell, top)) { return }
   next = neighbor(cell, side)
   prove lung.has(cell) and tree.joins(lung, cell, side) and neighbor(next, side.opposite) == cell
-  prove if lung.has(next) { tree.is_rooted_at(lung, next) }
 }

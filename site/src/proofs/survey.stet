@@ -138,7 +138,6 @@ proof fn makes_a_tree(sketch: Sketch, lung: Lung, aired: Lung, sources: [Side; g
   }
 
   prove every cell in aired.cells { tree.is_rooted_at(aired, cell) } by {
-    prove sketch.passage_count(cell) <= 3
     prove not tree.feeds(aired, cell, sources[cell])
   }
 }

@@ -70,7 +70,6 @@ proof fn missing_passage_can_open(
 
   if sketch.is_passage(cell, side) { return }
   next = neighbor(cell, side)
-  prove answer.is_rooted_at(board.lung, cell) and board.lung.has(next)
   prove neighbor(next, side.opposite) == cell and not sketch.is_passage(next, side.opposite)
   takes_every_right_passage(sketch, answer, board.lung, cell, side)
   if survey.aired.has(cell) and survey.aired.has(next) {
@@ -173,8 +172,6 @@ proof fn full_lung_hides_nothing(survey: Survey, board: Board, sketch: Sketch, c
   if not survey.fills(board.lung) { return }
   prove every other: Cell { survey.aired.has(other) == board.lung.has(other) }
   subtrees.has_three_passages_at_most(survey.tree, survey.aired, cell)
-  prove every member in survey.branch_from(cell) { survey.aired.has(member) }
-  prove not survey.can_grow(board, sketch, cell)
 }
 
 proof fn full_tree_fills(survey: Survey, sketch: Sketch, lung: Lung) {
@@ -183,7 +180,4 @@ proof fn full_tree_fills(survey: Survey, sketch: Sketch, lung: Lung) {
 
   if not survey.fills(lung) { return }
   prove every cell: Cell { survey.aired.has(cell) == lung.has(cell) }
-  prove every cell in lung.cells { survey.tree.is_sound_at(lung, cell) } by {
-    prove survey.tree.is_sound_at(survey.aired, cell)
-  }
 }
