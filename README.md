@@ -37,24 +37,70 @@ The page refuses a passage that would close a loop or split three ways, and says
 
 ## What's proved
 
+**Puzzles**
+
 - **Every puzzle that can be played has exactly one answer.** That's a claim on the type `Puzzle`, so
   it covers the 32, the fresh ones and any that's loaded from storage. It rests on a proof that none
-  of the solver's 17 rules ever rules out a real answer. The proof takes ranks to be at most 99, which
-  no tree in this grid comes near.
-- **That answer keeps rules 1 to 3, and meets every clue.** This is checked each time that a `Puzzle`
-  is made. It's proved that a tree which passes the check gives every cell a route and has no loop,
-  and that ranks are combined as rule 3 says.
+  of the solver's 17 rules ever rules out a real answer. It holds for ranks of any size, since no
+  tree in this grid gets past rank 8.
+- A tree that passes the check of rules 1 to 3 gives every cell a route and has no loop. Working out
+  a tree's ranks follows rule 3, and succeeds for every legal tree.
+- No text makes the reading of a puzzle panic. That it always ends is only tested.
+
+**Drawing**
+
+- **A sketch never has a loop or a three-way split.** That's a claim on the type `Sketch`.
+- **A mark is refused only if it's not between two of the lung's cells, or is a new passage that would
+  split three ways or join cells that already have a route.** The reason that's given is the right one.
+  Someone who's drawing a legal tree is never refused one of its passages.
+- A mark that's taken changes that border alone, and one that's refused changes nothing. Changing a
+  note changes no other note and no border.
 - **A lung counts as finished exactly when its passages are the answer's.**
-- **A sketch never has a three-way split,** and a mark that's refused changes nothing.
+
+**Air and warnings**
+
+- Air reaches just the cells that passages join to the windpipe, and their ranks follow rule 3.
+  Working that out never panics.
+- **A sketch with only right passages and walls shows no warning.**
+- **Once every cell has air, the lung is either finished or shows a warning,** and never both. Which
+  warning it is, and when one appears in a half-drawn lung that's wrong, are only tested.
+
+**Hints**
+
+- **What a hint calls a mistake is one,** and it argues only when there's no mistake in the passages,
+  walls or notes.
+- **The fact behind each line of an argument is true of the answer,** and so is the mark that it ends
+  with. The words that tell it are only tested.
+- Following an argument never adds a mistake. That there's always a hint to give, and that it gets
+  the player any further, are only tested.
+
+**Saving**
+
+- Saving one lung never changes the saved work on another, or forgets that one was finished. A fresh
+  puzzle erases only the fresh one that it replaces, and never work on the 32.
+- Saved marks, however damaged, make a legal sketch. That it's the same sketch is only tested.
+
+The proofs are about the functions in the rules' files. That the page calls them with the right things,
+and shows what they return, is only tested.
+
+## What's checked as it runs
+
+- That a puzzle's answer keeps rules 1 to 3 and meets every clue. A board that fails isn't played.
+- That the sketch fits the lung that's open, whenever warnings or a hint are worked out. The proofs of
+  air, warnings and hints start from that. It's proved of a new or loaded sketch, and that drawing and
+  hints keep it so, but not that the page swaps the puzzle and its sketch together.
 
 ## What's only tested
 
-- That the check and the solver agree with a brute-force model, which lists every tree in a small grid.
+- That the check of the rules and the solver agree with a brute-force model, which lists every tree in
+  a grid of 12 cells. The model also checks refusals, ranks so far, when a clue fills in, and each kind
+  of warning, on half-drawn lungs.
 - That the setter finds puzzles at all, and keeps no clue that the solver could do without. About 30%
   of the cells have clues in the 32, and about 40% in a fresh one.
-- That a sketch never has a loop, and that a filled lung shows a warning exactly if it breaks a clue.
-- Hints. Their steps come from the proved rules, but choosing, trimming and wording them is tested, as
-  is that hints alone finish all 32 puzzles.
+- That hints finish the 32 and fresh puzzles of each size, from nothing or from a player's own
+  passages, walls and notes, and that an argument has no step to spare.
+- The hints' words and shading. A reader that shares no code with them checks the cells and ranks in
+  each line against the answer, in all 32 puzzles and in fresh ones of each size.
 - Everything on the page: the pointer, touch, keys, undo, saving, two tabs, the phone's layout, and the
   picture, from which tests read pixels back.
 
@@ -65,9 +111,10 @@ It's all in site/src.
 | Files | Job |
 |-|-|
 | lung, airway, clues, puzzle | The rules |
+| subtrees, proofs/ | Lemmas about trees, loops and warnings, none of which runs |
 | knowledge, junction, routes, solver, soundness | Deduction, and its proof |
 | setter, species, atlas, nursery | Making puzzles |
-| sketch, survey, stroke, progress, wording | What the player draws, and what's saved and said of it |
+| borders, sketch, survey, stroke, progress, wording | What the player draws, and what's saved and said of it |
 | hint, relay, explanation, reasons | Finding a hint, and putting it in words |
 | game, input, cursor, keys, tutor | The page's state |
 | app, controls, hint_card, library, guide | The panel |
