@@ -51,7 +51,7 @@ The page refuses a passage that would close a loop or split three ways, and says
 
 - **A sketch never has a loop or a three-way split.** That's a claim on the type `Sketch`.
 - **A mark is refused only if it's not between two of the lung's cells, or is a new passage that would
-  split three ways or join cells that already have a route.** The reason that's given is the right one.
+  split three ways or join cells that already have a route.** The refusal gives the right reason.
   Someone who's drawing a legal tree is never refused one of its passages.
 - A mark that's taken changes that border alone, and one that's refused changes nothing. Changing a
   note changes no other note and no border.
@@ -77,11 +77,12 @@ The page refuses a passage that would close a loop or split three ways, and says
 **Saving**
 
 - Saving one lung never changes the saved work on another, or forgets that one was finished. A fresh
-  puzzle erases only the fresh one that it replaces, and never work on the 32.
+  puzzle erases only the work on the one that it replaces, and not even that if it's one of the eight
+  of its size that come with the page.
 - Saved marks, however damaged, make a legal sketch. That it's the same sketch is only tested.
 
-The proofs are about the functions in the rules' files. That the page calls them with the right things,
-and shows what they return, is only tested.
+The proofs are about the functions in the rules' files. That the page calls them with the right
+things, and shows what they return, is only tested.
 
 ## What's checked as it runs
 
@@ -93,8 +94,8 @@ and shows what they return, is only tested.
 ## What's only tested
 
 - That the check of the rules and the solver agree with a brute-force model, which lists every tree in
-  a grid of 12 cells. The model also checks refusals, ranks so far, when a clue fills in, and each kind
-  of warning, on half-drawn lungs.
+  a grid of 12 cells. The model also checks refusals, ranks so far, when a clue fills in, and each
+  kind of warning, on half-drawn lungs.
 - That the setter finds puzzles at all, and keeps no clue that the solver could do without. About 30%
   of the cells have clues in the 32, and about 40% in a fresh one.
 - That hints finish the 32 and fresh puzzles of each size, from nothing or from a player's own
