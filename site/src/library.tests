@@ -67,3 +67,30 @@ test "closing the dialog calls off a fresh lung" {
   wait(1s)
   expect title_of(player) == "Mouse 1"
 }
+
+fn grow_fox(player: Player) {
+  switch_to(player, "Grow a fresh fox")
+  expect becomes_true(5s, () => player.tab.count(css("dialog")) == 0)
+}
+
+test "growing a fresh lung leaves a half-drawn one to go back to, even one in another tab" {
+  set_time_limit(120s)
+  (first, second) = (first_visit(), first_visit())
+  grow_fox(first)
+  first.tab.press("shift+left")
+  grow_fox(second)
+  expect first.aired() == "2 of 34 cells have air" and second.aired() == "1 of 34 cells have air"
+  switch_to(second, "Earlier fox 1, started")
+  expect second.aired() == "2 of 34 cells have air"
+}
+
+test "a lung that's begun after another tab has grown the next can be found again" {
+  set_time_limit(120s)
+  (first, second) = (first_visit(), first_visit())
+  grow_fox(first)
+  grow_fox(second)
+  first.tab.press("shift+left")
+  first.tab.reload()
+  switch_to(first, "Earlier fox 1, started")
+  expect first.aired() == "2 of 34 cells have air"
+}
