@@ -3,6 +3,7 @@ import json { Json }
 import ./atlas
 import ./clues { Board, ClueRank }
 import ./lung { Cell }
+import ./puzzle { Puzzle }
 import ./sketch { Mark, Sketch }
 import ./species { Species }
 
@@ -50,9 +51,20 @@ pub fn Progress.keep(edit self, board: Board, sketch: Sketch, is_complete: Bool)
   if is_complete and not @finished.has(name) { @finished.push(name) }
 }
 
+// Whether something is drawn on this puzzle, and it isn't the answer yet.
+fn Progress.is_under_way(self, board: Str) -> Bool {
+  @sketches.has(board)
+    and not (Puzzle.parse(board) is some(puzzle) and @sketch_of(puzzle.board).completes(puzzle))
+}
+
 // The one that it replaces is forgotten, so that what's saved can't grow without end.
 pub fn Progress.add_fresh(edit self, species: Species, board: Str) {
   claim @fresh.get(species.name) == board
+
+  // Nobody loses a lung that they're partway through.
+  claim every other: Text {
+    if (old self).is_under_way(other) { @sketches.get(other) == (old @sketches).get(other) }
+  }
 
   // No work is lost on any other puzzle, or on one that comes with the page.
   claim every other: Text {
