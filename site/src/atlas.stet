@@ -12,6 +12,8 @@ pub fn boards(species: Species) -> [Text] {
   }
 }
 
+pub fn has(board: Str) -> Bool { Species.all.any(species => boards(species).has(board)) }
+
 const mice: List<Text> = [
   "--.-.--/-..-1.-/1.3.11./.1.-..1/..---..",
   "--.-.--/-2Y-..-/..Y.3.1/2Y.-.1./..---..",

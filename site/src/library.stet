@@ -87,7 +87,7 @@ pub view Chooser() {
         } else if @has_setter_failed {
           "The setter couldn't finish that one. Try again."
         } else {
-          "The sprout grows a fresh puzzle, which takes the place of that size's last fresh one."
+          "The sprout grows a fresh puzzle. Earlier ones stay only if you're partway through them."
         }
       </p>
     </dialog.Dialog>
@@ -107,6 +107,11 @@ view Shelf(shelved: Species) {
     <div>
       for index, board in @boards key index {
         <Choice board={board} label="{shelved.label} {index + 1}">"{index + 1}"</Choice>
+      }
+      for index, board in game.progress.earlier_fresh(shelved) key index {
+        <Choice board={board} label="Earlier {shelved.name} {index + 1}">
+          <Icon name={icons.history}/>
+        </Choice>
       }
       if game.progress.fresh.get(shelved.name) is some(board) {
         <Choice board={board} label="Fresh {shelved.name}"><Icon name={icons.leaf}/></Choice>

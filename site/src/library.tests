@@ -10,6 +10,11 @@ fn switch_to(player: Player, label: Str) {
   player.tab.click(label)
 }
 
+fn grow_fox(player: Player) {
+  switch_to(player, "Grow a fresh fox")
+  expect becomes_true(5s, () => player.tab.count(css("dialog")) == 0)
+}
+
 test "each lung keeps its own sketch, and the one that's open is remembered" {
   player = first_visit()
   player.drag([(3.0, 2.0), (1.0, 2.0)])
@@ -44,7 +49,7 @@ test "a finished lung is counted, even after starting over, and leads to the nex
   ]
 }
 
-test "a fresh lung can be grown, played, and found again until the next replaces it" {
+test "a fresh lung can be grown, played and found again, and a blank one gives way to the next" {
   set_time_limit(120s)
   player = first_visit()
   switch_to(player, "Grow a fresh fox")
@@ -55,8 +60,10 @@ test "a fresh lung can be grown, played, and found again until the next replaces
   switch_to(player, "Mouse 2")
   switch_to(player, "Fresh fox, started")
   expect player.aired() == "2 of 34 cells have air"
-  switch_to(player, "Grow a fresh fox")
-  expect becomes_true(5s, () => player.aired() == "1 of 34 cells have air")
+  player.tab.click("Start over")
+  grow_fox(player)
+  player.tab.click(css("#chooser"))
+  expect player.tab.count(css(".choice")) == 33
   expect (player.tab.stored(:local, "airways") else "").contains(`"sketches":{}`)
 }
 
@@ -66,11 +73,6 @@ test "closing the dialog calls off a fresh lung" {
   player.tab.click("Close")
   wait(1s)
   expect title_of(player) == "Mouse 1"
-}
-
-fn grow_fox(player: Player) {
-  switch_to(player, "Grow a fresh fox")
-  expect becomes_true(5s, () => player.tab.count(css("dialog")) == 0)
 }
 
 test "growing a fresh lung leaves a half-drawn one to go back to, even one in another tab" {

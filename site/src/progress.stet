@@ -29,6 +29,7 @@ pub Progress is Json
 
 pub fn Progress.keep(edit self, board: Board, sketch: Sketch, is_complete: Bool) {
   // Saving one lung never touches the work on another, or forgets that one was finished.
+  claim @fresh == old @fresh
   claim every other: Text {
     other == board.to_text() or @sketches.get(other) == (old @sketches).get(other)
   }
@@ -57,28 +58,45 @@ fn Progress.is_under_way(self, board: Str) -> Bool {
     and not (Puzzle.parse(board) is some(puzzle) and @sketch_of(puzzle.board).completes(puzzle))
 }
 
-// The one that it replaces is forgotten, so that what's saved can't grow without end.
-pub fn Progress.add_fresh(edit self, species: Species, board: Str) {
-  claim @fresh.get(species.name) == board
-
-  // Nobody loses a lung that they're partway through.
-  claim every other: Text {
-    if (old self).is_under_way(other) { @sketches.get(other) == (old @sketches).get(other) }
+// The fresh puzzles of this size that there's work on, apart from the latest.
+pub fn Progress.earlier_fresh(self, species: Species) -> List<Text> {
+  // So all that's saved can be opened again.
+  claim every board: Text {
+    if @sketches.has(board) and is_fresh(board, species) {
+      result.has(board) or @fresh.get(species.name) == board
+    }
   }
 
-  // No work is lost on any other puzzle, or on one that comes with the page.
+  latest = @fresh.get(species.name)
+  @sketches.keys().filter(board => latest != board and is_fresh(board, species)).sorted()
+}
+
+fn is_fresh(board: Str, species: Species) -> Bool {
+  not atlas.has(board) and Board.parse(board)?.lung == species.lung()
+}
+
+// The older ones that are finished or blank are forgotten, so that they don't pile up.
+pub fn Progress.add_fresh(edit self, species: Species, board: Str) {
+  claim @fresh.get(species.name) == board
+  claim every name: Text {
+    name == species.name or @fresh.get(name) == (old @fresh).get(name)
+  }
+
+  // Nobody loses a lung that they're partway through, or anything on one that comes with the page.
   claim every other: Text {
-    spec is_replaced = other == ((old @fresh).get(species.name) else "") and other != board
-    if not is_replaced or atlas.boards(species).has(other) {
+    if (old self).is_under_way(other) or atlas.has(other) or not is_fresh(other, species) {
       @sketches.get(other) == (old @sketches).get(other)
         and @finished.has(other) == (old @finished).has(other)
     }
   }
 
-  replaced = replace(edit @fresh.get_or_insert(species.name, ""), board)
-  if replaced == board or atlas.boards(species).has(replaced) { return }
-  _ = @sketches.swap_remove(replaced)
-  @finished.retain(name => name != replaced)
+  spent = (@sketches.keys() + @finished).filter(other => {
+    other != board and is_fresh(other, species) and not @is_under_way(other)
+  })
+
+  @fresh[species.name] = board
+  @sketches.retain((other, _) => not spent.has(other))
+  @finished.retain(other => not spent.has(other))
 }
 
 // Each mark is drawn again, so that damaged data can't make a sketch that breaks the rules.

@@ -33,14 +33,31 @@ test "the work on all 32 puzzles is kept side by side, and reads back exactly" {
   }
 }
 
-test "a fresh puzzle that's replaced is forgotten, unless it's also one of the 32" {
+fn solved(puzzle: Puzzle) -> Sketch {
+  lung = puzzle.board.lung
+  var sketch = Sketch(lung)
+  for cell in lung.cells {
+    _ = sketch.draw(lung, cell, puzzle.answer.sources[cell], :passage)
+  }
+
+  sketch
+}
+
+test "a finished fresh puzzle is forgotten, unless it's one of the 32 or is being drawn again" {
   own = fresh_puzzle(:mouse, 1).board.to_text()
   first = each(own, atlas.boards(:mouse)[0])
+  is_drawn_again = each(false, true)
   puzzle = puzzle_from(first)
   var progress = Progress {}
   progress.add_fresh(:mouse, first)
-  progress.keep(puzzle.board, part_of_answer(puzzle, 1), true)
+  progress.keep(puzzle.board, solved(puzzle), true)
+  if is_drawn_again {
+    progress.keep(puzzle.board, part_of_answer(puzzle, 1), false)
+  }
+
   progress.add_fresh(:mouse, atlas.boards(:mouse)[1])
-  expect progress.sketches.has(first) == (first != own)
-  expect progress.finished.has(first) == (first != own)
+  expect progress.sketches.has(first) == (first != own or is_drawn_again)
+  expect progress.finished.has(first) == (first != own or is_drawn_again)
+  expect progress.earlier_fresh(:mouse) == if first == own and is_drawn_again { [own] } else { [] }
+  expect progress.earlier_fresh(:fox).is_empty()
 }
