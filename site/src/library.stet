@@ -47,7 +47,8 @@ action grow(wanted: Species) {
   @ordered = wanted
   @has_setter_failed = false
   seed = Random.below(1_000_000_000)
-  made = await worker.run(() => nursery.fresh_board(wanted, seed))
+  earlier = game.progress.fresh.values() + game.progress.earlier_fresh(wanted)
+  made = await worker.run(() => nursery.fresh_board(wanted, seed, earlier))
   some(some(board)) = made else {
     @has_setter_failed = true
     return
