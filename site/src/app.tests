@@ -118,3 +118,11 @@ test "a button that's only an icon says what it does" {
   wait(1s)
   expect player.tab.texts(role(:tooltip)) == ["Start over"]
 }
+
+test "a shaky tap on a cell chooses it, and doesn't wall off its passage" {
+  player = first_visit()
+  player.drag([(3.0, 2.0), (1.0, 2.0)])
+  player.tab.click("Wall")
+  player.drag([(1.1, 1.99), (1.1, 2.1)])
+  expect player.aired() == "3 of 23 cells have air" and player.tab.is_enabled("Note rank 2")
+}
