@@ -43,3 +43,26 @@ test "a drag that comes back to where it began isn't a tap" {
   _ = stroke.move_to(Point { x: 1.5, y: 1.5 })
   expect stroke.tap() is none
 }
+
+test "a press that stays near its start means just what a still one would" (
+  is_wall: Bool,
+  place: (u8, u8),
+  slips: List<(i8, i8)>,
+) {
+  tool = if is_wall { Tool.wall } else { Tool.passage }
+  start = Point { x: 3.0 + F64(place.0) / 256.0, y: 3.0 + F64(place.1) / 256.0 }
+  var stroke = Stroke(tool, start)
+  for (x, y) in slips {
+    // That's up to a fifth of a cell each way.
+    expect stroke.move_to(start + Point { x: F64(x), y: F64(y) } / 640.0).is_empty()
+  }
+
+  expect stroke.tap() is not none and stroke.tap() == Stroke(tool, start).tap()
+}
+
+test "a drag marks the same borders however slowly it sets off" {
+  pieces = each(1, 2, 7, 40)
+  path = List.filled_by(pieces + 1, piece => (1.95 + 1.55 * F64(piece) / F64(pieces), 1.5))
+  expect borders_of(:passage, path)
+    == [Border { cell: at(0, 0), side: :right }, Border { cell: at(1, 0), side: :right }]
+}
