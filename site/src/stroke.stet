@@ -41,6 +41,10 @@ fn shift_for(tool: Tool) -> Point {
 // The borders that the pointer has marked since it was last seen. A fast move may have passed
 // several.
 pub fn Stroke.move_to(edit self, to: Point) -> List<Border> {
+  // Nothing is drawn until it's plainly a drag, and then it's drawn from its start.
+  if not @has_strayed and (to - @start).length() <= tap_reach { return [] }
+  @has_strayed = true
+
   var borders = List<Border>()
   steps = ((to - @last).length() * 10.0).to_int_clamped(1, 500)
   for step in 1..=steps {
@@ -56,7 +60,6 @@ pub fn Stroke.move_to(edit self, to: Point) -> List<Border> {
   }
 
   @last = to
-  if not borders.is_empty() or (to - @start).length() > tap_reach { @has_strayed = true }
   borders
 }
 
