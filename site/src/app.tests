@@ -126,3 +126,21 @@ test "a shaky tap on a cell chooses it, and doesn't wall off its passage" {
   player.drag([(1.1, 1.99), (1.1, 2.1)])
   expect player.aired() == "3 of 23 cells have air" and player.tab.is_enabled("Note rank 2")
 }
+
+test "a drag that goes on past a refused passage still says why it left a gap" {
+  player = first_visit()
+  player.drag([(1.0, 2.0), (1.0, 3.0), (2.0, 3.0), (2.0, 2.0), (1.0, 2.0), (0.0, 2.0)])
+  expect player.color(1.5, 2.0) == bare_border and player.color(0.5, 2.0) == loose_passage
+  expect player.trouble().starts_with("That would close a loop")
+}
+
+test "a refusal gives way to the standing warning at the next step, even a note" {
+  player = first_visit()
+  player.drag([(3.0, 2.0), (5.0, 2.0)])
+  player.tap(4.0, 2.5)
+  player.tap(4.0, 1.5)
+  expect player.trouble() == "A passage can't split more than two ways."
+  player.tab.press("left")
+  player.tab.press("2")
+  expect player.trouble() == "The branches beyond a 1 already make rank 2."
+}
