@@ -49,3 +49,13 @@ test "a tree that reaches every cell but breaks a clue doesn't finish" {
   expect player.aired() == "23 of 23 cells have air" and player.tab.count(css(".finish")) == 0
   expect player.trouble() != ""
 }
+
+test "a drag that's refused on its way to finishing the lung leaves no complaint" {
+  player = first_visit()
+  player.draw_all_but_the_last()
+  player.hold_through([(2.0, 2.0), (2.0, 3.0)])
+  expect player.trouble() == "A passage can't split more than two ways."
+  player.point_at(1.0, 3.0)
+  player.tab.pointer_up()
+  expect player.tab.count(css(".finish")) == 1 and player.trouble() == ""
+}

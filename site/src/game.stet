@@ -19,7 +19,7 @@ pub var puzzle =
 
 pub var sketch = @saved.value.sketch_of(@puzzle.board)
 
-// Why the latest mark wasn't made.
+// Why a mark of the latest step wasn't made.
 pub var refusal: Refusal? = none
 
 // The sketch as it was after the last whole step. The two differ only during a drag.
@@ -48,26 +48,36 @@ pub fn open_fresh(species: Species, text: Str) {
   @saved.change(it => it.add_fresh(species, text))
 }
 
+pub fn begin_step() {
+  settle()
+  @refusal = none
+}
+
 // Makes one mark of a step, which `settle` ends. A finished lung takes no more marks.
 pub fn mark(border: Border, wanted: Mark) {
   if @is_complete or not @lung.spans(border.cell, border.side) { return }
-  @refusal = @sketch.draw(@puzzle.board.lung, border.cell, border.side, wanted)
+  refused = @sketch.draw(@puzzle.board.lung, border.cell, border.side, wanted)
+
+  // A drag goes on past a refusal, and the reason has to outlast it, unless it finishes the lung.
+  if refused is not none or @is_complete { @refusal = refused }
 }
 
 // Makes a mark, or rubs it out if it's there already.
 pub fn toggle(border: Border, wanted: Mark) {
+  begin_step()
   mark(border, if @sketch.mark(border.cell, border.side) == wanted { :blank } else { wanted })
   settle()
 }
 
 pub fn toggle_note(cell: Cell, rank: ClueRank) {
+  begin_step()
   @sketch.toggle_note(cell, rank)
   settle()
 }
 
 pub fn follow(advice: Hint) {
+  begin_step()
   hint.follow(advice, @puzzle.board, edit @sketch)
-  @refusal = none
   settle()
 }
 
@@ -80,9 +90,8 @@ pub fn settle() {
 pub fn abandon_step() { show(@settled) }
 
 pub fn start_over() {
-  settle()
+  begin_step()
   @sketch = Sketch(@lung)
-  @refusal = none
   settle()
 }
 

@@ -24,7 +24,7 @@ fn point_of(event: PointerEvent) -> Point {
 // A second finger is ignored. The right button always draws walls.
 pub fn press(event: PointerEvent) {
   if @drag is some(held) and held.pointer != event.id { return }
-  game.settle()
+  game.begin_step()
   used = if event.button == 2 { Tool.wall } else { @tool }
   @drag = Drag { pointer: event.id, stroke: Stroke(used, point_of(event)) }
 }
