@@ -23,6 +23,25 @@ test "a hint says which rank a branch needs, and shades the room that it has" {
   expect line.shaded.sorted() == room
 }
 
+test "a hint shows that a cell is rank 3 or more before it leans on that" {
+  puzzle = puzzle_from(atlas.boards(:fox)[5])
+  var sketch = Sketch(puzzle.board.lung), uses = 0
+  while hint.find(puzzle, sketch) is some(found) {
+    lines = Explanation(puzzle.board, sketch, found).lines
+    for index, line in lines {
+      cell = line.cells[line.cells.size - 1]
+      if line.text.ends_with("which is rank 3 or more.") and sketch.noted_ranks(cell).is_empty() {
+        uses += 1
+        expect lines[..index].any(earlier => earlier.fact == :at_least(cell, 3))
+      }
+    }
+
+    hint.follow(found, puzzle.board, edit sketch)
+  }
+
+  expect uses > 0
+}
+
 // Follows hints to the end. Each line has to name just the cells that it points at, shade what it
 // says, and be true, in its words as well as in the fact that's drawn on the lung.
 fn read_every_hint(puzzle: Puzzle, take sketch: Sketch) -> Set<Text> {
