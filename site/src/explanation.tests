@@ -42,8 +42,21 @@ test "a hint shows that a cell is rank 3 or more before it leans on that" {
   expect uses > 0
 }
 
+// The ranks that can be read off the clues and the notes.
+fn ranks_in_sight(board: Board, sketch: Sketch) -> Knowledge {
+  var shown = Knowledge(board)
+  for cell in board.lung.cells {
+    noted = sketch.noted_ranks(cell)
+    if noted.min() is some(rank) { shown.learn(:at_least(cell, rank)) }
+    if noted.max() is some(rank) { shown.learn(:at_most(cell, rank)) }
+  }
+
+  shown
+}
+
 // Follows hints to the end. Each line has to name just the cells that it points at, shade what it
-// says, and be true, in its words as well as in the fact that's drawn on the lung.
+// says, and be true, in its words as well as in the fact that's drawn on the lung. Any rank that it
+// gives has to come from a clue, a note, an earlier line or its own conclusion.
 fn read_every_hint(puzzle: Puzzle, take sketch: Sketch) -> Set<Text> {
   lung = puzzle.board.lung
   var shapes = Set<Text>()
@@ -51,6 +64,7 @@ fn read_every_hint(puzzle: Puzzle, take sketch: Sketch) -> Set<Text> {
     explanation = Explanation(puzzle.board, sketch, found)
     expect not explanation.lines.is_empty()
     expect explanation.flows.all(((cell, side)) => puzzle.answer.feeds(lung, cell, side))
+    var shown = ranks_in_sight(puzzle.board, sketch)
     for line in explanation.lines {
       for index, cell in explanation.named {
         expect line.text.contains("*{letter(index)}*") == line.cells.has(cell)
@@ -60,6 +74,11 @@ fn read_every_hint(puzzle: Puzzle, take sketch: Sketch) -> Set<Text> {
       expect line.fact is some(fact) and fact.is_true_of(puzzle.answer, lung)
       reading = Reading(line, explanation)
       if not reading.is_true_of(puzzle) { panic("in {puzzle.board.to_text()}: {line.text}") }
+      shown.learn(line.fact else panic("every line has a fact"))
+      if not reading.keeps_to(shown) {
+        panic("unexplained in {puzzle.board.to_text()}: {line.text}")
+      }
+
       shapes.add(reading.shape)
     }
 

@@ -1,6 +1,7 @@
 // Reads a line of a hint as a player would, and says whether its words are true of the answer. It
 // goes by the text and the shading alone, so it shares nothing with the code that wrote them.
 import ./explanation { Explanation, Line, letter }
+import ./knowledge { Knowledge }
 import ./lung { Cell, Side, neighbor }
 import ./puzzle { Puzzle }
 
@@ -181,4 +182,24 @@ pub fn Reading.is_true_of(self, puzzle: Puzzle) -> Bool {
     "Air can't go either way between @ and @, so there's a wall." => is_wall
     else => panic("the reader doesn't know: {@shape}")
   }
+}
+
+// Whether each rank that the line gives a cell is one that the player has been shown.
+pub fn Reading.keeps_to(self, shown: Knowledge) -> Bool {
+  for at, byte in @shape.bytes {
+    if byte != '#' { continue }
+    before = @shape[..at]
+    ranks = @ranks[before.bytes.count(it => it == '#')]
+    cells_before = before.bytes.count(it => it == '@')
+    cell = @cells[max(cells_before - 1, 0)]
+    if before.ends_with("@ is ") or before.ends_with("@, which is ") {
+      if max(shown.least[cell], 1) < ranks.low or shown.most[cell] > ranks.high { return false }
+    } else if before.ends_with("@ is above ") {
+      if shown.least[cell] <= ranks.named { return false }
+    } else if ["To reach ", "@ needs ", "the windpipe that's "].any(it => before.ends_with(it)) {
+      if shown.least[cell] < ranks.named { return false }
+    }
+  }
+
+  true
 }
