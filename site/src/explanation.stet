@@ -62,11 +62,12 @@ fn Explanation.name(edit self, cell: Cell) -> Text {
 
 fn Explanation.argue(edit self, board: Board, argument: Argument) {
   goal = argument.steps[argument.steps.size - 1]
+  unsaid = relay.unsaid_hops(board, argument.steps)
   for index, step in argument.steps {
     if flow_in(step) is some(flow) {
       @flows.push(flow)
-    } else if is_worth_saying(step, argument.steps[index + 1..], goal) {
-      @say(board, step, relay.run_ending(argument.steps[..=index]), argument.ground)
+    } else if not unsaid.has(index) and is_worth_saying(step, goal) {
+      @say(board, step, relay.run_ending(argument.steps[..=index], unsaid), argument.ground)
     }
   }
 
@@ -105,14 +106,14 @@ fn flow_in(step: Step) -> (Cell, Side)? {
   }
 }
 
-fn is_worth_saying(step: Step, later: [Step], goal: Step) -> Bool {
+fn is_worth_saying(step: Step, goal: Step) -> Bool {
   ends = [step.cell, step.other()]
   is_at_goal = ends.has(goal.cell) and ends.has(goal.other())
   match step.rule {
     // These can be seen at a glance.
     :has_source | :has_two_branches => is_at_goal and goal.fact is :never_feeds(_, _)
     :is_full => is_at_goal or step.known.most[step.cell] == 1
-    else => not later.any(next => relay.leads_into(step, next))
+    else => true
   }
 }
 
