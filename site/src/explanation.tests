@@ -112,4 +112,10 @@ test "every line of every hint is true in a fresh puzzle" {
   _ = read_every_hint(puzzle, part_of_answer(puzzle, seed))
 }
 
+test "a line doesn't quote a rank that went unsaid, even one that it could do without" {
+  puzzle =
+    puzzle_from("---.-.---/--2.-2.--/-...-.3.-/12....2../2Y..-2.../..2Y-..12/23..--2YY/1.1----..")
+  expect read_every_hint(puzzle, Sketch(puzzle.board.lung)).size > 0
+}
+
 expect [letter(0), letter(25), letter(26)] == ["A", "Z", "A2"]
