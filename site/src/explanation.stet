@@ -63,10 +63,16 @@ fn Explanation.name(edit self, cell: Cell) -> Text {
 fn Explanation.argue(edit self, board: Board, argument: Argument) {
   goal = argument.steps[argument.steps.size - 1]
   unsaid = relay.unsaid_hops(board, argument.steps)
-  for index, step in argument.steps {
+
+  // Each line is worded from what the player has been told, which leaves out the unsaid ranks.
+  var told: Knowledge = copy argument.steps[0].known
+  for index, found in argument.steps {
+    if unsaid.has(index) { continue }
+    step = Step { ..found, known: Frozen.of(copy told) }
+    told.learn(step.fact)
     if flow_in(step) is some(flow) {
       @flows.push(flow)
-    } else if not unsaid.has(index) and is_worth_saying(step, goal) {
+    } else if is_worth_saying(step, goal) {
       @say(board, step, relay.run_ending(argument.steps[..=index], unsaid), argument.ground)
     }
   }
