@@ -24,3 +24,9 @@ test "on a phone, the lung and a hint's newest line are in sight together" {
   line = player.tab.bounding_box(css(".hint li[aria-current=true]"))
   expect lung.y >= 0.0 and lung.y + lung.height <= line.y and line.y + line.height <= 641.0
 }
+
+test "the page fills a square window" {
+  player = first_visit()
+  player.tab.resize(800, 800)
+  expect player.tab.bounding_box(canvas).width == 800.0
+}
