@@ -30,3 +30,15 @@ test "the page fills a square window" {
   player.tab.resize(800, 800)
   expect player.tab.bounding_box(canvas).width == 800.0
 }
+
+test "the lung and the panel span the window without overlapping, on each side of every breakpoint" {
+  set_time_limit(120s)
+  player = first_visit()
+  for width in [360, 900, 901] {
+    for height in [width - 1, width, width + 1] {
+      player.tab.resize(width, height)
+      (lung, panel) = (player.tab.bounding_box(canvas), player.tab.bounding_box(css("aside")))
+      expect lung.x == 0.0 and panel.x + panel.width == F64(width) and not lung.overlaps(panel)
+    }
+  }
+}
