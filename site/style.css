@@ -125,7 +125,7 @@ aside {
 .finish h2 { font-family: var(--font-heading); font-size: 1.5rem; font-style: italic; color: #fff6e8 }
 
 /* On a phone the lung stays in sight, and only the panel below it scrolls. */
-@media (max-aspect-ratio: 1 / 1) {
+@media (orientation: portrait) {
   main {
     grid-template: "header" auto "stage" minmax(0, 3fr) "panel" minmax(0, 2fr) / minmax(0, 1fr);
     background: radial-gradient(ellipse at 50% 32%, #1c2b4d, var(--night) 70%);
@@ -139,7 +139,7 @@ aside {
   .hint.open, .finish { order: -1 }
 }
 
-@media (min-aspect-ratio: 1 / 1) and (max-width: 900px) {
+@media (orientation: landscape) and (max-width: 900px) {
   main { grid-template-columns: minmax(0, 1fr) 21rem }
   main > header { padding: 0.6rem 1rem 0 }
   h1 { font-size: 1.1rem }
