@@ -46,3 +46,13 @@ test "notes go in the chosen cell, unless it shows its rank" {
   press_all(player, "right 2")
   expect described(player) == "Row 3, column 3. Marked 3." and player.tab.is_disabled("Note rank 2")
 }
+
+test "the cursor hops the widest gap, at the foot of the whale" {
+  player = first_visit()
+  player.tab.click(css("#chooser"))
+  player.tab.click("Whale 1")
+  press_all(player, "left left left left left down down down down down down")
+  expect described(player) == "Row 10, column 2."
+  press_all(player, "right")
+  expect described(player) == "Row 10, column 10. Marked 2."
+}
