@@ -1,7 +1,7 @@
 // The chosen cell, which takes notes and is where the keyboard draws.
 import ./clues { ClueRank }
 import ./game
-import ./lung { Cell, Side, neighbor }
+import ./lung { Cell, Lung, Side, neighbor }
 import ./sketch { Mark }
 import ./stroke { Border }
 
@@ -22,20 +22,24 @@ pub fn toggle_at(tapped: Cell) {
 
 pub fn clear() { @chosen = none }
 
-// The first move only shows the cursor. Later ones can hop over the gap between the lungs.
+// The first move only shows the cursor.
 pub fn move(side: Side) {
-  var next = @cell else {
-    @chosen = game.lung.windpipe
-    return
+  @chosen = if @cell is some(from) {
+    next_cell(game.lung, from, side) else from
+  } else {
+    game.lung.windpipe
   }
+}
 
+// The nearest cell in this direction, which may be across the gap between the lungs.
+pub fn next_cell(lung: Lung, from: Cell, side: Side) -> Cell? {
+  var next = from
   for _ in 0..widest_gap + 1 {
     next = neighbor(next, side)
-    if game.lung.has(next) {
-      @chosen = next
-      return
-    }
+    if lung.has(next) { return next }
   }
+
+  none
 }
 
 // The cursor follows a passage, so that a whole branch can be drawn with the arrows.

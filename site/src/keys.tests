@@ -1,5 +1,7 @@
 import test_tabs { css }
+import ./lung { column_of, distance, row_of }
 import ./player { Player, first_visit, rank_one, wall }
+import ./species { Species }
 
 with test_tabs
 
@@ -55,4 +57,18 @@ test "the cursor hops the widest gap, at the foot of the whale" {
   expect described(player) == "Row 10, column 2."
   press_all(player, "right")
   expect described(player) == "Row 10, column 10. Marked 2."
+}
+
+test "an arrow goes to the nearest cell in its direction, from every cell of every lung" {
+  lung = Species.all[each(0..4)].lung()
+  for from in lung.cells {
+    for side in Side.all {
+      ahead = lung.cells.filter(cell => {
+        offset = (column_of(cell) - column_of(from), row_of(cell) - row_of(from))
+        cell != from and offset == (side.dx * distance(from, cell), side.dy * distance(from, cell))
+      })
+
+      expect cursor.next_cell(lung, from, side) == ahead.min_by(cell => distance(from, cell))
+    }
+  }
 }
