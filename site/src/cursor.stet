@@ -1,11 +1,9 @@
 // The chosen cell, which takes notes and is where the keyboard draws.
 import ./clues { ClueRank }
 import ./game
-import ./lung { Cell, Lung, Side, neighbor }
+import ./lung { Cell, Lung, Side, cell_at, column_of, neighbor, row_of }
 import ./sketch { Mark }
 import ./stroke { Border }
-
-const widest_gap = 4
 
 var chosen: Cell? = none
 
@@ -33,13 +31,8 @@ pub fn move(side: Side) {
 
 // The nearest cell in this direction, which may be across the gap between the lungs.
 pub fn next_cell(lung: Lung, from: Cell, side: Side) -> Cell? {
-  var next = from
-  for _ in 0..widest_gap + 1 {
-    next = neighbor(next, side)
-    if lung.has(next) { return next }
-  }
-
-  none
+  next = try cell_at(column_of(from) + side.dx, row_of(from) + side.dy)
+  if lung.has(next) { next } else { next_cell(lung, next, side) }
 }
 
 // The cursor follows a passage, so that a whole branch can be drawn with the arrows.
