@@ -126,7 +126,8 @@ fn is_worth_saying(step: Step, goal: Step) -> Bool {
 // The cells that a line calls shaded.
 fn shading_for(step: Step, ground: Knowledge) -> List<Cell> {
   match step.rule {
-    :closes_loop => routes.path_between(step.known, step.cell, step.other()) else []
+    :closes_loop =>
+      routes.path_between(step.known, step.cell, step.other()) else panic("the rule found it")
     :only_route => routes.upstream_without(step.known, step.cell, step.side)
     :lacks_fork => routes.downstream(step.known, step.cell)
     :needs_branch | :needs_rank => room_for(step, ground)

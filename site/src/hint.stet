@@ -66,12 +66,13 @@ pub fn find(puzzle: Puzzle, sketch: Sketch) -> Hint? {
     some(:wrong_notes(cell)) => not has_right_notes(sketch, answer, cell)
     some(:argument(argument)) =>
       has_no_mistake(sketch, answer, lung) and argument.is_true_of(answer, lung)
-    none => sketch.completes(puzzle) or has_no_mistake(sketch, answer, lung)
+    none => sketch.completes(puzzle)
   }
 
   if sketch.completes(puzzle) { return none }
   if mistake_in(puzzle, sketch) is some(mistake) { return mistake }
-  :argument(try best_argument(puzzle.board, knowledge_from(puzzle.board, sketch)))
+  best = best_argument(puzzle.board, knowledge_from(puzzle.board, sketch))
+  :argument(best else panic("the rules that solved the puzzle can go on from any part of it"))
 }
 
 fn mistake_in(puzzle: Puzzle, sketch: Sketch) -> Hint? {

@@ -13,7 +13,7 @@ var is_choosing = false
 var ordered: Species? = none
 var has_setter_failed = false
 
-live species = Species.of(game.lung) else Species.mouse
+live species = Species.of(game.lung) else panic("only a species' lung is played")
 live name = game.puzzle.board.to_text()
 
 live title = if atlas.boards(@species).find(@name) is some(index) {
@@ -25,7 +25,8 @@ live title = if atlas.boards(@species).find(@name) is some(index) {
 // The next puzzle that isn't finished, going round to the start if need be.
 live next_board: Text? = {
   all = Species.all.flat_map(it => atlas.boards(it))
-  here = all.find(@name) else all.find(atlas.boards(@species)[0]) else 0
+  start = if atlas.has(@name) { @name } else { atlas.boards(@species)[0] }
+  here = all.find(start) else panic("it's in the atlas")
   (all[here..] + all[..here]).first_where(board => not game.progress.finished.has(board))
 }
 
