@@ -320,17 +320,33 @@ fn replay(board: Board, start: Knowledge, steps: [Step]) -> List<Step>? {
   if known.is_undecided(goal.cell, goal.side) { none } else { retaken }
 }
 
+// Whether every passage and wall in the lung from before is still there.
+spec fn keeps_marks(sketch: Sketch, before: Sketch, lung: Lung) -> Bool {
+  every cell in lung.cells {
+    every side: Side {
+      before.mark(cell, side) == :blank or sketch.mark(cell, side) == before.mark(cell, side)
+    }
+  }
+}
+
 // Does what the hint says, and keeps whatever else an argument found on its way.
 pub fn follow(hint: Hint, board: Board, edit sketch: Sketch) {
   claim if (old sketch).is_for(board.lung) { sketch.is_for(board.lung) }
 
-  // A true argument never leads the player into a mistake.
+  // A true argument never leads the player into a mistake, or takes away a passage or a wall.
   claim every answer: Airway {
     spec is_true = hint is :argument(argument) and argument.is_true_of(answer, board.lung)
     if solves(answer, board) and is_true and has_no_mistake(old sketch, answer, board.lung) {
-      has_no_mistake(sketch, answer, board.lung)
+      has_no_mistake(sketch, answer, board.lung) and keeps_marks(sketch, old sketch, board.lung)
     }
   }
+
+  // Rubbing out a mistake changes no other border.
+  claim if hint is :wrong_mark(cell, side) and board.lung.spans(cell, side) {
+    sketch.borders.is_marked(old sketch.borders, cell, side, :blank)
+  }
+
+  claim if hint is :wrong_notes(_) { sketch.borders == old sketch.borders }
 
   match hint {
     :wrong_mark(cell, side) => _ = sketch.draw(board.lung, cell, side, :blank)
@@ -342,7 +358,9 @@ pub fn follow(hint: Hint, board: Board, edit sketch: Sketch) {
 fn write_down(step: Step, board: Board, edit sketch: Sketch) {
   claim if (old sketch).is_for(board.lung) { sketch.is_for(board.lung) }
   claim every answer: Airway {
-    if is_safe(step, board, old sketch, answer) { has_no_mistake(sketch, answer, board.lung) }
+    if is_safe(step, board, old sketch, answer) {
+      has_no_mistake(sketch, answer, board.lung) and keeps_marks(sketch, old sketch, board.lung)
+    }
   }
 
   draw_decision(step, board, edit sketch)
@@ -358,7 +376,9 @@ spec fn is_safe(step: Step, board: Board, sketch: Sketch, answer: Airway) -> Boo
 fn draw_decision(step: Step, board: Board, edit sketch: Sketch) {
   claim if (old sketch).is_for(board.lung) { sketch.is_for(board.lung) }
   claim every answer: Airway {
-    if is_safe(step, board, old sketch, answer) { has_no_mistake(sketch, answer, board.lung) }
+    if is_safe(step, board, old sketch, answer) {
+      has_no_mistake(sketch, answer, board.lung) and keeps_marks(sketch, old sketch, board.lung)
+    }
   }
 
   if decision_of(step) is some(mark) { _ = sketch.draw(board.lung, step.cell, step.side, mark) }
