@@ -11,6 +11,21 @@ It's written in Stet, whose pages are experimental. It has only been tried in Ch
     stet prove
     stet release        # writes the site to site/dist
 
+## Questions for the owner
+
+- **Should a fresh mouse need a new answer, and not just new clues?** In 300 fresh mice there were
+  only 13 trees, and 220 had the answer of one of the eight. Insisting on a new tree would run out
+  after a few, so the alternative is a larger mouse, or no sprout for it.
+- **Should Start over ask first?** It doesn't, and Undo brings the work back only until a reload or
+  another lung is opened.
+- **Should finished fresh puzzles be kept?** They go when the next of their size is grown, even if
+  another tab is showing one. Keeping them all would make the list grow without end.
+- **Should saving be sturdier?** All the work is one value in the browser's local storage. A browser
+  that's killed can lose its last minute, and if any of it can't be read, the page starts afresh
+  without a word, though the text is kept as "airways.unread". A record for each lung would mend both,
+  but what players have saved would have to be moved.
+- **Should each tab remember its own lung?** A reload opens the one that was last chosen in any tab.
+
 ## Playing
 
 - Drag from cell to cell to draw a passage, and along a passage to rub it out. A tap on a border does
@@ -23,7 +38,8 @@ It's written in Stet, whose pages are experimental. It has only been tried in Ch
   one. Otherwise it argues for one more border, a line at a time, so that you can take over.
 - The arrows move a cursor, and draw with Shift. The page lists the other keys.
 
-Your work is kept in the browser. Undo lasts until you reload or open another lung.
+Your work is kept in the browser. Undo lasts until you reload or open another lung. A fresh puzzle
+that you're partway through stays in the list when you grow the next, until you finish or clear it.
 
 ## The rules that it keeps
 
@@ -71,15 +87,19 @@ The page refuses a passage that would close a loop or split three ways, and says
   walls or notes.
 - **The fact behind each line of an argument is true of the answer,** and so is the mark that it ends
   with. The words that tell it are only tested.
-- Following an argument never adds a mistake. That there's always a hint to give, and that it gets
-  the player any further, are only tested.
+- Following an argument never adds a mistake, or takes away a passage or a wall. Rubbing out a mistake
+  changes no other border. That a hint gets the player any further, and keeps their notes, is only
+  tested.
 
 **Saving**
 
-- Saving one lung never changes the saved work on another, or forgets that one was finished. A fresh
-  puzzle erases only the work on the one that it replaces, and not even that if it's one of the eight
-  of its size that come with the page.
-- Saved marks, however damaged, make a legal sketch. That it's the same sketch is only tested.
+- Saving one lung never changes the work that's saved under another's name, or forgets that one was
+  finished. That each puzzle has a name of its own is only tested.
+- **Growing a fresh puzzle never erases one that's partway done,** one of the 32, or one of another
+  size. Every fresh puzzle with work on it is listed. Telling a fresh puzzle's size from its name is
+  only tested.
+- Any saved marks that can be read make a legal sketch. That the marks are saved at all, and make the
+  same sketch, is only tested.
 
 The proofs are about the functions in the rules' files. That the page calls them with the right
 things, and shows what they return, is only tested.
@@ -87,6 +107,9 @@ things, and shows what they return, is only tested.
 ## What's checked as it runs
 
 - That a puzzle's answer keeps rules 1 to 3 and meets every clue. A board that fails isn't played.
+- That a fresh puzzle's clues aren't those of one of the 32, or of a fresh one that's still listed. The
+  setter tries again, and gives up after 20 repeats.
+- That an unfinished lung has a hint. If none were found, the page would report an error.
 - That the sketch fits the lung that's open, whenever warnings or a hint are worked out. The proofs of
   air, warnings and hints start from that. It's proved of a new or loaded sketch, and that drawing and
   hints keep it so, but not that the page swaps the puzzle and its sketch together.
@@ -101,7 +124,8 @@ things, and shows what they return, is only tested.
 - That hints finish the 32 and fresh puzzles of each size, from nothing or from a player's own
   passages, walls and notes, and that an argument has no step to spare.
 - The hints' words and shading. A reader that shares no code with them checks the cells and ranks in
-  each line against the answer, in all 32 puzzles and in fresh ones of each size.
+  each line against the answer, in all 32 puzzles and in fresh ones of each size. It also checks that
+  each rank that a line gives a lettered cell comes from a clue, a note or the lines so far.
 - Everything on the page: the pointer, touch, keys, undo, saving, two tabs, the phone's layout, and the
   picture, from which tests read pixels back.
 
