@@ -96,8 +96,8 @@ The page refuses a passage that would close a loop or split three ways, and says
 - Saving one lung never changes the work that's saved under another's name, or forgets that one was
   finished. That each puzzle has a name of its own is only tested.
 - **Growing a fresh puzzle never erases one that's partway done,** one of the 32, or one of another
-  size. Every fresh puzzle with work on it is listed. Telling a fresh puzzle's size from its name is
-  only tested.
+  size. Every fresh puzzle with work on it is listed. Telling a saved puzzle's size, and whether it's
+  partway done, is only tested.
 - Any saved marks that can be read make a legal sketch. That the marks are saved at all, and make the
   same sketch, is only tested.
 

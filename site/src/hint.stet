@@ -342,8 +342,12 @@ pub fn follow(hint: Hint, board: Board, edit sketch: Sketch) {
   }
 
   // Rubbing out a mistake changes no other border.
-  claim if hint is :wrong_mark(cell, side) and board.lung.spans(cell, side) {
-    sketch.borders.is_marked(old sketch.borders, cell, side, :blank)
+  claim if hint is :wrong_mark(cell, side) {
+    if board.lung.spans(cell, side) {
+      sketch.borders.is_marked(old sketch.borders, cell, side, :blank)
+    } else {
+      sketch.borders == old sketch.borders
+    }
   }
 
   claim if hint is :wrong_notes(_) { sketch.borders == old sketch.borders }

@@ -28,8 +28,9 @@ SavedCell is Json
 pub Progress is Json
 
 pub fn Progress.keep(edit self, board: Board, sketch: Sketch, is_complete: Bool) {
-  // Saving one lung never touches the work on another, or forgets that one was finished.
   claim @fresh == old @fresh
+
+  // Saving one lung never touches the work on another, or forgets that one was finished.
   claim every other: Text {
     other == board.to_text() or @sketches.get(other) == (old @sketches).get(other)
   }
