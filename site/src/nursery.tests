@@ -1,4 +1,6 @@
+import ./airway { Airway }
 import ./atlas
+import ./helpers { puzzle_from }
 
 test "a fresh mouse isn't one of the eight, even where the setter comes up with one first" {
   set_time_limit(120s)
@@ -10,4 +12,18 @@ test "the same seed gives another puzzle once the player has the first" {
   set_time_limit(120s)
   first = fresh_board(:mouse, 0, []) else panic("the setter gave up")
   expect fresh_board(:mouse, 0, [first]) is some(second) and second != first
+}
+
+fn answer_of(board: Str) -> Airway { puzzle_from(board).answer }
+
+test "new clues on the tree of one of the 32 aren't a fresh puzzle" {
+  set_time_limit(120s)
+  (species, seed, repeat, original) = each(
+    (Species.mouse, 23757, "--.-.--/-..-.1-/1.3.11./.1.-..1/..---..", 0),
+    (Species.fox, 31676, "--.-.--/-.3-Y2-/3....../..1-Y../1..-.../2Y1--YY/..---..", 7),
+  )
+
+  expect setter.set(species.lung(), seed, effort)?.board.to_text() == repeat
+  expect answer_of(repeat) == answer_of(atlas.boards(species)[original])
+  expect fresh_board(species, seed, []) is some(board) and answer_of(board) != answer_of(repeat)
 }
