@@ -1,5 +1,8 @@
+import json
 import test_tabs { becomes_true, css, wait }
+import ./helpers { at, fresh_puzzle, puzzle_from }
 import ./player { Player, first_visit }
+import ./progress { Progress, SavedCell }
 
 with test_tabs
 
@@ -95,4 +98,61 @@ test "a lung that's begun after another tab has grown the next can be found agai
   first.tab.reload()
   switch_to(first, "Earlier fox 1, started")
   expect first.aired() == "2 of 34 cells have air"
+}
+
+fn saved_text(player: Player) -> Text { player.tab.stored(:local, "airways") else "" }
+
+fn choices(player: Player) -> Int { player.tab.count(css(".choice")) }
+
+// How many different answers the eight mice and the saved fresh ones have between them.
+fn mouse_answers(player: Player) -> Int {
+  saved = json.decode<Progress>(saved_text(player))
+  boards = atlas.boards(:mouse).list() + saved.sketches.keys() + saved.fresh.values()
+  Set.of(boards.map(board => puzzle_from(board).answer.sources)).size
+}
+
+// Returns false if the dialog stays open.
+fn try_to_grow_mouse(player: Player) -> Bool {
+  switch_to(player, "Grow a fresh mouse")
+  expect becomes_true(60s, () => player.tab.count(css(".grow[aria-busy=true]")) == 0)
+  player.tab.count(css("dialog")) == 0
+}
+
+test "no two listed mice have the same answer, and nothing changes when there's no new one" {
+  set_time_limit(5m)
+  player = first_visit()
+  var grown = 0, before = ""
+  while try_to_grow_mouse(player) {
+    grown += 1
+    player.tap(2.5, 2.0)
+    expect mouse_answers(player) == 8 + grown
+    before = saved_text(player)
+  }
+
+  expect player.tab.texts(css("dialog [role=status]"))
+    == ["The setter found no new mouse. Finishing or clearing the earlier ones may make room."]
+  expect grown >= 2 and choices(player) == 32 + grown and saved_text(player) == before
+  player.tab.click("Close")
+  expect title_of(player) == "Fresh mouse" and player.aired() == "2 of 23 cells have air"
+  expect player.tab.is_enabled("Undo")
+}
+
+test "a mouse isn't grown if another tab has listed its answer while the setter was at work" {
+  set_time_limit(5m)
+  var theirs = Progress {}
+  var answers = Set.of(atlas.boards(:mouse).map(board => puzzle_from(board).answer.sources))
+  for seed in 0..200 {
+    puzzle = fresh_puzzle(:mouse, seed)
+    if answers.has(puzzle.answer.sources) { continue }
+    answers.add(puzzle.answer.sources)
+    board = puzzle.board.to_text()
+    theirs.sketches[board] = [SavedCell { cell: at(2, 2), right: :passage }]
+  }
+
+  player = first_visit()
+  switch_to(player, "Grow a fresh mouse")
+  player.tab.store(:local, "airways", json.encode(theirs), is_heard: each(true, false))
+  expect becomes_true(60s, () => player.tab.count(css(".grow[aria-busy=true]")) == 0)
+  grown = if title_of(player) == "Fresh mouse" { 1 } else { 0 }
+  expect mouse_answers(player) == 8 + theirs.sketches.size + grown
 }

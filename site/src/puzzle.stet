@@ -1,5 +1,5 @@
 // A board that's known to have exactly one answer. The page can't play any other kind.
-import ./airway { Airway, Rank, grow }
+import ./airway { Airway, Rank, count_sides, grow }
 import ./clues { Board, solves }
 import ./lung { Cell, Side, grid_size }
 import ./solver
@@ -46,6 +46,14 @@ pub fn Puzzle.parse(text: Str) -> Puzzle? {
   claim never panics
 
   Puzzle.of(try Board.parse(text))
+}
+
+// Whether the two have the same cells and the same passages, whatever their clues are.
+pub fn Puzzle.shares_answer_with(self, other: Puzzle) -> Bool {
+  lung = @board.lung
+  lung == other.board.lung and lung.cells.all(cell => {
+    count_sides(side => @answer.joins(lung, cell, side) != other.answer.joins(lung, cell, side)) == 0
+  })
 }
 
 // The claim on Puzzle only covers ranks that an Airway can hold. This says the same of a tree whose

@@ -147,6 +147,12 @@ pub fn Sketch.completes(self, puzzle: Puzzle) -> Bool {
   })
 }
 
+// Two puzzles that don't share an answer can't both be finished by one drawing.
+pub proof fn finishes_one_answer(sketch: Sketch, first: Puzzle, second: Puzzle) {
+  require first.board.lung == second.board.lung and sketch.completes(first)
+  claim sketch.completes(second) == first.shares_answer_with(second)
+}
+
 // Whether every passage and wall that's drawn is true of this tree.
 pub spec fn Sketch.is_part_of(self, tree: Airway, lung: Lung) -> Bool {
   @is_for(lung) and every cell in lung.cells {
