@@ -11,21 +11,6 @@ It's written in Stet, whose pages are experimental. It has only been tried in Ch
     stet prove
     stet release        # writes the site to site/dist
 
-## Questions for the owner
-
-- **Should a fresh mouse need a new answer, and not just new clues?** In 300 fresh mice there were
-  only 13 trees, and 220 had the answer of one of the eight. Insisting on a new tree would run out
-  after a few, so the alternative is a larger mouse, or no sprout for it.
-- **Should Start over ask first?** It doesn't, and Undo brings the work back only until a reload or
-  another lung is opened.
-- **Should finished fresh puzzles be kept?** They go when the next of their size is grown, even if
-  another tab is showing one. Keeping them all would make the list grow without end.
-- **Should saving be sturdier?** All the work is one value in the browser's local storage. A browser
-  that's killed can lose its last minute, and if any of it can't be read, the page starts afresh
-  without a word, though the text is kept as "airways.unread". A record for each lung would mend both,
-  but what players have saved would have to be moved.
-- **Should each tab remember its own lung?** A reload opens the one that was last chosen in any tab.
-
 ## Playing
 
 - Drag from cell to cell to draw a passage, and along a passage to rub it out. A tap on a border does
@@ -38,8 +23,22 @@ It's written in Stet, whose pages are experimental. It has only been tried in Ch
   one. Otherwise it argues for one more border, a line at a time, so that you can take over.
 - The arrows move a cursor, and draw with Shift. The page lists the other keys.
 
-Your work is kept in the browser. Undo lasts until you reload or open another lung. A fresh puzzle
-that you're partway through stays in the list when you grow the next, until you finish or clear it.
+## Fresh puzzles
+
+- A fresh puzzle never has the answer of one of the 32, or of a fresh one that's listed when it's
+  grown, including the one that it replaces.
+- If the setter finds nothing new in 20 tries, the dialog says so, and nothing else changes. It
+  favors a few of the mouse's trees, so that happens once about half a dozen fresh mice are listed.
+- One that you're partway through stays in the list when you grow the next. Finished and blank ones
+  go when the next of their size is grown, even if another tab is showing one.
+- So clearing an earlier puzzle frees its answer at once. A finished one is still listed, and frees
+  its answer only when it's cleared, or when the next has been grown.
+
+## Saved work
+
+- Your work is kept in the browser, and the tabs keep up with each other. Undo lasts until you reload
+  or open another lung.
+- A reload opens the lung that was last chosen in any tab.
 
 ## The rules that it keeps
 
@@ -61,6 +60,10 @@ The page refuses a passage that would close a loop or split three ways, and says
   tree in this grid gets past rank 8.
 - A tree that passes the check of rules 1 to 3 gives every cell a route and has no loop. Working out
   a tree's ranks follows rule 3, and succeeds for every legal tree.
+- **A fresh puzzle is added to the list exactly when no listed puzzle of its size has its answer,**
+  which means that no drawing finishes both. One that's turned away changes nothing. The setter never
+  offers the answer of one of the 32 of that size, or of a puzzle that it's told of. That the page
+  tells it of the listed ones is only tested.
 - No text makes the reading of a puzzle panic. That it always ends is only tested.
 
 **Drawing**
@@ -107,8 +110,8 @@ things, and shows what they return, is only tested.
 ## What's checked as it runs
 
 - That a puzzle's answer keeps rules 1 to 3 and meets every clue. A board that fails isn't played.
-- That a fresh puzzle's clues aren't those of one of the 32, or of a fresh one that's still listed. The
-  setter tries again, and gives up after 20 repeats.
+- That a fresh puzzle's answer is new. The proof above holds because the setter tests each puzzle,
+  and the list tests it again as it's saved, in case another tab has listed that answer meanwhile.
 - That an unfinished lung has a hint. If none were found, the page would report an error.
 - That the sketch fits the lung that's open, whenever warnings or a hint are worked out. The proofs of
   air, warnings and hints start from that. It's proved of a new or loaded sketch, and that drawing and

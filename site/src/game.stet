@@ -43,9 +43,12 @@ pub fn open(text: Str) {
   begin_at(@saved.value.sketch_of(@puzzle.board))
 }
 
-pub fn open_fresh(species: Species, text: Str) {
-  open(text)
-  @saved.change(it => it.add_fresh(species, text))
+// Returns false, and changes nothing, if a puzzle that's listed has the same answer.
+pub fn open_fresh(species: Species, text: Str) -> Bool {
+  settle()
+  is_added = @saved.change(it => it.add_fresh(species, text))
+  if is_added { open(text) }
+  is_added
 }
 
 pub fn begin_step() {

@@ -7,11 +7,16 @@ import ./game
 import ./nursery
 import ./species { Species }
 
+// Another tab may list an answer while the setter is at work on the same one. Then it starts again.
+const rounds = 3
+
+type Setback = nothing_new(Species) | unfinished
+
 var is_choosing = false
 
-// The species that the setter was last asked for, and whether it came back with nothing.
+// The species that the setter was last asked for, and why it came back with nothing, if it did.
 var ordered: Species? = none
-var has_setter_failed = false
+var setback: Setback? = none
 
 live species = Species.of(game.lung) else panic("only a species' lung is played")
 live name = game.puzzle.board.to_text()
@@ -39,24 +44,30 @@ fn choose(board: Str) {
 fn close() {
   grow.stop()
   @is_choosing = false
-  @has_setter_failed = false
+  @setback = none
 }
 
 action grow(wanted: Species) {
   restart if running
 
   @ordered = wanted
-  @has_setter_failed = false
-  seed = Random.below(1_000_000_000)
-  earlier = game.progress.fresh.values() + game.progress.earlier_fresh(wanted)
-  made = await worker.run(() => nursery.fresh_board(wanted, seed, earlier))
-  some(some(board)) = made else {
-    @has_setter_failed = true
-    return
+  @setback = none
+  for _ in 0..rounds {
+    seed = Random.below(1_000_000_000)
+    earlier = game.progress.listed_fresh(wanted)
+    found = await worker.run(() => nursery.fresh_board(wanted, seed, earlier)) else break
+    board = found else {
+      @setback = :nothing_new(wanted)
+      return
+    }
+
+    if game.open_fresh(wanted, board) {
+      @is_choosing = false
+      return
+    }
   }
 
-  game.open_fresh(wanted, board)
-  @is_choosing = false
+  @setback = :unfinished
 }
 
 pub view NextButton() {
@@ -86,7 +97,9 @@ pub view Chooser() {
       <p class="muted" role="status">
         if grow.running {
           "The setter is taking away clues for as long as the tree stays forced…"
-        } else if @has_setter_failed {
+        } else if @setback is some(:nothing_new(asked)) {
+          "The setter found no new {asked.name}. Finishing or clearing the earlier ones may make room."
+        } else if @setback is some(:unfinished) {
           "The setter couldn't finish that one. Try again."
         } else {
           "The sprout grows a fresh puzzle. Earlier ones stay only if you're partway through them."

@@ -1,16 +1,16 @@
 // The setter, as the page calls it. This module runs as Wasm, in a worker.
 import ./atlas
-import ./puzzle { Puzzle }
+import ./puzzle { Puzzle, has_new_answer }
 import ./setter
 import ./species { Species }
 
 // Someone is waiting, so the setter doesn't try as hard as it did for the atlas.
 const usual_effort = 4000
 
-// A mouse has so few puzzles that the setter often repeats itself.
+// A mouse has so few answers that the setter often repeats itself.
 const tries = 20
 
-// `earlier` is the fresh puzzles that the player still has.
+// `earlier` is the fresh puzzles that the player still has. It's none if nothing new turns up.
 export fn fresh_board(
   species: Species,
   seed: Int,
@@ -28,10 +28,11 @@ export fn fresh_board(
     }
   }
 
+  known = atlas.boards(species).list() + earlier
   for attempt in 0..tries {
-    puzzle = try setter.set(species.lung(), seed +% attempt, effort)
-    board = puzzle.board.to_text()
-    if not atlas.has(board) and not earlier.has(board) { return board }
+    made = setter.set(species.lung(), seed +% attempt, effort) else continue
+    board = made.board.to_text()
+    if has_new_answer(board, known) { return board }
   }
 
   none

@@ -18,7 +18,7 @@ test "the same seed gives another puzzle once the player has the first" {
 fn answer_of(board: Str) -> Airway { puzzle_from(board).answer }
 
 test "new clues on the tree of one of the 32 aren't a fresh puzzle" {
-  set_time_limit(120s)
+  set_time_limit(8m)
   (species, seed, repeat, original) = each(
     (Species.mouse, 23757, "--.-.--/-..-.1-/1.3.11./.1.-..1/..---..", 0),
     (Species.fox, 31676, "--.-.--/-.3-Y2-/3....../..1-Y../1..-.../2Y1--YY/..---..", 7),

@@ -3,7 +3,7 @@ import json { Json }
 import ./atlas
 import ./clues { Board, ClueRank }
 import ./lung { Cell }
-import ./puzzle { Puzzle }
+import ./puzzle { Puzzle, has_new_answer }
 import ./sketch { Mark, Sketch }
 import ./species { Species }
 
@@ -72,13 +72,30 @@ pub fn Progress.earlier_fresh(self, species: Species) -> List<Text> {
   @sketches.keys().filter(board => latest != board and is_fresh(board, species)).sorted()
 }
 
+// All the fresh puzzles of this size that the player can choose.
+pub fn Progress.listed_fresh(self, species: Species) -> List<Text> {
+  var listed = @earlier_fresh(species)
+  if @fresh.get(species.name) is some(latest) { listed.push(latest) }
+  listed
+}
+
 fn is_fresh(board: Str, species: Species) -> Bool {
   not atlas.has(board) and Board.parse(board)?.lung == species.lung()
 }
 
-// The older ones that are finished or blank are forgotten, so that they don't pile up.
-pub fn Progress.add_fresh(edit self, species: Species, board: Str) {
-  claim @fresh.get(species.name) == board
+// Returns false for a repeat. Otherwise the older ones that are finished or blank are forgotten, so
+// that they don't pile up.
+pub fn Progress.add_fresh(edit self, species: Species, board: Str) -> Bool {
+  // A puzzle is taken exactly when nothing of its size that can be chosen has its answer.
+  claim result
+    == (Puzzle.parse(board) is some(added) and every other: Text {
+      spec is_listed = atlas.boards(species).has(other)
+        or (old @fresh).get(species.name) == other
+        or (old self).earlier_fresh(species).has(other)
+      not (is_listed and Puzzle.parse(other) is some(known) and added.shares_answer_with(known))
+    })
+
+  claim if result { @fresh.get(species.name) == board } else { identical(self, old self) }
   claim every name: Text {
     name == species.name or @fresh.get(name) == (old @fresh).get(name)
   }
@@ -91,13 +108,18 @@ pub fn Progress.add_fresh(edit self, species: Species, board: Str) {
     }
   }
 
+  if not has_new_answer(board, atlas.boards(species).list() + @listed_fresh(species)) {
+    return false
+  }
+
   spent = (@sketches.keys() + @finished).filter(other => {
-    other != board and is_fresh(other, species) and not @is_under_way(other)
+    is_fresh(other, species) and not @is_under_way(other)
   })
 
   @fresh[species.name] = board
   @sketches.retain((other, _) => not spent.has(other))
   @finished.retain(other => not spent.has(other))
+  true
 }
 
 // Each mark is drawn again, so that damaged data can't make a sketch that breaks the rules.

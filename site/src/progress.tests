@@ -49,15 +49,26 @@ test "a finished fresh puzzle is forgotten, unless it's one of the 32 or is bein
   is_drawn_again = each(false, true)
   puzzle = puzzle_from(first)
   var progress = Progress {}
-  progress.add_fresh(:mouse, first)
+  progress.fresh["mouse"] = first
   progress.keep(puzzle.board, solved(puzzle), true)
   if is_drawn_again {
     progress.keep(puzzle.board, part_of_answer(puzzle, 1), false)
   }
 
-  progress.add_fresh(:mouse, atlas.boards(:mouse)[1])
+  expect progress.add_fresh(:mouse, fresh_puzzle(:mouse, 3).board.to_text())
   expect progress.sketches.has(first) == (first != own or is_drawn_again)
   expect progress.finished.has(first) == (first != own or is_drawn_again)
   expect progress.earlier_fresh(:mouse) == if first == own and is_drawn_again { [own] } else { [] }
   expect progress.earlier_fresh(:fox).is_empty()
+}
+
+test "a finished fresh puzzle keeps its answer from being grown again until it's cleared" {
+  puzzle = fresh_puzzle(:mouse, 0)
+  name = puzzle.board.to_text()
+  var progress = Progress {}
+  progress.keep(puzzle.board, solved(puzzle), true)
+  expect not progress.add_fresh(:mouse, name)
+  progress.keep(puzzle.board, Sketch(puzzle.board.lung), false)
+  expect progress.add_fresh(:mouse, name) and progress.finished.is_empty()
+  expect not progress.add_fresh(:mouse, name)
 }

@@ -56,6 +56,12 @@ pub fn Puzzle.shares_answer_with(self, other: Puzzle) -> Bool {
   })
 }
 
+// Whether this board is a puzzle, and none of the known ones has its answer.
+pub fn has_new_answer(board: Str, known: [Text]) -> Bool {
+  fresh = Puzzle.parse(board) else return false
+  not known.any(other => Puzzle.parse(other) is some(it) and fresh.shares_answer_with(it))
+}
+
 // The claim on Puzzle only covers ranks that an Airway can hold. This says the same of a tree whose
 // ranks may be any numbers at all.
 pub proof fn has_one_answer(puzzle: Puzzle, tree: Airway, ranks: [Int; grid_size]) {
