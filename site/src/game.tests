@@ -1,5 +1,5 @@
 import test_tabs { css, open_tab }
-import ./player { Player, first_visit, wall }
+import ./player { Player, first_visit, saved_text, switch_to, title_of, wall }
 
 with test_tabs
 
@@ -41,4 +41,38 @@ test "saved data that makes no sense is a fresh start" {
   )
   player.tab.reload()
   expect player.aired() == "1 of 23 cells have air"
+}
+
+fn is_told_of_damage(player: Player) -> Bool {
+  player.tab.count(css("[role=alert]"), showing: "Some saved work couldn't be read.") == 1
+}
+
+test "a damaged mark costs only its own lung's drawing, and the page says so once" {
+  player = first_visit()
+  player.solve_first()
+  for label in ["Fox 1", "Whale 1"] {
+    switch_to(player, label)
+    player.tab.press("shift+left")
+  }
+
+  text = saved_text(player)
+  (others, some(whale)) = text.cut_text("\"{atlas.boards(:whale)[0]}\":") else panic("it's saved")
+  damaged = text.replace(whale, whale.replace("passage", "pasage"))
+  expect damaged.starts_with(others) and damaged.size == text.size - 1
+  player.tab.store(:local, "airways", damaged, is_heard: false)
+  player.tab.reload()
+  expect title_of(player) == "Whale 1" and player.aired() == "1 of 76 cells have air"
+  expect is_told_of_damage(player) and player.tab.stored(:local, "airways.unread") == damaged
+  switch_to(player, "Mouse 1, finished")
+  expect player.aired() == "23 of 23 cells have air"
+  switch_to(player, "Fox 1, started")
+  expect player.aired() == "2 of 34 cells have air"
+
+  player.tab.click("Dismiss")
+  switch_to(player, "Whale 1")
+  player.tab.press("escape")
+  player.tab.press("shift+right")
+  player.tab.reload()
+  expect player.aired() == "2 of 76 cells have air" and not is_told_of_damage(player)
+  expect player.tab.stored(:local, "airways.unread") == damaged
 }

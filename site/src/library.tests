@@ -1,17 +1,10 @@
 import json
 import test_tabs { becomes_true, css, wait }
 import ./helpers { at, fresh_puzzle, puzzle_from }
-import ./player { Player, first_visit }
+import ./player { Player, first_visit, saved_text, switch_to, title_of }
 import ./progress { Progress, SavedCell }
 
 with test_tabs
-
-fn title_of(player: Player) -> Text { player.tab.texts(css("#chooser")).join("") }
-
-fn switch_to(player: Player, label: Str) {
-  player.tab.click(css("#chooser"))
-  player.tab.click(label)
-}
 
 fn grow_fox(player: Player) {
   switch_to(player, "Grow a fresh fox")
@@ -99,8 +92,6 @@ test "a lung that's begun after another tab has grown the next can be found agai
   switch_to(first, "Earlier fox 1, started")
   expect first.aired() == "2 of 34 cells have air"
 }
-
-fn saved_text(player: Player) -> Text { player.tab.stored(:local, "airways") else "" }
 
 fn choices(player: Player) -> Int { player.tab.count(css(".choice")) }
 

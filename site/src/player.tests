@@ -69,6 +69,14 @@ pub fn Player.solve_first(self) {
 pub fn Player.aired(self) -> Text { @tab.texts(css("#aired")).join("") }
 pub fn Player.trouble(self) -> Text { @tab.texts(css("#trouble")).join("") }
 
+pub fn title_of(player: Player) -> Text { player.tab.texts(css("#chooser")).join("") }
+pub fn saved_text(player: Player) -> Text { player.tab.stored(:local, "airways") else "" }
+
+pub fn switch_to(player: Player, label: Str) {
+  player.tab.click(css("#chooser"))
+  player.tab.click(label)
+}
+
 // The color at a place, once the picture has stopped moving.
 pub fn Player.color(self, column: F64, row: F64) -> (Int, Int, Int) {
   wait(1s)
