@@ -7,12 +7,13 @@ import ./hint { Hint }
 import ./lung { Cell }
 import ./progress { Progress }
 import ./puzzle { Puzzle }
+import ./salvage
 import ./sketch { Mark, Refusal, Sketch }
 import ./species { Species }
 import ./stroke { Border }
 import ./survey { Survey }
 
-live saved = storage.slot("airways", Progress {}, on.outside_change: catch_up())
+live saved = storage.slot("airways", Progress {}, from_text: salvage.read, on.outside_change: catch_up())
 
 pub var puzzle =
   playable(@saved.value.current) else playable(atlas.boards(:mouse)[0]) else panic("it's a puzzle")

@@ -22,6 +22,8 @@ pub data Progress {
   finished: List<Text> = [],
   // The latest puzzle that was grown for each species, by the species' name.
   fresh: Map<Text, Text> = Map(),
+  // Some saved work couldn't be read, and the player hasn't yet dismissed the notice.
+  has_lost_work: Bool = false,
 }
 
 SavedCell is Json

@@ -1,0 +1,112 @@
+import ./atlas
+import ./helpers { fresh_puzzle, part_of_answer, puzzle_from }
+import ./progress { SavedCell }
+import ./species { Species }
+
+const earlier_mouse = "--.-.--/-..-.1-/1.3.11./.1.-..1/..---.."
+const fresh_fox = "--.-.--/-.3-Y2-/3....../..1-Y../1..-.../2Y1--YY/..---.."
+
+const lungs: List<Text> = [
+  atlas.boards(:mouse)[0],
+  earlier_mouse,
+  fresh_fox,
+  atlas.boards(:whale)[0],
+]
+
+// Each lung has a passage, a wall and notes. All but one have been finished before.
+fn sample() -> Progress {
+  var saved = Progress { current: lungs[3], finished: [lungs[0], fresh_fox, lungs[3]] }
+  saved.fresh["fox"] = fresh_fox
+  for name in lungs {
+    windpipe = puzzle_from(name).board.lung.windpipe
+    saved.sketches[name] = [
+      SavedCell { cell: windpipe - 1, right: :passage, notes: [2, 3] },
+      SavedCell { cell: windpipe, right: :wall },
+    ]
+  }
+
+  saved
+}
+
+// A stretch of the sample's text that's about one lung.
+data Part { lung: Text, start: Int, end: Int }
+
+fn parts() -> List<Part> {
+  saved = sample()
+  text = json.encode(saved)
+  var pieces = [(saved.current, json.quote(saved.current))].list()
+  for name, cells in saved.sketches { pieces.push((name, "\"{name}\":{json.encode(cells)}")) }
+  for name in saved.finished { pieces.push((name, json.quote(name))) }
+  pieces.push((fresh_fox, "\"fox\":\"{fresh_fox}\""))
+
+  var found = List<Part>(), end = 0
+  for (lung, piece) in pieces {
+    start = end + (text.bytes[end..].find_bytes(piece) else panic("it's in the text"))
+    end = start + piece.size
+    found.push(Part { lung, start, end })
+  }
+
+  found
+}
+
+fn work_on(saved: Progress, name: Str) -> (List<SavedCell>, Bool, Bool, Bool) {
+  (
+    saved.sketches.get(name) else [],
+    saved.finished.has(name),
+    saved.fresh.values().has(name),
+    saved.current == name,
+  )
+}
+
+fn opened(text: Str) -> Progress { read(text) else Progress {} }
+
+fn expect_only_loss(saved: Progress, lung: Str, damaged: Str) {
+  var found = opened(damaged)
+  for other in lungs {
+    if other != lung { expect work_on(found, other) == work_on(saved, other) }
+  }
+
+  // Damage that leaves well-formed work can't be noticed. Whatever is dropped has to be told.
+  is_as_written = { json.decode_strict<Progress>(damaged) == found } catch _ { false }
+  expect found.has_lost_work != is_as_written
+
+  found.has_lost_work = false
+  expect opened(json.encode(found)) == found
+}
+
+test "whichever character of a lung's work is lost or changed, the others keep theirs" {
+  set_time_limit(120s)
+  stray = each("", "x", "7", `"`, "[", "]", "\{", "}", ":", ",", `\`)
+  saved = sample()
+  text = json.encode(saved)
+  for part in parts() {
+    for at in part.start..part.end {
+      expect_only_loss(saved, part.lung, text[..at] + stray + text[at + 1..])
+    }
+  }
+}
+
+test "whatever takes the place of a stretch of a lung's work, the others keep theirs" (
+  which: u8,
+  from: u8,
+  length: u8,
+  stray: Text,
+) {
+  (saved, all) = (sample(), parts())
+  text = json.encode(saved)
+  part = all[Int(which) % all.size]
+  start = part.start + Int(from) % (part.end - part.start)
+  expect_only_loss(saved, part.lung, text[..start] + stray + text[min(start + length, part.end)..])
+}
+
+test "whatever the page saves is read back whole, with no word of damage" (seed: u8) {
+  species = Species.all[seed % 4]
+  var saved = Progress { current: atlas.boards(species)[seed % 8] }
+  grown = fresh_puzzle(:mouse, seed)
+  saved.fresh["mouse"] = grown.board.to_text()
+  for puzzle in [grown, puzzle_from(saved.current)] {
+    saved.keep(puzzle.board, part_of_answer(puzzle, seed), seed % 3 == 0)
+  }
+
+  expect opened(json.encode(saved)) == saved
+}
