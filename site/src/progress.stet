@@ -2,7 +2,7 @@
 import json { Json }
 import ./atlas
 import ./clues { Board, ClueRank }
-import ./lung { Cell }
+import ./lung { Cell, Lung }
 import ./puzzle { Puzzle, has_new_answer }
 import ./sketch { Mark, Sketch }
 import ./species { Species }
@@ -26,7 +26,7 @@ pub data Progress {
   has_lost_work: Bool = false,
 }
 
-SavedCell is Json
+pub SavedCell is Json
 pub Progress is Json
 
 pub fn Progress.keep(edit self, board: Board, sketch: Sketch, is_complete: Bool) {
@@ -124,14 +124,20 @@ pub fn Progress.add_fresh(edit self, species: Species, board: Str) -> Bool {
   true
 }
 
-// Each mark is drawn again, so that damaged data can't make a sketch that breaks the rules.
 pub fn Progress.sketch_of(self, board: Board) -> Sketch {
   claim result.is_for(board.lung)
 
-  var sketch = Sketch(board.lung)
-  for saved in @sketches.get(board.to_text()) else [] {
-    _ = sketch.draw(board.lung, saved.cell, :right, saved.right)
-    _ = sketch.draw(board.lung, saved.cell, :down, saved.down)
+  redraw(board.lung, @sketches.get(board.to_text()) else [])
+}
+
+// Each mark is drawn again, so that damaged data can't make a sketch that breaks the rules.
+pub fn redraw(lung: Lung, cells: [SavedCell]) -> Sketch {
+  claim result.is_for(lung)
+
+  var sketch = Sketch(lung)
+  for saved in cells {
+    _ = sketch.draw(lung, saved.cell, :right, saved.right)
+    _ = sketch.draw(lung, saved.cell, :down, saved.down)
     sketch.set_notes(saved.cell, saved.notes)
   }
 

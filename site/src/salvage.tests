@@ -99,6 +99,13 @@ test "whatever takes the place of a stretch of a lung's work, the others keep th
   expect_only_loss(saved, part.lung, text[..start] + stray + text[min(start + length, part.end)..])
 }
 
+test "a word that strays among the finished lungs isn't taken for a heading" {
+  saved = sample()
+  (text, part) = (json.encode(saved), parts()[5])
+  stray = each(`"fox`, `"fox":`, `"fresh`)
+  expect_only_loss(saved, part.lung, text[..part.start] + stray + text[part.start..])
+}
+
 test "whatever the page saves is read back whole, with no word of damage" (seed: u8) {
   species = Species.all[seed % 4]
   var saved = Progress { current: atlas.boards(species)[seed % 8] }
@@ -109,4 +116,36 @@ test "whatever the page saves is read back whole, with no word of damage" (seed:
   }
 
   expect opened(json.encode(saved)) == saved
+}
+
+test "work that's well formed but makes no sense is dropped and told, and the rest stays" {
+  saved = sample()
+  text = json.encode(saved)
+  (lung, damaged) = each(
+    // A cell that's outside the whale, a passage through its outline, and a clue that spoils a
+    // puzzle.
+    (lungs[3], text.replace(`"cell":69`, `"cell":1`)),
+    (
+      lungs[3],
+      text.replace(`"cell":70,"right":"wall","down":"blank"`, `"cell":70,"down":"passage"`),
+    ),
+    (fresh_fox, text.replace("3......", "5......")),
+  )
+
+  expect damaged != text and opened(damaged).has_lost_work
+  expect opened(damaged).listed_fresh(:fox).all(name => Puzzle.parse(name) is not none)
+  expect_only_loss(saved, lung, damaged)
+}
+
+test "text that's cut short keeps the drawings before the cut" {
+  saved = sample()
+  found = opened(json.encode(saved)[..parts()[4].end - 1])
+  expect found.has_lost_work and found.sketches.keys() == lungs[..3]
+}
+
+test "a damaged heading never makes a lung count as finished" {
+  saved = Progress { ..sample(), finished: [] }
+  found = opened(json.encode(saved).replace(each("current", "sketches", "finished", "fresh"), "x"))
+  expect found.has_lost_work and found.finished.is_empty()
+  expect found.sketches == saved.sketches and found.fresh == saved.fresh
 }
