@@ -39,6 +39,21 @@ It's written in Stet, whose pages are experimental. It has only been tried in Ch
 - Your work is kept in the browser, and the tabs keep up with each other. Undo lasts until you reload
   or open another lung.
 - A reload opens the lung that was last chosen in any tab.
+- Damage to one lung's saved work costs that lung's work at most. Where it can't be pinned to one lung,
+  the page keeps the lungs that it can still find, and otherwise starts afresh.
+- Either way, every tab says that some saved work couldn't be read, through reloads, until that's
+  dismissed in one. It isn't said again for the same damage.
+- The damaged text is copied to "airways.unread" in local storage, and later ones to "airways.unread.2"
+  and so on. The page never reads or removes them.
+
+It's all one value in local storage, "airways", which has these limits:
+
+- A browser that's killed can lose about its last minute of saves, on any lung. Nothing is damaged
+  then, so the page can't tell, and doesn't say.
+- If two tabs save within a few milliseconds, one of the changes can be lost.
+- Damage that leaves work which could have been saved, such as a passage changed to a wall, isn't
+  noticed. If it turns one lung's name into exactly another's, the work is taken for that other lung's.
+- If storage is full, the page says that it couldn't save, and the damaged text may not get its copy.
 
 ## The rules that it keeps
 
@@ -101,6 +116,8 @@ The page refuses a passage that would close a loop or split three ways, and says
 - **Growing a fresh puzzle never erases one that's partway done,** one of the 32, or one of another
   size. Every fresh puzzle with work on it is listed. Telling a saved puzzle's size, and whether it's
   partway done, is only tested.
+- Once the saved text has been taken apart, which marks a lung keeps and whether it stays finished depend
+  only on its own entries. Taking damaged text apart, the notice and the copy are only tested.
 - Any saved marks that can be read make a legal sketch. That the marks are saved at all, and make the
   same sketch, is only tested.
 
@@ -129,6 +146,8 @@ things, and shows what they return, is only tested.
 - The hints' words and shading. A reader that shares no code with them checks the cells and ranks in
   each line against the answer, in all 32 puzzles and in fresh ones of each size. It also checks that
   each rank that a line gives a lettered cell comes from a clue, a note or the lines so far.
+- That damage to one lung leaves the others' work exactly as it was. Each character of each lung's part
+  of a saved text is dropped or changed in turn, and random stretches are replaced.
 - Everything on the page: the pointer, touch, keys, undo, saving, two tabs, the phone's layout, and the
   picture, from which tests read pixels back.
 
@@ -142,7 +161,7 @@ It's all in site/src.
 | subtrees, proofs/ | Lemmas about trees, loops and warnings, none of which runs |
 | knowledge, junction, routes, solver, soundness | Deduction, and its proof |
 | setter, species, atlas, nursery | Making puzzles |
-| borders, sketch, survey, stroke, progress, wording | What the player draws, and what's saved and said of it |
+| borders, sketch, survey, stroke, progress, salvage, wording | What the player draws, and what's saved and said of it |
 | hint, relay, explanation, reasons | Finding a hint, and putting it in words |
 | game, input, cursor, keys, tutor | The page's state |
 | app, controls, hint_card, library, guide | The panel |

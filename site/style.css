@@ -56,6 +56,9 @@ aside {
   overflow-y: auto;
 }
 
+/* It stays above even a hint, which comes first on a phone. */
+.lost-work { order: -2; display: flex; align-items: center; justify-content: space-between; gap: 0.75rem }
+
 .breath-meter { display: flex; align-items: center; gap: 0.75rem; color: var(--muted-foreground) }
 .breath-meter progress { flex: 1; width: 0 }
 .breath-meter span { font-variant-numeric: tabular-nums; white-space: nowrap }

@@ -1,7 +1,7 @@
 import site
 import widgets/shortcuts
 import widgets/tooltips
-import ./controls { Finish, NotePad, Status, Tools }
+import ./controls { Finish, LostWork, NotePad, Status, Tools }
 import ./game
 import ./guide { Guide }
 import ./hint_card { HintCard }
@@ -21,6 +21,7 @@ view Page() {
     <header><h1>"Airways " <em>"by the Numbers"</em></h1><Chooser/></header>
     <div class="stage"><Stage/></div>
     <aside>
+      <LostWork/>
       <Status/>
       <Tools/>
       if game.is_complete {

@@ -8,6 +8,15 @@ import ./library { NextButton }
 import ./stroke { Tool }
 import ./wording { cell_text, problem_text, refusal_text, tool_text }
 
+pub view LostWork() {
+  if game.progress.has_lost_work {
+    <div class="alert warning lost-work" role="alert">
+      <span>"Some saved work couldn't be read."</span>
+      <button class="small" on.click={game.dismiss_lost_work()}>"Dismiss"</button>
+    </div>
+  }
+}
+
 pub view Status() {
   live aired = game.survey.aired.cells.size
   live total = game.lung.cells.size

@@ -1,4 +1,5 @@
 // The puzzle that's being played, and every change that can be made to its sketch.
+import json
 import storage
 import extra/undo
 import ./atlas
@@ -13,7 +14,10 @@ import ./species { Species }
 import ./stroke { Border }
 import ./survey { Survey }
 
-live saved = storage.slot("airways", Progress {}, from_text: salvage.read, on.outside_change: catch_up())
+const saved_key = "airways"
+
+live saved =
+  storage.slot(saved_key, Progress {}, from_text: salvage.read, on.outside_change: catch_up())
 
 pub var puzzle =
   playable(@saved.value.current) else playable(atlas.boards(:mouse)[0]) else panic("it's a puzzle")
@@ -38,7 +42,7 @@ pub live can_redo = @history.can_redo()
 pub fn open(text: Str) {
   settle()
   chosen = playable(text) else return
-  @saved.change(it => it.current = text)
+  change_saved(it => it.current = text)
   if chosen.board == @puzzle.board { return }
   @puzzle = chosen
   begin_at(@saved.value.sketch_of(@puzzle.board))
@@ -47,7 +51,7 @@ pub fn open(text: Str) {
 // Returns false, and changes nothing, if a puzzle that's listed has the same answer.
 pub fn open_fresh(species: Species, text: Str) -> Bool {
   settle()
-  is_added = @saved.change(it => it.add_fresh(species, text))
+  is_added = change_saved(it => it.add_fresh(species, text))
   if is_added { open(text) }
   is_added
 }
@@ -113,6 +117,8 @@ pub fn redo_step() {
   save()
 }
 
+pub fn dismiss_lost_work() { change_saved(it => it.has_lost_work = false) }
+
 fn show(take shown: Sketch) {
   @sketch = shown
   @refusal = none
@@ -125,7 +131,32 @@ fn playable(text: Str) -> Puzzle? {
 
 fn save() {
   (board, drawn, is_done) = (copy @puzzle.board, copy @settled, @is_complete)
-  @saved.change(it => it.keep(board, drawn, is_done))
+  change_saved(it => it.keep(board, drawn, is_done))
+}
+
+// Every save comes through here, since it writes over any text that couldn't be read.
+fn change_saved<R: Owned>(make_change: pure fn(edit Progress) -> R) -> R {
+  copy_damaged_text()
+  @saved.change(make_change)
+}
+
+task copy_damage_when_found {
+  run while @saved.value.has_lost_work
+
+  copy_damaged_text()
+}
+
+// Each damaged text gets a key of its own, so that no copy takes the place of an earlier one.
+fn copy_damaged_text() {
+  text = Storage.get(:local, saved_key) else return
+  if text == json.encode(@saved.value) or not salvage.is_damaged(text) { return }
+  var key = "{saved_key}.unread", count = 1
+  while Storage.get(:local, key) is some(other) and other != text {
+    count += 1
+    key = "{saved_key}.unread.{count}"
+  }
+
+  _ = Storage.set(:local, key, text)
 }
 
 // Another tab has saved something. If that changed this lung, an undo here would wipe out its work.

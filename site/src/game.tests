@@ -1,4 +1,4 @@
-import test_tabs { css, open_tab }
+import test_tabs { css, open_blank_tab }
 import ./player { Player, first_visit, saved_text, switch_to, title_of, wall }
 
 with test_tabs
@@ -75,4 +75,64 @@ test "a damaged mark costs only its own lung's drawing, and the page says so onc
   player.tab.reload()
   expect player.aired() == "2 of 76 cells have air" and not is_told_of_damage(player)
   expect player.tab.stored(:local, "airways.unread") == damaged
+}
+
+fn visit_with(saved: Str) -> Player {
+  tab = open_blank_tab()
+  tab.store(:local, "airways", saved)
+  tab.resize(1200, 800)
+  tab.visit("/")
+  Player { tab, lung: Species.mouse.lung() }
+}
+
+test "text that can't be read at all is a fresh start, which is told until it's dismissed" {
+  player = visit_with("oops")
+  expect title_of(player) == "Mouse 1" and player.aired() == "1 of 23 cells have air"
+  expect is_told_of_damage(player) and player.tab.stored(:local, "airways.unread") == "oops"
+  player.tap(2.5, 2.0)
+  player.tab.reload()
+  expect player.aired() == "2 of 23 cells have air" and is_told_of_damage(player)
+  player.tab.click("Dismiss")
+  expect not is_told_of_damage(player)
+}
+
+test "a first visit has no word of damage" { expect not is_told_of_damage(first_visit()) }
+
+test "damage that's dismissed in one tab isn't told again, but new damage is, and both are kept" {
+  (first, second) = (visit_with("oops"), first_visit())
+  expect is_told_of_damage(second)
+  first.tab.click("Dismiss")
+  first.tab.reload()
+  expect not is_told_of_damage(first) and not is_told_of_damage(second)
+  first.tab.store(:local, "airways", "again")
+  expect is_told_of_damage(first) and first.tab.stored(:local, "airways.unread") == "oops"
+  expect first.tab.stored(:local, "airways.unread.2") == "again"
+  expect first.tab.stored(:local, "airways.unread.3") is none
+}
+
+test "a tab that saves over damage that it hasn't heard of keeps the other lungs, and a copy" {
+  player = first_visit()
+  player.tap(2.5, 2.0)
+  switch_to(player, "Mouse 2")
+  damaged = saved_text(player).replace(`"finished"`, `finished`)
+  player.tab.store(:local, "airways", damaged, is_heard: false)
+  player.tap(2.5, 2.0)
+  expect is_told_of_damage(player) and player.tab.stored(:local, "airways.unread") == damaged
+  switch_to(player, "Mouse 1, started")
+  expect player.aired() == "2 of 23 cells have air"
+}
+
+// The page wrote this before it could tell of damage. Its fresh mouse has Mouse 1's answer.
+const older_save: [u8] = embed "older_save.json"
+
+test "all that an older page saved carries over, with no word of damage" {
+  player = Player { ..visit_with(older_save.utf8_lossy()), lung: Species.fox.lung() }
+  expect title_of(player) == "Fox 1" and not is_told_of_damage(player)
+  player.tap(2.0, 2.0)
+  expect player.tab.texts(css("#cursor"))
+    == ["Row 3, column 3. A passage right. A wall left. Rank 1 so far. Noted 2."]
+  player.tab.click(css("#chooser"))
+  expect player.tab.texts(css(".shelf small"))[0] == "23 cells, 1 of 8 breathing"
+  player.tab.click("Fresh mouse, started")
+  expect player.aired() == "2 of 23 cells have air"
 }
