@@ -1,5 +1,5 @@
 import test_tabs { css, open_blank_tab }
-import ./player { Player, first_visit, saved_text, switch_to, title_of, wall }
+import ./player { Player, first_visit, loose_passage, saved_text, switch_to, title_of, wall }
 
 with test_tabs
 
@@ -135,4 +135,20 @@ test "all that an older page saved carries over, with no word of damage" {
   expect player.tab.texts(css(".shelf small"))[0] == "23 cells, 1 of 8 breathing"
   player.tab.click("Fresh mouse, started")
   expect player.aired() == "2 of 23 cells have air"
+}
+
+test "a step that's saved just after a write that the tab hadn't heard of stays on the screen" {
+  player = first_visit()
+  player.tab.press("shift+left")
+  player.tab.press("shift+left")
+  player.tab.press("ctrl+z")
+  unheard = each(saved_text(player) + " ", "oops")
+  (key, aired) = each(("shift+up", 2), ("ctrl+z", 1), ("ctrl+shift+z", 3))
+  player.tab.store(:local, "airways", unheard, is_heard: false)
+  player.tab.press(key)
+  (shown, above) = (player.aired(), player.color(1.0, 1.5))
+  expect shown == "{aired} of 23 cells have air"
+  expect (above == loose_passage) == (key == "shift+up")
+  player.tab.reload()
+  expect player.aired() == shown and player.color(1.0, 1.5) == above
 }
