@@ -132,6 +132,10 @@ fn playable(text: Str) -> Puzzle? {
 fn save() {
   (board, drawn, is_done) = (copy @puzzle.board, copy @settled, @is_complete)
   change_saved(it => it.keep(board, drawn, is_done))
+
+  // If the slot only now noticed another tab's write, `catch_up` has shown the lung without this
+  // step.
+  if @settled != drawn { begin_at(drawn) }
 }
 
 // Every save comes through here, since it writes over any text that couldn't be read.
