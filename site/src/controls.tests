@@ -1,0 +1,40 @@
+import test_tabs { css }
+import ./player { Player, first_visit, saved_text }
+
+with test_tabs
+
+fn is_asked(player: Player) -> Bool { player.tab.count(css("dialog")) == 1 }
+
+test "Start over asks first, and Escape or Enter keeps the drawing" {
+  player = first_visit()
+  player.draw_all_but_the_last()
+  before = saved_text(player)
+  player.tab.click("Start over")
+  expect player.aired() == "22 of 23 cells have air"
+  expect player.tab.texts(css("dialog button")).sorted() == ["Clear this lung", "Keep drawing"]
+  expect player.tab.is_focused("Keep drawing")
+  player.tab.press("shift+left")
+  player.tab.press("escape")
+  expect not is_asked(player) and player.aired() == "22 of 23 cells have air"
+  player.tab.reload()
+  expect player.aired() == "22 of 23 cells have air" and saved_text(player) == before
+
+  player.tab.click("Start over")
+  expect is_asked(player)
+  player.tab.press("enter")
+  expect not is_asked(player) and player.aired() == "22 of 23 cells have air"
+  expect saved_text(player) == before
+}
+
+test "a finished lung that's cleared stays counted, and one Undo brings it back" {
+  player = first_visit()
+  player.solve_first()
+  player.tab.click("Start over")
+  player.tab.click("Clear this lung")
+  expect player.aired() == "1 of 23 cells have air"
+  player.tab.click(css("#chooser"))
+  expect player.tab.texts(css(".shelf small"))[0] == "23 cells, 1 of 8 breathing"
+  player.tab.click("Close")
+  player.tab.click("Undo")
+  expect player.aired() == "23 of 23 cells have air" and player.tab.count(css(".finish")) == 1
+}
