@@ -11,6 +11,9 @@ import ./stage { Stage }
 
 const config = site.Config { base: "./", wasm: ["site/src/nursery"] }
 
+// No button or key can start a lung over without going through the question.
+claim never uses game.start_over except [controls.ask_to_start_over]
+
 view Page() {
   var listener = shortcuts.Listener()
 

@@ -1,5 +1,6 @@
 // The panel's status line and buttons.
 import icons { Icon }
+import widgets/dialog
 import ./clues { all_ranks }
 import ./cursor
 import ./game
@@ -35,6 +36,18 @@ pub view Status() {
     </p>
     if not game.is_complete { <p class="advice">{tool_text(input.tool)}</p> }
   </section>
+}
+
+pub fn ask_to_start_over() {
+  is_sure = await dialog.confirm(
+    "Start over?",
+    "This rubs out all of this lung's passages, walls and notes.",
+    accept: "Clear this lung",
+    decline: "Keep drawing",
+    is_destructive: true,
+  )
+
+  if is_sure { game.start_over() }
 }
 
 pub view Tools() {

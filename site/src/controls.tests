@@ -1,4 +1,5 @@
 import test_tabs { css }
+import ./keys
 import ./player { Player, first_visit, saved_text }
 
 with test_tabs
@@ -37,4 +38,29 @@ test "a finished lung that's cleared stays counted, and one Undo brings it back"
   player.tab.click("Close")
   player.tab.click("Undo")
   expect player.aired() == "23 of 23 cells have air" and player.tab.count(css(".finish")) == 1
+}
+
+test "no key does anything to the lung while the question is open, wherever the focus is" {
+  player = first_visit()
+  for key in ["shift+left", "shift+left", "ctrl+z"] { player.tab.press(key) }
+  before = (saved_text(player), player.tab.screen())
+  for command in keys.commands {
+    if command.id is :deselect { continue }
+    player.tab.click("Start over")
+    key = command.keys.replace("mod", "ctrl")
+    player.tab.press(key)
+    player.tab.click(css("dialog h2"))
+    player.tab.press(key)
+    player.tab.click("Keep drawing")
+    expect (saved_text(player), player.tab.screen()) == before
+  }
+}
+
+test "the keys work again once the lung is cleared" {
+  player = first_visit()
+  player.tab.press("shift+left")
+  player.tab.click("Start over")
+  player.tab.click("Clear this lung")
+  player.tab.press("ctrl+z")
+  expect player.aired() == "2 of 23 cells have air"
 }

@@ -52,7 +52,8 @@ pub fn Puzzle.parse(text: Str) -> Puzzle? {
 pub fn Puzzle.shares_answer_with(self, other: Puzzle) -> Bool {
   lung = @board.lung
   lung == other.board.lung and lung.cells.all(cell => {
-    count_sides(side => @answer.joins(lung, cell, side) != other.answer.joins(lung, cell, side)) == 0
+    count_sides(side => @answer.joins(lung, cell, side) != other.answer.joins(lung, cell, side))
+      == 0
   })
 }
 
