@@ -22,6 +22,8 @@ It's written in Stet, whose pages are experimental. It has only been tried in Ch
 - Hint points out a mistake if there is one, and counts notes that leave out a cell's real rank as
   one. Otherwise it argues for one more border, a line at a time, so that you can take over.
 - The arrows move a cursor, and draw with Shift. The page lists the other keys.
+- Start over asks first. Escape means "Keep drawing", and no key draws, undoes or asks for a hint while
+  the question is open. Clearing is one step of Undo, and a finished lung stays counted.
 
 ## Fresh puzzles
 
@@ -89,6 +91,7 @@ The page refuses a passage that would close a loop or split three ways, and says
   Someone who's drawing a legal tree is never refused one of its passages.
 - A mark that's taken changes that border alone, and one that's refused changes nothing. Changing a
   note changes no other note and no border.
+- Nothing calls Start over but the function that asks. That it waits for a yes is only tested.
 - **A lung counts as finished exactly when its passages are the answer's.**
 
 **Air and warnings**

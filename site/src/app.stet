@@ -1,4 +1,5 @@
 import site
+import widgets/dialog
 import widgets/shortcuts
 import widgets/tooltips
 import ./controls { Finish, LostWork, NotePad, Status, Tools }
@@ -35,6 +36,7 @@ view Page() {
       }
       <Guide/>
     </aside>
+    <dialog.ConfirmDialog/>
     <tooltips.Tooltips/>
   </main>
 }

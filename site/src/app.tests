@@ -72,7 +72,7 @@ test "a whole drag is one step to undo, and so is starting over" {
   player = first_visit()
   expect player.tab.is_disabled("Undo") and player.tab.is_disabled("Start over")
   player.drag([(3.0, 2.0), (0.0, 2.0)])
-  player.tab.click("Start over")
+  player.start_over()
   expect player.aired() == "1 of 23 cells have air"
   player.tab.click("Undo")
   expect player.aired() == "4 of 23 cells have air"

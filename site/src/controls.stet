@@ -83,7 +83,7 @@ pub view Tools() {
       aria-label="Start over"
       data-tip="Start over"
       disabled={game.is_blank}
-      on.click={game.start_over()}
+      on.click={await ask_to_start_over()}
     >
       <Icon name={icons.eraser}/>
     </button>

@@ -30,8 +30,7 @@ test "Start over asks first, and Escape or Enter keeps the drawing" {
 test "a finished lung that's cleared stays counted, and one Undo brings it back" {
   player = first_visit()
   player.solve_first()
-  player.tab.click("Start over")
-  player.tab.click("Clear this lung")
+  player.start_over()
   expect player.aired() == "1 of 23 cells have air"
   player.tab.click(css("#chooser"))
   expect player.tab.texts(css(".shelf small"))[0] == "23 cells, 1 of 8 breathing"
@@ -59,8 +58,7 @@ test "no key does anything to the lung while the question is open, wherever the 
 test "the keys work again once the lung is cleared" {
   player = first_visit()
   player.tab.press("shift+left")
-  player.tab.click("Start over")
-  player.tab.click("Clear this lung")
+  player.start_over()
   player.tab.press("ctrl+z")
   expect player.aired() == "2 of 23 cells have air"
 }

@@ -35,7 +35,7 @@ test "a finished lung is counted, even after starting over, and leads to the nex
   player.tab.click("Next lung")
   expect title_of(player) == "Mouse 2" and player.aired() == "1 of 23 cells have air"
   switch_to(player, "Mouse 1, finished")
-  player.tab.click("Start over")
+  player.start_over()
   player.tab.click(css("#chooser"))
   expect player.tab.texts(css(".shelf small")) == [
     "23 cells, 1 of 8 breathing",
@@ -56,7 +56,7 @@ test "a fresh lung can be grown, played and found again, and a blank one gives w
   switch_to(player, "Mouse 2")
   switch_to(player, "Fresh fox, started")
   expect player.aired() == "2 of 34 cells have air"
-  player.tab.click("Start over")
+  player.start_over()
   grow_fox(player)
   player.tab.click(css("#chooser"))
   expect player.tab.count(css(".choice")) == 33

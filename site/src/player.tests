@@ -66,6 +66,11 @@ pub fn Player.solve_first(self) {
   @tap(1.5, 3.0)
 }
 
+pub fn Player.start_over(self) {
+  @tab.click("Start over")
+  @tab.click("Clear this lung")
+}
+
 pub fn Player.aired(self) -> Text { @tab.texts(css("#aired")).join("") }
 pub fn Player.trouble(self) -> Text { @tab.texts(css("#trouble")).join("") }
 
