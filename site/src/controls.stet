@@ -38,7 +38,9 @@ pub view Status() {
   </section>
 }
 
-pub fn ask_to_start_over() {
+pub action ask_to_start_over() {
+  skip if running
+
   is_sure = await dialog.confirm(
     "Start over?",
     "This rubs out all of this lung's passages, walls and notes.",
@@ -83,7 +85,7 @@ pub view Tools() {
       aria-label="Start over"
       data-tip="Start over"
       disabled={game.is_blank}
-      on.click={await ask_to_start_over()}
+      on.click={ask_to_start_over()}
     >
       <Icon name={icons.eraser}/>
     </button>
