@@ -171,4 +171,5 @@ It's all in site/src.
 | stage, geometry, motion, paint/ | The canvas |
 
 The page uses Stet's look, icons, dialog, shortcuts, tooltips and undo. It leaves out toasts, since a
-warning should stay for as long as it's true, and zoomable, since dragging is how you draw.
+warning should stay for as long as it's true and the notice of damage is shared by the tabs, and
+zoomable, since dragging is how you draw.
