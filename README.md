@@ -46,7 +46,7 @@ It's written in Stet, whose pages are experimental. It has only been tried in Ch
 - Either way, every tab says that some saved work couldn't be read, through reloads, until that's
   dismissed in one. It isn't said again for the same damage.
 - The damaged text is copied to "airways.unread" in local storage, and later ones to "airways.unread.2"
-  and so on. The page never reads or removes them.
+  and so on. The page never loads or removes them.
 
 It's all one value in local storage, "airways", which has these limits:
 
