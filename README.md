@@ -25,16 +25,32 @@ It's written in Stet, whose pages are experimental. It has only been tried in Ch
 - Start over asks first. Escape means "Keep drawing", and no key draws, undoes or asks for a hint while
   the question is open. Clearing is one step of Undo, and a finished lung stays counted.
 
+## Levels
+
+- Begin with a lung blank, follow Hint until it's finished, and take the longest hint. With up to 4
+  lines the lung is Gentle, with 5 to 7 Steady, and with 8 or more Tough. Your drawing never changes it.
+- Every lung shows its level in words, beside its name when it's open and in the list.
+- The dialog chooses the level that the sprouts grow. It's Steady at first, and lasts through reloads.
+
 ## Fresh puzzles
 
-- A fresh puzzle never has the answer of one of the 32, or of a fresh one that's listed when it's
-  grown, including the one that it replaces.
-- If the setter finds nothing new in 20 tries, the dialog says so, and nothing else changes. It
-  favors a few of the mouse's trees, so that happens once about half a dozen fresh mice are listed.
-- One that you're partway through stays in the list when you grow the next. Finished and blank ones
-  go when the next of their size is grown, even if another tab is showing one.
-- So clearing an earlier puzzle frees its answer at once. A finished one is still listed, and frees
-  its answer only when it's cleared, or when the next has been grown.
+- A sprout gives exactly the level that you chose, or nothing. No clue is to spare: without any one,
+  the solver couldn't finish the lung, or it would have another level.
+- Each has an outline of its own, of which the list shows a picture. These are the rules of shape:
+  1. It has its size's 23, 34, 49 or 76 cells, all in one piece.
+  2. The windpipe's cell is the only one in its column. Each half has at least a third of the cells,
+     has no gap within a row or a column, and is narrower in its top row than in its widest.
+  3. It reaches at most one column further from the windpipe than its size's usual outline, and is at
+     most one row taller.
+  4. Lined up at the windpipe's cell, it's at least two moved cells away from every lung of its size
+     that's listed when it's grown. That includes the eight, the one that it replaces, and any that
+     another tab has listed meanwhile. So it never has the answer of one of those.
+- If the setter gives up, the dialog says "The setter found no gentle whale. Try again.", with the level
+  and size that you asked for, and nothing else changes.
+- Closing the dialog or choosing another level calls the setter off.
+- Each size has one latest fresh lung, whatever its level. One that you're partway through stays in the
+  list when you grow the next. Finished and blank ones go when the next of their size is grown, even if
+  another tab is showing one.
 
 ## Saved work
 
@@ -43,7 +59,8 @@ It's written in Stet, whose pages are experimental. It has only been tried in Ch
 - A reload opens the lung that was last chosen in any tab.
 - Damage to one lung's saved work costs that lung's work at most. Where it can't be pinned to one lung,
   the page keeps the lungs that it can still find, and otherwise starts afresh.
-- Either way, every tab says that some saved work couldn't be read, through reloads, until that's
+- A saved lung whose outline breaks any of the first three rules of shape counts as damage.
+- After any damage, every tab says that some saved work couldn't be read, through reloads, until that's
   dismissed in one. It isn't said again for the same damage.
 - The damaged text is copied to "airways.unread" in local storage, and later ones to "airways.unread.2"
   and so on. The page never loads or removes them.
