@@ -1,6 +1,7 @@
 // The puzzles that come with the page. The setter made each with far more effort than a visitor
 // would wait for, so they have fewer clues than a fresh one. They're in order of how long their
 // hints run.
+import ./level { Level }
 import ./species { Species }
 
 pub fn boards(species: Species) -> [Text] {
@@ -13,6 +14,20 @@ pub fn boards(species: Species) -> [Text] {
 }
 
 pub fn has(board: Str) -> Bool { Species.all.any(species => boards(species).has(board)) }
+
+// It's none unless this is one of the 32.
+pub fn level_of(board: Str) -> Level? {
+  species = try Species.all.first_where(it => boards(it).has(board))
+  levels(species)[try boards(species).find(board)]
+}
+
+// Following all their hints takes too long for a constant, so atlas.tests checks these.
+table levels(species: Species) -> [Level; 8] {
+  :mouse => [:gentle, :gentle, :gentle, :steady, :gentle, :gentle, :tough, :tough]
+  :fox   => [:gentle, :steady, :steady, :gentle, :steady, :steady, :tough, :tough]
+  :human => [:steady, :steady, :steady, :tough, :tough, :tough, :tough, :steady]
+  :whale => [:tough, :steady, :tough, :tough, :tough, :tough, :tough, :tough]
+}
 
 const mice: List<Text> = [
   "--.-.--/-..-1.-/1.3.11./.1.-..1/..---..",

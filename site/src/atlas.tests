@@ -1,4 +1,4 @@
-import ./helpers { puzzle_from }
+import ./helpers { label_by_hints, puzzle_from }
 import ./hint
 import ./sketch { Sketch }
 
@@ -25,4 +25,21 @@ test "hints alone finish every puzzle, and never make a mistake" {
   }
 
   expect sketch.completes(puzzle)
+}
+
+test "each of the 32 is listed at the level that its hints bear out" {
+  set_time_limit(120s)
+  (species, initials) = each(
+    (Species.mouse, "GGGSGGTT"),
+    (Species.fox, "GSSGSSTT"),
+    (Species.human, "SSSTTTTS"),
+    (Species.whale, "TSTTTTTT"),
+  )
+
+  for index, text in boards(species) {
+    listed = level_of(text) else panic("it's one of the 32")
+    expect listed.label[0] == initials[index]
+    expect listed.label == label_by_hints(puzzle_from(text))
+      and listed == Level.of(puzzle_from(text))
+  }
 }

@@ -1,5 +1,7 @@
 import random
 import ./clues { Board, all_ranks }
+import ./explanation { Explanation }
+import ./hint
 import ./lung { Cell, Lung, Side, cell_at, grid_size }
 import ./puzzle { Puzzle }
 import ./setter
@@ -80,4 +82,22 @@ pub fn part_of_answer(puzzle: Puzzle, seed: Int) -> Sketch {
 
 pub fn right_mark(puzzle: Puzzle, cell: Cell, side: Side) -> Mark {
   if puzzle.answer.joins(puzzle.board.lung, cell, side) { :passage } else { :wall }
+}
+
+// The most lines in any hint, on the way from a blank lung to a finished one.
+pub fn longest_hint(puzzle: Puzzle) -> Int {
+  var sketch = Sketch(puzzle.board.lung), longest = 0
+  while not sketch.completes(puzzle) {
+    found = hint.find(puzzle, sketch) else panic("an unfinished lung has a hint")
+    longest = max(longest, Explanation(puzzle.board, sketch, found).lines.size)
+    hint.follow(found, puzzle.board, edit sketch)
+  }
+
+  longest
+}
+
+// The level in the ticket's words, with none of level.stet's code.
+pub fn label_by_hints(puzzle: Puzzle) -> Text {
+  lines = longest_hint(puzzle)
+  if lines <= 4 { "Gentle" } else if lines >= 8 { "Tough" } else { "Steady" }
 }
