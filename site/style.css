@@ -40,7 +40,7 @@ main > header {
   padding: 1.5rem 1.5rem 0;
 }
 
-h1 { margin: 0; font-size: 1.55rem; font-weight: 600; color: #fff6e8 }
+h1 { flex: 1 1 100%; margin: 0; font-size: 1.55rem; font-weight: 600; color: #fff6e8 }
 h1 em { font-weight: 400; color: #f2a3b6 }
 
 .stage { grid-area: stage; position: relative }
@@ -145,7 +145,12 @@ aside {
 @media (orientation: landscape) and (max-width: 900px) {
   main { grid-template-columns: minmax(0, 1fr) 21rem }
   main > header { padding: 0.6rem 1rem 0 }
-  h1 { font-size: 1.1rem }
   aside { gap: 0.6rem; padding: 0.6rem 1rem 1rem }
   .hint.open, .finish { order: -1 }
+}
+
+/* The lung's name and level leave no room for the title on one line. */
+@media (max-width: 500px), (orientation: landscape) and (max-width: 900px) {
+  h1 { flex-basis: auto; font-size: 1rem; line-height: 1.05 }
+  h1 em { display: block }
 }

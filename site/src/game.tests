@@ -1,5 +1,7 @@
-import test_tabs { css, open_blank_tab }
-import ./player { Player, first_visit, loose_passage, saved_text, switch_to, title_of, wall }
+import test_tabs { css }
+import ./player {
+  Player, first_visit, loose_passage, saved_text, switch_to, title_of, visit_with, wall,
+}
 
 with test_tabs
 
@@ -75,14 +77,6 @@ test "a damaged mark costs only its own lung's drawing, and the page says so onc
   player.tab.reload()
   expect player.aired() == "2 of 76 cells have air" and not is_told_of_damage(player)
   expect player.tab.stored(:local, "airways.unread") == damaged
-}
-
-fn visit_with(saved: Str) -> Player {
-  tab = open_blank_tab()
-  tab.store(:local, "airways", saved)
-  tab.resize(1200, 800)
-  tab.visit("/")
-  Player { tab, lung: Species.mouse.lung() }
 }
 
 test "text that can't be read at all is a fresh start, which is told until it's dismissed" {

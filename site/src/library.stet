@@ -4,6 +4,7 @@ import worker
 import widgets/dialog
 import ./atlas
 import ./game
+import ./grades { Grade }
 import ./nursery
 import ./species { Species }
 
@@ -81,10 +82,13 @@ pub view NextButton() {
 }
 
 pub view Chooser() {
-  <button id="chooser" aria-haspopup="dialog" on.click={@is_choosing = true}>
-    {@title}
-    <Icon name={icons.chevron_down}/>
-  </button>
+  <div class="open-lung">
+    <button id="chooser" aria-haspopup="dialog" on.click={@is_choosing = true}>
+      {@title}
+      <Icon name={icons.chevron_down}/>
+    </button>
+    <Grade id="level" board={@name}/>
+  </div>
   if @is_choosing {
     <dialog.Dialog class="library" aria-label="Choose a lung" on.close={close()}>
       <header>
@@ -147,24 +151,29 @@ view Shelf(shelved: Species) {
 view Choice(board: Str, label: Str, children: view()) {
   live is_finished = game.progress.finished.has(board)
   live is_started = game.progress.sketches.has(board) and not @is_finished
+  live slug = label.lower_ascii().replace(" ", "-")
 
-  <button
-    class="choice"
-    class.finished={@is_finished}
-    class.started={@is_started}
-    aria-label={
-      if @is_finished {
-        "{label}, finished"
-      } else if @is_started {
-        "{label}, started"
-      } else {
-        "{label}"
+  <div class="tile">
+    <button
+      class="choice"
+      class.finished={@is_finished}
+      class.started={@is_started}
+      aria-label={
+        if @is_finished {
+          "{label}, finished"
+        } else if @is_started {
+          "{label}, started"
+        } else {
+          "{label}"
+        }
       }
-    }
-    aria-current={board == @name}
-    autofocus={board == @name}
-    on.click={choose(board)}
-  >
-    children()
-  </button>
+      aria-describedby="level-of-{@slug}"
+      aria-current={board == @name}
+      autofocus={board == @name}
+      on.click={choose(board)}
+    >
+      children()
+    </button>
+    <Grade id="level-of-{@slug}" board={board}/>
+  </div>
 }

@@ -1,5 +1,6 @@
 // The setter, as the page calls it. This module runs as Wasm, in a worker.
 import ./atlas
+import ./level { Level }
 import ./puzzle { Puzzle, has_new_answer }
 import ./setter
 import ./species { Species }
@@ -37,3 +38,5 @@ export fn fresh_board(
 
   none
 }
+
+export fn level_of(board: Str) -> Level? { Level.of(try Puzzle.parse(board)) }

@@ -1,5 +1,5 @@
 // Plays the page as a person would. Cells are given as a column and a row, counted from zero.
-import test_tabs { BrowserTab, TestColor, css, open_tab, wait }
+import test_tabs { BrowserTab, TestColor, becomes_true, css, open_blank_tab, open_tab, wait }
 import ./geometry { Frame, Point }
 import ./lung { Lung }
 import ./species { Species }
@@ -18,6 +18,14 @@ pub data Player { tab: BrowserTab, lung: Lung }
 pub fn first_visit() -> Player {
   tab = open_tab("/")
   tab.resize(1200, 800)
+  Player { tab, lung: Species.mouse.lung() }
+}
+
+pub fn visit_with(saved: Str) -> Player {
+  tab = open_blank_tab()
+  tab.store(:local, "airways", saved)
+  tab.resize(1200, 800)
+  tab.visit("/")
   Player { tab, lung: Species.mouse.lung() }
 }
 
@@ -66,6 +74,14 @@ pub fn Player.solve_first(self) {
   @tap(1.5, 3.0)
 }
 
+// Reads a hint to its end and does what it says. Returns how it began, such as "1 of 6".
+pub fn Player.follow_hint(self) -> Text {
+  @tab.click(css(".hint .primary"))
+  beginning = @tab.texts(css(".hint .muted")).join("")
+  while @tab.count(css(".hint.open")) == 1 { @tab.press("h") }
+  beginning
+}
+
 pub fn Player.start_over(self) {
   @tab.click("Start over")
   @tab.click("Clear this lung")
@@ -76,6 +92,12 @@ pub fn Player.trouble(self) -> Text { @tab.texts(css("#trouble")).join("") }
 
 pub fn title_of(player: Player) -> Text { player.tab.texts(css("#chooser")).join("") }
 pub fn saved_text(player: Player) -> Text { player.tab.stored(:local, "airways") else "" }
+
+// The level beside the open lung's name, once it has been worked out.
+pub fn level_shown(player: Player) -> Text {
+  expect becomes_true(5s, () => player.tab.count(css("#level.unknown")) == 0)
+  player.tab.texts(css("#level")).join("")
+}
 
 pub fn switch_to(player: Player, label: Str) {
   player.tab.click(css("#chooser"))

@@ -1,0 +1,48 @@
+import json
+import test_tabs { becomes_true, css }
+import ./helpers { label_by_hints, puzzle_from }
+import ./player { Player, first_visit, level_shown, switch_to, title_of, visit_with }
+import ./progress { Progress }
+
+with test_tabs
+
+test "the list gives the level of each of the 32 in a word, which describes its button" {
+  player = first_visit()
+  player.tab.click(css("#chooser"))
+  words = player.tab.texts(css(".shelf .level"))
+  expect words.map(word => word.first_bytes(1)).join("") == "GGGSGGTTGSSGSSTTSSSTTTTSTSTTTTTT"
+  expect words[2..4] == ["Gentle", "Steady"] and words[6] == "Tough"
+  expect player.tab.attribute("Mouse 7", "aria-describedby") == "level-of-mouse-7"
+  expect player.tab.texts(css("#level-of-mouse-7")) == ["Tough"]
+}
+
+test "Mouse 4 is Steady when it's blank, half drawn and finished, and its longest hint has 6 lines" {
+  set_time_limit(120s)
+  player = first_visit()
+  expect level_shown(player) == "Gentle"
+  switch_to(player, "Mouse 4")
+  var beginnings = List<Text>()
+  while player.tab.count(css(".finish")) == 0 {
+    expect level_shown(player) == "Steady"
+    beginnings.push(player.follow_hint())
+  }
+
+  expect beginnings.max() == "1 of 6" and level_shown(player) == "Steady"
+  player.tab.reload()
+  expect level_shown(player) == "Steady"
+}
+
+test "each saved fresh lung shows its own level, in the list and when it's opened" {
+  gentle = "--.-.--/-..-.1-/1.3.11./.1.-..1/..---.."
+  steady = "--.-.--/-.3-Y2-/3....../..1-Y../1..-.../2Y1--YY/..---.."
+  expect [gentle, steady].map(it => label_by_hints(puzzle_from(it))) == ["Gentle", "Steady"]
+  var saved = Progress { current: steady }
+  (saved.fresh["mouse"], saved.fresh["fox"]) = (gentle, steady)
+  player = visit_with(json.encode(saved))
+  expect title_of(player) == "Fresh fox" and level_shown(player) == "Steady"
+  player.tab.click(css("#chooser"))
+  expect becomes_true(5s, () => player.tab.texts(css("#level-of-fresh-mouse")) == ["Gentle"])
+  expect player.tab.texts(css("#level-of-fresh-fox")) == ["Steady"]
+  player.tab.click("Fresh mouse")
+  expect level_shown(player) == "Gentle"
+}
