@@ -1,6 +1,10 @@
+import json
 import test_tabs { css }
+import ./helpers { at, board, gentle_mouse, steady_fox, tough_mouse }
+import ./progress { SavedCell }
 import ./player {
-  Player, first_visit, loose_passage, saved_text, switch_to, title_of, visit_with, wall,
+  level_shown, Player, first_visit, loose_passage, saved_text, switch_to, title_of, visit_with,
+  wall,
 }
 
 with test_tabs
@@ -145,4 +149,54 @@ test "a step that's saved just after a write that the tab hadn't heard of stays 
   expect (above == loose_passage) == (key == "shift+up")
   player.tab.reload()
   expect player.aired() == shown and player.color(1.0, 1.5) == above
+}
+
+test "a saved lung with an outline of its own opens at its level, and can be drawn to the end" {
+  set_time_limit(120s)
+  (name, size, level, ending) = each(
+    (tough_mouse, "mouse", "Tough", "23 cells, from 9 tips to a windpipe of rank 3."),
+    (gentle_mouse, "mouse", "Gentle", "23 cells, from 10 tips to a windpipe of rank 3."),
+    (steady_fox, "fox", "Steady", "34 cells, from 11 tips to a windpipe of rank 4."),
+  )
+
+  text = `{"current":"NAME","fresh":{"SIZE":"NAME"}}`.replace("NAME", name).replace("SIZE", size)
+  player = Player { ..visit_with(text), lung: board(name).lung }
+  expect title_of(player) == "Fresh {size}" and level_shown(player) == level
+  player.tab.set_frame_rate(4)
+  player.draw_answer(name)
+  player.tab.reload()
+  expect player.tab.texts(css(".finish p")) == ["One tree fills all {ending}"]
+  expect level_shown(player) == level and not is_told_of_damage(player)
+}
+
+test "a saved lung that breaks a rule of shape is damage, which costs only its own work" {
+  too_small = "--.-.--/-2Y-..-/..Y.3../2Y.-2.1/..----."
+  expect Puzzle.parse(too_small) is not none
+  var work = Progress {}
+  for name in [atlas.boards(:fox)[0], tough_mouse, too_small] {
+    work.sketches[name] = [SavedCell { cell: at(2, 2), right: :passage }]
+  }
+
+  player = visit_with(json.encode(work))
+  expect is_told_of_damage(player)
+  switch_to(player, "Fox 1, started")
+  expect player.aired() == "2 of 34 cells have air"
+  player.tab.click(css("#chooser"))
+  expect player.tab.count(css(".choice")) == 33
+  player.tab.click("Earlier mouse 1, started")
+  expect player.aired() == "2 of 23 cells have air" and level_shown(player) == "Tough"
+}
+
+test "two tabs share a lung that has cells outside the usual outline" {
+  first = Player {
+    ..visit_with(json.encode(Progress { current: tough_mouse })),
+    lung: board(tough_mouse).lung,
+  }
+
+  second = first_visit()
+  first.drag([(3.0, 2.0), (0.0, 2.0), (0.0, 1.0)])
+  for key in ["shift+right", "shift+right", "shift+up", "shift+up"] { second.tab.press(key) }
+  first.tab.reload()
+  expect first.aired() == "9 of 23 cells have air" and second.aired() == first.aired()
+  expect not is_told_of_damage(first)
 }

@@ -10,6 +10,11 @@ import ./species { Species }
 
 pub fn board(text: Str) -> Board { Board.parse(text) else panic("that isn't a board") }
 
+// Fresh lungs with outlines of their own, from the ticket.
+pub const tough_mouse = "--.--.-/...-.../.1...Y./Y2--3../..---.-"
+pub const gentle_mouse = "--.-.--/.Y1-.2./.....Y./YY--YY-/..--..-"
+pub const steady_fox = "--.--.-/-.2-3.-/-.....2/1..-.../.2.-..Y/.3.-.../.---2.."
+
 // The cell at this place in a board's text, counting from zero.
 pub fn at(column: Int, row: Int) -> Cell {
   cell_at(column + 1, row + 1) else panic("that's off the grid")

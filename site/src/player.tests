@@ -1,7 +1,8 @@
 // Plays the page as a person would. Cells are given as a column and a row, counted from zero.
 import test_tabs { BrowserTab, TestColor, becomes_true, css, open_blank_tab, open_tab, wait }
 import ./geometry { Frame, Point }
-import ./lung { Lung }
+import ./helpers { puzzle_from }
+import ./lung { Lung, column_of, row_of }
 import ./species { Species }
 
 pub const canvas = css("#lung")
@@ -72,6 +73,16 @@ pub fn Player.draw_all_but_the_last(self) {
 pub fn Player.solve_first(self) {
   @draw_all_but_the_last()
   @tap(1.5, 3.0)
+}
+
+// Taps each of the passages that finish this puzzle.
+pub fn Player.draw_answer(self, board: Str) {
+  answer = puzzle_from(board).answer
+  for cell in @lung.cells {
+    if cell == @lung.windpipe { continue }
+    side = answer.sources[cell]
+    @tap(F64(column_of(cell) - 1) + F64(side.dx) / 2.0, F64(row_of(cell) - 1) + F64(side.dy) / 2.0)
+  }
 }
 
 // Reads a hint to its end and does what it says. Returns how it began, such as "1 of 6".

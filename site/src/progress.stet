@@ -4,6 +4,7 @@ import ./atlas
 import ./clues { Board, ClueRank }
 import ./lung { Cell, Lung }
 import ./puzzle { Puzzle, has_new_answer }
+import ./shape
 import ./sketch { Mark, Sketch }
 import ./species { Species }
 
@@ -82,7 +83,7 @@ pub fn Progress.listed_fresh(self, species: Species) -> List<Text> {
 }
 
 fn is_fresh(board: Str, species: Species) -> Bool {
-  not atlas.has(board) and Board.parse(board)?.lung == species.lung()
+  not atlas.has(board) and Board.parse(board) is some(it) and shape.fits(it.lung, species.lung())
 }
 
 // Returns false for a repeat. Otherwise the older ones that are finished or blank are forgotten, so

@@ -1,6 +1,7 @@
 // Reads the text that's saved in the browser, and gets what it can from one that's damaged.
 import json
 import ./atlas
+import ./clues { Board }
 import ./progress { Progress, SavedCell }
 import ./puzzle { Puzzle }
 import ./species { Species }
@@ -88,7 +89,8 @@ fn sound_part(found: Progress) -> Progress {
 
 // The cells whose marks can be drawn as they're written.
 fn sound_cells(name: Str, cells: [SavedCell]) -> List<SavedCell> {
-  lung = species_of(name)?.lung() else return []
+  if species_of(name) is none { return [] }
+  lung = Board.parse(name)?.lung else return []
   drawn = progress.redraw(lung, cells)
   cells.filter(saved => {
     lung.has(saved.cell)

@@ -1,5 +1,5 @@
 import ./atlas
-import ./helpers { fresh_puzzle, part_of_answer, puzzle_from }
+import ./helpers { fresh_puzzle, part_of_answer, puzzle_from, steady_fox, tough_mouse }
 import ./progress { SavedCell }
 import ./species { Species }
 
@@ -148,4 +148,16 @@ test "a damaged heading never makes a lung count as finished" {
   found = opened(json.encode(saved).replace(each("current", "sketches", "finished", "fresh"), "x"))
   expect found.has_lost_work and found.finished.is_empty()
   expect found.sketches == saved.sketches and found.fresh == saved.fresh
+}
+
+test "work on an outline of its own is read back whole, in cells that the usual one lacks too" (
+  seed: u8,
+) {
+  var saved = Progress { current: tough_mouse }
+  saved.fresh["fox"] = steady_fox
+  for puzzle in [puzzle_from(tough_mouse), puzzle_from(steady_fox)] {
+    saved.keep(puzzle.board, part_of_answer(puzzle, seed), seed % 3 == 0)
+  }
+
+  expect opened(json.encode(saved)) == saved
 }
