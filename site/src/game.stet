@@ -48,7 +48,7 @@ pub fn open(text: Str) {
   begin_at(@saved.value.sketch_of(@puzzle.board))
 }
 
-// Returns false, and changes nothing, if a puzzle that's listed has the same answer.
+// Returns false, and changes nothing, if a lung that's listed has nearly the same outline.
 pub fn open_fresh(species: Species, text: Str) -> Bool {
   settle()
   is_added = change_saved(it => it.add_fresh(species, text))

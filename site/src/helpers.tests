@@ -4,6 +4,7 @@ import ./explanation { Explanation }
 import ./hint
 import ./lung { Cell, Lung, Side, cell_at, grid_size }
 import ./puzzle { Puzzle }
+import ./sculptor
 import ./setter
 import ./sketch { Mark, Sketch }
 import ./species { Species }
@@ -57,9 +58,16 @@ pub fn sketch_from(lung: Lung, text: Str) -> Sketch {
 
 pub fn puzzle_from(text: Str) -> Puzzle { Puzzle.parse(text) else panic("that isn't a puzzle") }
 
-// The page's setter tries harder, but it makes its puzzles in the same way.
+// The page's setter tries harder, but it makes its puzzles in the same way. Half of these have the
+// usual outline, as those that an older page grew do.
 pub fn fresh_puzzle(species: Species, seed: Int) -> Puzzle {
+  if (seed / 4) % 2 == 1 { return shaped_puzzle(species, seed) }
   setter.set(species.lung(), seed, 100) else panic("the setter gave up")
+}
+
+pub fn shaped_puzzle(species: Species, seed: Int) -> Puzzle {
+  setter.set(sculptor.carve(species.lung(), seed), seed, 100, starts: 1)
+    else shaped_puzzle(species, seed + 1000)
 }
 
 // Some of the answer's passages and walls, and notes that have the real rank among others. The seed

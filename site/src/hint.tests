@@ -111,7 +111,7 @@ test "hints alone finish a puzzle that's grown just as the page grows it" {
   set_time_limit(120s)
   species = each(Species.mouse, Species.fox, Species.human, Species.whale)
   puzzle = puzzle_from(nursery.fresh_board(species, 2027, []) else panic("the setter gave up"))
-  expect puzzle.board.lung == species.lung()
+  expect Species.of(puzzle.board.lung) == species
   expect_hints_finish(puzzle, Sketch(puzzle.board.lung))
 }
 

@@ -1,6 +1,7 @@
 import test_tabs { css }
 import ./lung { column_of, distance, row_of }
 import ./player { Player, first_visit, rank_one, wall }
+import ./sculptor
 import ./species { Species }
 
 with test_tabs
@@ -60,7 +61,8 @@ test "the cursor hops the widest gap, at the foot of the whale" {
 }
 
 test "an arrow goes to the nearest cell in its direction, from every cell of every lung" {
-  lung = Species.all[each(0..4)].lung()
+  usual = Species.all[each(0..4)].lung()
+  lung = each(usual, sculptor.carve(usual, 1), sculptor.carve(usual, 2))
   for from in lung.cells {
     for side in Side.all {
       ahead = lung.cells.filter(cell => {

@@ -8,7 +8,7 @@ import ./grades { Grade }
 import ./nursery
 import ./species { Species }
 
-// Another tab may list an answer while the setter is at work on the same one. Then it starts again.
+// Another tab may list an outline while the setter is at work on one like it. Then it starts again.
 const rounds = 3
 
 type Setback = nothing_new(Species) | unfinished

@@ -1,7 +1,8 @@
 import json
 import test_tabs { becomes_true, css, wait }
-import ./helpers { at, fresh_puzzle, puzzle_from }
-import ./player { Player, first_visit, saved_text, switch_to, title_of }
+import ./helpers { board }
+import ./outlines { cells_apart, faults }
+import ./player { Player, first_visit, saved_text, switch_to, title_of, visit_with }
 import ./progress { Progress, SavedCell }
 
 with test_tabs
@@ -95,28 +96,52 @@ test "a lung that's begun after another tab has grown the next can be found agai
 
 fn choices(player: Player) -> Int { player.tab.count(css(".choice")) }
 
-// How many different answers the eight mice and the saved fresh ones have between them.
-fn mouse_answers(player: Player) -> Int {
-  saved = json.decode<Progress>(saved_text(player))
-  boards = atlas.boards(:mouse).list() + saved.sketches.keys() + saved.fresh.values()
-  Set.of(boards.map(board => puzzle_from(board).answer.sources)).size
-}
+fn saved_work(player: Player) -> Progress { json.decode<Progress>(saved_text(player)) }
 
 // Returns false if the dialog stays open.
-fn try_to_grow_mouse(player: Player) -> Bool {
-  switch_to(player, "Grow a fresh mouse")
+fn try_to_grow(player: Player, size: Str) -> Bool {
+  switch_to(player, "Grow a fresh {size}")
   expect becomes_true(60s, () => player.tab.count(css(".grow[aria-busy=true]")) == 0)
   player.tab.count(css("dialog")) == 0
 }
 
-test "no two listed mice have the same answer, and nothing changes when there's no new one" {
+test "twelve mice are all listed as started, and each has a legal outline of its own" {
   set_time_limit(5m)
   player = first_visit()
-  var grown = 0, before = ""
-  while try_to_grow_mouse(player) {
+  var grown = List<Text>()
+  for _ in 0..12 {
+    expect try_to_grow(player, "mouse")
+    player.tab.press("escape")
+    player.tab.press("shift+left")
+    mouse = saved_work(player).current
+    expect faults(mouse, :mouse).is_empty() and player.aired() == "2 of 23 cells have air"
+    expect (atlas.boards(:mouse) + grown).all(other => cells_apart(mouse, other) >= 2)
+    grown.push(mouse)
+  }
+
+  player.tab.reload()
+  player.tab.click(css("#chooser"))
+  expect choices(player) == 32 + 12 and player.tab.count(css(".choice.started")) == 12
+}
+
+// With this, every new tab draws the same random numbers.
+data SameSeed {}
+
+SameSeed is Random {
+  fn below(self, n: Int) -> Int { 0 }
+  fn bytes(self, n: Int) -> List<u8> { List.filled(n, u8(0)) }
+}
+
+// The setter tries the same outlines each time, until all that it can use are listed.
+test "nothing changes when the setter gives up" with Random = SameSeed {} {
+  set_time_limit(5m)
+  var player = first_visit(), grown = 0, before = ""
+  while try_to_grow(player, "mouse") {
     grown += 1
-    player.tap(2.5, 2.0)
-    expect mouse_answers(player) == 8 + grown
+    expect grown <= 20
+    player.tab.close()
+    player = first_visit()
+    player.tab.press("shift+left")
     before = saved_text(player)
   }
 
@@ -128,22 +153,27 @@ test "no two listed mice have the same answer, and nothing changes when there's 
   expect player.tab.is_enabled("Undo")
 }
 
-test "a mouse isn't grown if another tab has listed its answer while the setter was at work" {
+test "a mouse keeps clear of one that another tab lists while the setter is at work"
+    with Random = SameSeed {} {
   set_time_limit(5m)
-  var theirs = Progress {}
-  var answers = Set.of(atlas.boards(:mouse).map(board => puzzle_from(board).answer.sources))
-  for seed in 0..200 {
-    puzzle = fresh_puzzle(:mouse, seed)
-    if answers.has(puzzle.answer.sources) { continue }
-    answers.add(puzzle.answer.sources)
-    board = puzzle.board.to_text()
-    theirs.sketches[board] = [SavedCell { cell: at(2, 2), right: :passage }]
+
+  // Left alone, the setter would grow the same mouse in each new tab.
+  var player = first_visit(), grown = List<Text>()
+  for _ in 0..2 {
+    expect try_to_grow(player, "mouse")
+    grown.push(saved_work(player).current)
+    player.tab.store(:local, "airways", json.encode(Progress {}))
+    player.tab.close()
+    player = first_visit()
   }
 
-  player = first_visit()
+  expect grown[0] == grown[1]
+  var theirs = Progress {}
+  theirs.sketches[grown[0]] = [SavedCell { cell: board(grown[0]).lung.windpipe, right: :passage }]
   switch_to(player, "Grow a fresh mouse")
   player.tab.store(:local, "airways", json.encode(theirs), is_heard: each(true, false))
-  expect becomes_true(60s, () => player.tab.count(css(".grow[aria-busy=true]")) == 0)
-  grown = if title_of(player) == "Fresh mouse" { 1 } else { 0 }
-  expect mouse_answers(player) == 8 + theirs.sketches.size + grown
+  expect becomes_true(60s, () => player.tab.count(css("dialog")) == 0)
+  after = saved_work(player)
+  expect after.sketches == theirs.sketches and after.fresh.get("mouse") == after.current
+  expect cells_apart(after.current, grown[0]) >= 2
 }

@@ -1,14 +1,17 @@
 // The setter, as the page calls it. This module runs as Wasm, in a worker.
 import ./atlas
+import ./clues { Board }
 import ./level { Level }
-import ./puzzle { Puzzle, has_new_answer }
+import ./puzzle { Puzzle }
+import ./sculptor
 import ./setter
+import ./shape
 import ./species { Species }
 
 // Someone is waiting, so the setter doesn't try as hard as it did for the atlas.
 const usual_effort = 4000
 
-// A mouse has so few answers that the setter often repeats itself.
+// Some outlines have no forced tree, so each gets one start, and then the setter takes another.
 const tries = 20
 
 // `earlier` is the fresh puzzles that the player still has. It's none if nothing new turns up.
@@ -18,22 +21,26 @@ export fn fresh_board(
   earlier: [Text],
   effort: Int = usual_effort,
 ) -> Text? {
-  // A fresh puzzle can be played, and never has the answer of one that the player can already
-  // choose.
+  // A fresh puzzle can be played, and has a legal outline that's two cells from any that the player
+  // can already choose.
   claim if result is some(board) {
-    Puzzle.parse(board) is some(fresh) and every other: Text {
-      if (atlas.boards(species).has(other) or earlier.has(other))
-          and Puzzle.parse(other) is some(known) {
-        not fresh.shares_answer_with(known)
+    Puzzle.parse(board) is some(fresh)
+      and shape.fits(fresh.board.lung, species.lung())
+      and every other: Text {
+        if (atlas.boards(species).has(other) or earlier.has(other))
+            and Board.parse(other) is some(known) {
+          shape.moved_cells(fresh.board.lung, known.lung) >= 2
+        }
       }
-    }
   }
 
   known = atlas.boards(species).list() + earlier
   for attempt in 0..tries {
-    made = setter.set(species.lung(), seed +% attempt, effort) else continue
+    lung = sculptor.carve(species.lung(), seed +% attempt)
+    if not shape.fits(lung, species.lung()) or not shape.is_apart_from(lung, known) { continue }
+    made = setter.set(lung, seed +% attempt, effort, starts: 1) else continue
     board = made.board.to_text()
-    if has_new_answer(board, known) { return board }
+    if Puzzle.parse(board)?.board.lung == lung { return board }
   }
 
   none

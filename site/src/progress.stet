@@ -3,7 +3,7 @@ import json { Json }
 import ./atlas
 import ./clues { Board, ClueRank }
 import ./lung { Cell, Lung }
-import ./puzzle { Puzzle, has_new_answer }
+import ./puzzle { Puzzle }
 import ./shape
 import ./sketch { Mark, Sketch }
 import ./species { Species }
@@ -86,17 +86,31 @@ fn is_fresh(board: Str, species: Species) -> Bool {
   not atlas.has(board) and Board.parse(board) is some(it) and shape.fits(it.lung, species.lung())
 }
 
-// Returns false for a repeat. Otherwise the older ones that are finished or blank are forgotten, so
-// that they don't pile up.
+spec fn Progress.lists(self, species: Species, board: Text) -> Bool {
+  atlas.boards(species).has(board)
+    or @fresh.get(species.name) == board
+    or @earlier_fresh(species).has(board)
+}
+
+// Returns false if the outline won't do. Otherwise the older ones that are finished or blank are
+// forgotten, so that they don't pile up.
 pub fn Progress.add_fresh(edit self, species: Species, board: Str) -> Bool {
-  // A puzzle is taken exactly when nothing of its size that can be chosen has its answer.
+  // A puzzle is taken exactly when its outline is legal, and two cells from all that can be chosen.
   claim result
-    == (Puzzle.parse(board) is some(added) and every other: Text {
-      spec is_listed = atlas.boards(species).has(other)
-        or (old @fresh).get(species.name) == other
-        or (old self).earlier_fresh(species).has(other)
-      not (is_listed and Puzzle.parse(other) is some(known) and added.shares_answer_with(known))
-    })
+    == (Puzzle.parse(board) is some(added)
+      and shape.fits(added.board.lung, species.lung())
+      and every other: Text {
+        if (old self).lists(species, other) and Board.parse(other) is some(known) {
+          shape.moved_cells(added.board.lung, known.lung) >= 2
+        }
+      })
+
+  // So nobody is given an answer that they already have.
+  claim every other: Text {
+    if result and (old self).lists(species, other) and Puzzle.parse(other) is some(known) {
+      Puzzle.parse(board) is some(added) and not added.shares_answer_with(known)
+    }
+  }
 
   claim if result { @fresh.get(species.name) == board } else { identical(self, old self) }
   claim every name: Text {
@@ -111,9 +125,9 @@ pub fn Progress.add_fresh(edit self, species: Species, board: Str) -> Bool {
     }
   }
 
-  if not has_new_answer(board, atlas.boards(species).list() + @listed_fresh(species)) {
-    return false
-  }
+  lung = Puzzle.parse(board)?.board.lung else return false
+  listed = atlas.boards(species).list() + @listed_fresh(species)
+  if not shape.fits(lung, species.lung()) or not shape.is_apart_from(lung, listed) { return false }
 
   spent = (@sketches.keys() + @finished).filter(other => {
     is_fresh(other, species) and not @is_under_way(other)

@@ -1,4 +1,7 @@
-import ./helpers { board, fresh_puzzle, part_of_answer, puzzle_from }
+import ./helpers {
+  board, fresh_puzzle, gentle_mouse, part_of_answer, puzzle_from, steady_fox, tough_mouse,
+}
+import ./setter
 import ./survey { Survey }
 
 test "any saved cells make a legal sketch, which is then kept exactly" (
@@ -44,7 +47,7 @@ fn solved(puzzle: Puzzle) -> Sketch {
 }
 
 test "a finished fresh puzzle is forgotten, unless it's one of the 32 or is being drawn again" {
-  own = fresh_puzzle(:mouse, 1).board.to_text()
+  own = each(fresh_puzzle(:mouse, 1).board.to_text(), gentle_mouse)
   first = each(own, atlas.boards(:mouse)[0])
   is_drawn_again = each(false, true)
   puzzle = puzzle_from(first)
@@ -55,15 +58,15 @@ test "a finished fresh puzzle is forgotten, unless it's one of the 32 or is bein
     progress.keep(puzzle.board, part_of_answer(puzzle, 1), false)
   }
 
-  expect progress.add_fresh(:mouse, fresh_puzzle(:mouse, 3).board.to_text())
+  expect progress.add_fresh(:mouse, tough_mouse)
   expect progress.sketches.has(first) == (first != own or is_drawn_again)
   expect progress.finished.has(first) == (first != own or is_drawn_again)
   expect progress.earlier_fresh(:mouse) == if first == own and is_drawn_again { [own] } else { [] }
   expect progress.earlier_fresh(:fox).is_empty()
 }
 
-test "a finished fresh puzzle keeps its answer from being grown again until it's cleared" {
-  puzzle = fresh_puzzle(:mouse, 0)
+test "a finished fresh puzzle keeps its outline from being grown again until it's cleared" {
+  puzzle = puzzle_from(tough_mouse)
   name = puzzle.board.to_text()
   var progress = Progress {}
   progress.keep(puzzle.board, solved(puzzle), true)
@@ -71,4 +74,20 @@ test "a finished fresh puzzle keeps its answer from being grown again until it's
   progress.keep(puzzle.board, Sketch(puzzle.board.lung), false)
   expect progress.add_fresh(:mouse, name) and progress.finished.is_empty()
   expect not progress.add_fresh(:mouse, name)
+}
+
+test "a puzzle isn't added if its outline is illegal, or within one cell of a listed one" {
+  var progress = Progress {}
+  expect progress.add_fresh(:mouse, tough_mouse)
+  before = copy progress
+  outline = each(
+    "--.-.--/-..-..-/......./...-.../..---..",
+    "--.-.--/...-..-/......./...-.../..----.",
+    "---.--.--/-...-...-/-......../-..--...-/--.---.--",
+    "--.-.--/-..-..-/......./...-.../..----.",
+    steady_fox,
+  )
+
+  refused = setter.set(board(outline).lung, 0, 0) else panic("the setter gave up")
+  expect not progress.add_fresh(:mouse, refused.board.to_text()) and progress == before
 }

@@ -49,18 +49,12 @@ pub fn Puzzle.parse(text: Str) -> Puzzle? {
 }
 
 // Whether the two have the same cells and the same passages, whatever their clues are.
-pub fn Puzzle.shares_answer_with(self, other: Puzzle) -> Bool {
+pub spec fn Puzzle.shares_answer_with(self, other: Puzzle) -> Bool {
   lung = @board.lung
   lung == other.board.lung and lung.cells.all(cell => {
     count_sides(side => @answer.joins(lung, cell, side) != other.answer.joins(lung, cell, side))
       == 0
   })
-}
-
-// Whether this board is a puzzle, and none of the known ones has its answer.
-pub fn has_new_answer(board: Str, known: [Text]) -> Bool {
-  fresh = Puzzle.parse(board) else return false
-  not known.any(other => Puzzle.parse(other) is some(it) and fresh.shares_answer_with(it))
 }
 
 // The claim on Puzzle only covers ranks that an Airway can hold. This says the same of a tree whose

@@ -18,10 +18,10 @@ const fresh_starts = 100
 data Draft { board: Board, airway: Airway }
 
 // The same seed and effort give the same puzzle. Effort is how many changes the thinning tries.
-// It's none if no forced tree turns up, since some small outlines don't have one.
-pub fn set(lung: Lung, seed: Int, effort: Int) -> Puzzle? {
+// It's none if no forced tree turns up, since some outlines don't have one.
+pub fn set(lung: Lung, seed: Int, effort: Int, starts: Int = fresh_starts) -> Puzzle? {
   var rng = random.new(seed)
-  for _ in 0..fresh_starts {
+  for _ in 0..starts {
     forced = forced_draft(lung, edit rng) else continue
     var draft = thin(forced, effort, edit rng)
     draft.drop_spare_clues()

@@ -1,4 +1,5 @@
 // The rules of shape, which keep any outline looking like a pair of lungs.
+import ./clues { Board }
 import ./lung { Cell, Lung, column_of, flood, neighbor, row_of }
 
 // Whether the lung keeps the rules for the size that has this usual outline.
@@ -42,4 +43,18 @@ fn is_half(half: [Cell], lung: Lung) -> Bool {
 fn is_one_piece(lung: Lung) -> Bool {
   reached = flood(lung.windpipe, (cell, side) => lung.has(neighbor(cell, side)))
   lung.cells.all(cell => reached.has(cell))
+}
+
+// How many of this lung's cells the other lacks, once they're lined up at the windpipe's.
+pub fn moved_cells(lung: Lung, other: Lung) -> Int {
+  lung.cells.count(cell => {
+    not other.cells.any(twin => {
+      across(other, twin) == across(lung, cell) and below(other, twin) == below(lung, cell)
+    })
+  })
+}
+
+// Whether the lung is at least two moved cells away from each of these boards.
+pub fn is_apart_from(lung: Lung, boards: [Text]) -> Bool {
+  not boards.any(other => Board.parse(other) is some(it) and moved_cells(lung, it.lung) < 2)
 }

@@ -2,7 +2,7 @@ import random
 import ./atlas
 import ./clues { Board }
 import ./helpers { board, gentle_mouse, steady_fox, tough_mouse }
-import ./outlines { faults }
+import ./outlines { cells_apart, faults }
 import ./species { Species }
 
 test "the usual outlines and the ticket's are each of their own size" {
@@ -59,4 +59,21 @@ test "a walk of moved cells is legal just where the ticket's words say so" {
   }
 
   expect legal >= 10
+}
+
+test "moved cells are counted with the windpipes lined up, wherever those are in the grid" {
+  usual = atlas.boards(:mouse)[0]
+  (text, moved) = each(
+    ("---------/---.-.---/--..-..--/-.......-/-...-...-/-..---..-", 0),
+    ("---.-.---/--..-..--/........-/-...-...-/--.---..-", 1),
+    ("--.----/--.-.--/-..-..-/......./...-.../-.---..", 1),
+    ("--.-.--/...-.../......./...-.../-.---.-", 2),
+    (gentle_mouse, 3),
+    (tough_mouse, 3),
+  )
+
+  expect moved_cells(board(text).lung, board(usual).lung) == moved
+  expect moved_cells(board(usual).lung, board(text).lung) == moved
+  expect cells_apart(text, usual) == moved
+  expect is_apart_from(board(text).lung, [usual]) == (moved >= 2)
 }
