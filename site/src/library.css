@@ -6,7 +6,7 @@ h2 { margin: 0; font-family: var(--font-heading); font-size: 1.4rem }
 .shelf { display: grid; gap: 0.5rem; margin-top: 1.1rem }
 .shelf h3 { margin: 0 }
 .shelf small { margin-inline-start: 0.6rem; color: var(--muted-foreground); font-weight: 400 }
-.shelf > div { display: flex; flex-wrap: wrap; gap: 0.6rem 0.4rem; margin: 0 }
+.shelf > div { display: flex; flex-wrap: wrap; align-items: start; gap: 0.6rem 0.4rem; margin: 0 }
 
 .tile { display: grid; justify-items: center; gap: 0.3rem }
 .tile :global(.level) { font-size: 0.75rem; line-height: 1 }
@@ -15,6 +15,20 @@ h2 { margin: 0; font-family: var(--font-heading); font-size: 1.4rem }
 .choice.started { background: linear-gradient(to top, #b8486a 45%, #4a3050 45%) }
 .choice.finished { background: #ffbec4; color: var(--night) }
 .choice[aria-current="true"] { box-shadow: 0 0 0 2px var(--night), 0 0 0 4px #ffd166 }
+
+.choice:has(.outline) { position: relative; width: 3.4rem; height: 3.4rem; border-radius: var(--radius) }
+.choice .outline { width: 88%; height: 88%; fill: currentColor; shape-rendering: crispEdges }
+.outline line { stroke: #3d8fd6; stroke-width: 0.4 }
+
+/* The latest of each size has a leaf on its corner. */
+.outline + :global(svg) {
+  position: absolute;
+  inset: -0.35rem -0.3rem auto auto;
+  padding: 2px;
+  border-radius: 50%;
+  background: #a0eede;
+  color: var(--night);
+}
 
 .grow { width: 2.5rem; height: 2.5rem; padding: 0; border-style: dashed; border-radius: 50% }
 .grow[aria-busy="true"] :global(svg) { display: none }

@@ -3,8 +3,10 @@ import icons { Icon }
 import worker
 import widgets/dialog
 import ./atlas
+import ./clues { Board }
 import ./game
 import ./grades { Grade }
+import ./lung { Lung, column_of, row_of }
 import ./nursery
 import ./species { Species }
 
@@ -129,11 +131,14 @@ view Shelf(shelved: Species) {
       }
       for index, board in game.progress.earlier_fresh(shelved) key index {
         <Choice board={board} label="Earlier {shelved.name} {index + 1}">
-          <Icon name={icons.history}/>
+          <Outline board={board} usual={shelved.lung()}/>
         </Choice>
       }
       if game.progress.fresh.get(shelved.name) is some(board) {
-        <Choice board={board} label="Fresh {shelved.name}"><Icon name={icons.leaf}/></Choice>
+        <Choice board={board} label="Fresh {shelved.name}">
+          <Outline board={board} usual={shelved.lung()}/>
+          <Icon name={icons.leaf}/>
+        </Choice>
       }
       <button
         class="grow"
@@ -176,4 +181,24 @@ view Choice(board: Str, label: Str, children: view()) {
     </button>
     <Grade id="level-of-{@slug}" board={board}/>
   </div>
+}
+
+// A small picture of a lung's cells. All those of a size have one scale, so they can be compared.
+view Outline(board: Str, usual: Lung) {
+  live lung = (Board.parse(board) else panic("only a board is listed")).lung
+  live top = @lung.cells.map(row_of).min() else 0
+  live side = usual.width() + 2
+  live x = F64(column_of(@lung.windpipe)) + 0.5
+  live y = F64(@top + @lung.height() + 1) / 2.0
+
+  <svg
+    class="outline"
+    aria-hidden="true"
+    viewBox="{@x - F64(@side) / 2.0} {@y - F64(@side) / 2.0} {@side} {@side}"
+  >
+    <line x1={@x} y1={F64(@top) - 0.3} x2={@x} y2={row_of(@lung.windpipe)}/>
+    for cell in @lung.cells {
+      <rect x={column_of(cell)} y={row_of(cell)} width="1" height="1"/>
+    }
+  </svg>
 }

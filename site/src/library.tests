@@ -1,6 +1,7 @@
 import json
 import test_tabs { becomes_true, css, wait }
 import ./helpers { board }
+import ./lung { column_of, row_of }
 import ./outlines { cells_apart, faults }
 import ./player { Player, first_visit, saved_text, switch_to, title_of, visit_with }
 import ./progress { Progress, SavedCell }
@@ -105,7 +106,20 @@ fn try_to_grow(player: Player, size: Str) -> Bool {
   player.tab.count(css("dialog")) == 0
 }
 
-test "twelve mice are all listed as started, and each has a legal outline of its own" {
+// The column and row of each cell in a started lung's picture.
+fn pictured(player: Player, label: Str) -> List<Text> {
+  cells = `[aria-label="LABEL, started"] .outline rect`.replace("LABEL", label)
+  List.filled_by(player.tab.count(css(cells)), index => {
+    cell = css("{cells}:nth-of-type({index + 1})")
+    "{player.tab.attribute(cell, "x") else ""},{player.tab.attribute(cell, "y") else ""}"
+  })
+}
+
+fn places(text: Str) -> List<Text> {
+  board(text).lung.cells.map(cell => "{column_of(cell)},{row_of(cell)}")
+}
+
+test "twelve mice are all listed as started, and each has a legal outline and picture of its own" {
   set_time_limit(5m)
   player = first_visit()
   var grown = List<Text>()
@@ -122,6 +136,11 @@ test "twelve mice are all listed as started, and each has a legal outline of its
   player.tab.reload()
   player.tab.click(css("#chooser"))
   expect choices(player) == 32 + 12 and player.tab.count(css(".choice.started")) == 12
+  for index, mouse in grown[..11].sorted() {
+    expect pictured(player, "Earlier mouse {index + 1}") == places(mouse)
+  }
+
+  expect pictured(player, "Fresh mouse") == places(grown[11])
 }
 
 // With this, every new tab draws the same random numbers.
