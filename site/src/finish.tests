@@ -1,5 +1,8 @@
+import json
 import test_tabs { css, wait }
-import ./player { Player, canvas, first_visit }
+import ./helpers { largest_whale, puzzle_from, solved }
+import ./player { Player, canvas, first_visit, visit_with }
+import ./progress { Progress }
 
 with test_tabs
 
@@ -58,4 +61,32 @@ test "a drag that's refused on its way to finishing the lung leaves no complaint
   player.point_at(1.0, 3.0)
   player.tab.pointer_up()
   expect player.tab.count(css(".finish")) == 1 and player.trouble() == ""
+}
+
+test "on a phone, the largest whale stays within the picture at the height of its breath" {
+  set_time_limit(120s)
+  whale = puzzle_from(largest_whale)
+  var work = Progress { current: largest_whale }
+  work.keep(whale.board, solved(whale), true)
+  player = Player { ..visit_with(json.encode(work)), lung: whale.board.lung }
+
+  // The picture's width is the limit on a tall screen, and its height on a short one.
+  player.tab.resize(390, each(844, 600))
+  player.tab.set_frame_rate(20)
+  wait(2500ms)
+  box = player.tab.bounding_box(canvas)
+  for (column, row) in [(0.0, 6.0), (12.0, 9.0), (11.0, 10.0)] {
+    middle = player.pixel(column, row)
+    expect player.tab.color_at(canvas, middle.x, middle.y).a == 255
+  }
+
+  // The lung has swollen past its resting edge, and yet it meets no edge of the picture.
+  swollen = player.pixel(11.0, 10.95)
+  expect player.tab.color_at(canvas, swollen.x, swollen.y).a == 255
+  for step in 0..60 {
+    (x, y) = (box.width * F64(step) / 60.0, box.height * F64(step) / 60.0)
+    for (edge_x, edge_y) in [(x, 0.0), (x, box.height - 1.0), (0.0, y), (box.width - 1.0, y)] {
+      expect player.tab.color_at(canvas, edge_x, edge_y).a < 255
+    }
+  }
 }

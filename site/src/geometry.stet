@@ -25,10 +25,10 @@ const largest_cell = 104.0
 pub data Frame { scale: F64, origin: Point }
 
 pub fn Frame.fitting(lung: Lung, width: F64, height: F64) -> Frame {
-  // A phone can't spare much at the sides.
-  side_margin = if width < 600.0 { 0.55 } else { 1.05 }
+  // A phone can't spare much at the sides. The very largest lungs swell further than the rest.
+  side_margin = if width < 600.0 { max(0.55, 0.05 * F64(lung.width())) } else { 1.05 }
   across = F64(lung.width()) + side_margin * 2.0
-  down = F64(lung.height()) + top_margin + bottom_margin
+  down = F64(lung.height()) + top_margin + max(bottom_margin, 0.09 * F64(lung.height()))
   scale = min(min(width / across, height / down), largest_cell)
   middle = Point { x: center(lung.windpipe).x, y: 1.0 - top_margin + down / 2.0 }
   Frame { scale, origin: Point { x: width / 2.0, y: height / 2.0 } - middle * scale }

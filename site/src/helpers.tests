@@ -16,6 +16,9 @@ pub const tough_mouse = "--.--.-/...-.../.1...Y./Y2--3../..---.-"
 pub const gentle_mouse = "--.-.--/.Y1-.2./.....Y./YY--YY-/..--..-"
 pub const steady_fox = "--.--.-/-.2-3.-/-.....2/1..-.../.2.-..Y/.3.-.../.---2.."
 
+// It's as wide and as tall as a whale may be.
+pub const largest_whale = "--.----..----/--..---2Y----/--22..-..----/--.1YY..2.---/--Y2Y.-.3.---/--2.1.-311---/...22Y-YY.---/-2.23.-..3---/-..3Y1--32.1./--.3Y.--Y2.12/--------1...."
+
 // The cell at this place in a board's text, counting from zero.
 pub fn at(column: Int, row: Int) -> Cell {
   cell_at(column + 1, row + 1) else panic("that's off the grid")
@@ -68,6 +71,16 @@ pub fn fresh_puzzle(species: Species, seed: Int) -> Puzzle {
 pub fn shaped_puzzle(species: Species, seed: Int) -> Puzzle {
   setter.set(sculptor.carve(species.lung(), seed), seed, 100, starts: 1)
     else shaped_puzzle(species, seed + 1000)
+}
+
+pub fn solved(puzzle: Puzzle) -> Sketch {
+  lung = puzzle.board.lung
+  var sketch = Sketch(lung)
+  for cell in lung.cells {
+    _ = sketch.draw(lung, cell, puzzle.answer.sources[cell], :passage)
+  }
+
+  sketch
 }
 
 // Some of the answer's passages and walls, and notes that have the real rank among others. The seed

@@ -1,5 +1,5 @@
 import ./helpers {
-  board, fresh_puzzle, gentle_mouse, part_of_answer, puzzle_from, steady_fox, tough_mouse,
+  board, fresh_puzzle, gentle_mouse, part_of_answer, puzzle_from, solved, steady_fox, tough_mouse,
 }
 import ./setter
 import ./survey { Survey }
@@ -34,16 +34,6 @@ test "the work on all 32 puzzles is kept side by side, and reads back exactly" {
   for seed, puzzle in puzzles {
     expect loaded.sketch_of(puzzle.board) == part_of_answer(puzzle, seed)
   }
-}
-
-fn solved(puzzle: Puzzle) -> Sketch {
-  lung = puzzle.board.lung
-  var sketch = Sketch(lung)
-  for cell in lung.cells {
-    _ = sketch.draw(lung, cell, puzzle.answer.sources[cell], :passage)
-  }
-
-  sketch
 }
 
 test "a finished fresh puzzle is forgotten, unless it's one of the 32 or is being drawn again" {
