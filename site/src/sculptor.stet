@@ -2,7 +2,7 @@
 // shape.
 import random
 import ./airway { count_sides }
-import ./lung { Cell, Lung, Side, cell_at, distance, neighbor }
+import ./lung { Cell, Lung, Side, cell_at, neighbor }
 import ./shape { across, below }
 
 // Most moves break a rule, so this many are tried for each of the lung's cells.
@@ -35,29 +35,47 @@ fn moved(lung: Lung, from: Cell, to: Cell) -> Lung? {
   Lung.of(placed.sorted(), try cell_at(column, row))
 }
 
-// The rules would also allow thin tails, overhangs, and halves that drift from the windpipe.
+// The rules would also allow thin tails, ledges, overhangs, and halves that drift from the
+// windpipe.
 fn is_shapely(lung: Lung, usual: Lung) -> Bool {
   is_plump = lung.cells.all(cell => {
     ways = Side.all.filter(side => lung.spans(cell, side))
     ways.size > 1 or ways.any(way => count_sides(side => lung.spans(neighbor(cell, way), side)) > 2)
   })
 
-  widens = lung.cells.all(cell => {
-    below(lung, cell) > 0 or lung.spans(cell, :down) or distance(cell, lung.windpipe) <= 1
-  })
-
-  flanks_windpipe = lung.spans(neighbor(lung.throat(), :left), :down)
-    and lung.spans(neighbor(lung.throat(), :right), :down)
-
-  is_plump and widens and flanks_windpipe and [-1, 1].all(way => {
-    (top, bottom) = ends_of_half(lung, way)
-    (usual_top, usual_bottom) = ends_of_half(usual, way)
-    (top - usual_top).abs() <= 1 and (bottom - usual_bottom).abs() <= 1
+  is_plump and [Side.left, Side.right].all(side => {
+    (edge, usual_edge) = (edge_of(lung, side), edge_of(usual, side))
+    lung.has(neighbor(lung.throat(), side))
+      and (edge.top - usual_edge.top).abs() <= 1
+      and (edge.bottom() - usual_edge.bottom()).abs() <= 1
+      and edge.is_smooth()
   })
 }
 
-// The first and last rows of the left half, if `way` is -1, or else of the right.
-fn ends_of_half(lung: Lung, way: Int) -> (Int, Int) {
-  rows = lung.cells.filter(cell => across(lung, cell) * way > 0).map(cell => below(lung, cell))
-  (rows.min() else 0, rows.max() else 0)
+// The outer edge of one half: its first row, and how far each row reaches from the windpipe.
+data Edge { top: Int, reaches: List<Int> }
+
+fn edge_of(lung: Lung, side: Side) -> Edge {
+  half = lung.cells.filter(cell => across(lung, cell) * side.dx > 0)
+  top = half.map(cell => below(lung, cell)).min() else 0
+  var reaches = List<Int>()
+  for cell in half {
+    row = below(lung, cell) - top
+    while reaches.size <= row { reaches.push(0) }
+    reaches[row] = max(reaches[row], across(lung, cell).abs())
+  }
+
+  Edge { top, reaches }
+}
+
+fn Edge.bottom(self) -> Int { @top + @reaches.size - 1 }
+
+// It goes in or out a column at a time, and doesn't turn in until it's well below the windpipe.
+fn Edge.is_smooth(self) -> Bool {
+  for row in 1..@reaches.size {
+    step = @reaches[row] - @reaches[row - 1]
+    if step.abs() > 1 or (step < 0 and @top + row < 2) { return false }
+  }
+
+  true
 }
