@@ -127,3 +127,14 @@ pub fn label_by_hints(puzzle: Puzzle) -> Text {
   lines = longest_hint(puzzle)
   if lines <= 4 { "Gentle" } else if lines >= 8 { "Tough" } else { "Steady" }
 }
+
+// Without any one clue, it's no puzzle or it has another level.
+pub fn expect_no_spare_clue(puzzle: Puzzle) {
+  label = label_by_hints(puzzle)
+  for cell in puzzle.board.lung.cells {
+    if puzzle.board.clues[cell] == :blank { continue }
+    var fewer = copy puzzle.board
+    fewer.clues[cell] = :blank
+    expect Puzzle.of(fewer).map(label_by_hints) != label
+  }
+}

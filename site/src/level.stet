@@ -4,17 +4,17 @@ import ./hint
 import ./puzzle { Puzzle }
 import ./sketch { Sketch }
 
-pub table Level | label: Str {
-  gentle        | "Gentle"
-  steady        | "Steady"
-  tough         | "Tough"
+// The lines are those of the longest hint.
+pub table Level | label: Str | fewest_lines: Int | most_lines: Int {
+  gentle        | "Gentle"   | 0                 | 4
+  steady        | "Steady"   | 5                 | 7
+  tough         | "Tough"    | 8                 | Int.max_value()
 }
 
-// The level of a puzzle whose longest hint has this many lines.
-pub table level_for(lines: Int) -> Level {
-  ..=4  => :gentle
-  5..=7 => :steady
-  else  => :tough
+fn level_for(lines: Int) -> Level {
+  claim (result == :gentle) == (lines <= 4) and (result == :tough) == (lines >= 8)
+
+  Level.all.first_where(level => lines <= level.most_lines) else panic("Tough has no limit")
 }
 
 // Follows Hint from a blank lung, and shows each hint to `read` for as long as that returns true.

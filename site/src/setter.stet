@@ -15,7 +15,7 @@ const last_heat = 0.2
 const fresh_starts = 100
 
 // A tree, and clues that are true of it.
-data Draft { board: Board, airway: Airway }
+pub data Draft { board: Board, airway: Airway }
 
 // The same seed and effort give the same puzzle. Effort is how many changes the thinning tries.
 // It's none if no forced tree turns up, since some outlines don't have one.
@@ -89,7 +89,7 @@ fn thin(take first: Draft, effort: Int, edit rng: Rng) -> Draft {
 }
 
 // Adds clues near the spot until the tree is forced. Returns false if that takes too many.
-fn Draft.force(edit self, spot: Cell, clue_limit: Int, edit rng: Rng) -> Bool {
+pub fn Draft.force(edit self, spot: Cell, clue_limit: Int, edit rng: Rng) -> Bool {
   loop {
     known = solver.solve(@board)
     if solver.doubt(known, @board) == 0 { return true }
@@ -100,11 +100,15 @@ fn Draft.force(edit self, spot: Cell, clue_limit: Int, edit rng: Rng) -> Bool {
     })
 
     cell = rng.choice(doubtful) else return false
-    @board.clues[cell] = if @is_fork(cell) and rng.chance(0.5) { :fork } else { @rank_clue(cell) }
+    @add_clue(cell, edit rng)
   }
 }
 
-fn Draft.drop_spare_clues(edit self) {
+pub fn Draft.add_clue(edit self, cell: Cell, edit rng: Rng) {
+  @board.clues[cell] = if @is_fork(cell) and rng.chance(0.5) { :fork } else { @rank_clue(cell) }
+}
+
+pub fn Draft.drop_spare_clues(edit self) {
   for cell in copy @board.lung.cells {
     clue = replace(edit @board.clues[cell], :blank)
     if clue != :blank and @doubt() > 0 { @board.clues[cell] = clue }
@@ -112,7 +116,7 @@ fn Draft.drop_spare_clues(edit self) {
 }
 
 // Cuts off a few branches near the spot, and grafts each onto another neighbor.
-fn Draft.reshape(edit self, spot: Cell, edit rng: Rng) {
+pub fn Draft.reshape(edit self, spot: Cell, edit rng: Rng) {
   patch = @patch(spot)
   var grafts_left = rng.between(1, 3)
   for _ in 0..30 {
@@ -153,8 +157,8 @@ fn Draft.rank_clue(self, cell: Cell) -> Clue {
 }
 
 // The cells within two steps of the spot.
-fn Draft.patch(self, spot: Cell) -> List<Cell> {
+pub fn Draft.patch(self, spot: Cell) -> List<Cell> {
   @board.lung.cells.filter(cell => distance(cell, spot) <= 2)
 }
 
-fn pick<T: Copy>(items: [T], edit rng: Rng) -> T { items[rng.below(items.size)] }
+pub fn pick<T: Copy>(items: [T], edit rng: Rng) -> T { items[rng.below(items.size)] }
