@@ -8,6 +8,9 @@ import ./puzzle { Puzzle }
 
 var known = Map<Text, Level>()
 
+// The setter has just followed this lung's hints, so there's no need to again.
+pub fn remember(board: Str, level: Level) { @known[board] = level }
+
 pub view Grade(board: Str, ...span) {
   live shown = atlas.level_of(board) else @known.get(board)
 

@@ -1,4 +1,5 @@
 // How hard a puzzle is, which goes by the longest of the hints that finish it from blank.
+import json { Json }
 import ./explanation { Explanation }
 import ./hint
 import ./puzzle { Puzzle }
@@ -10,6 +11,8 @@ pub table Level | label: Str | fewest_lines: Int | most_lines: Int {
   steady        | "Steady"   | 5                 | 7
   tough         | "Tough"    | 8                 | Int.max_value()
 }
+
+pub Level is Json
 
 fn level_for(lines: Int) -> Level {
   claim (result == :gentle) == (lines <= 4) and (result == :tough) == (lines >= 8)

@@ -11,6 +11,7 @@ h2 { margin: 0; font-family: var(--font-heading); font-size: 1.4rem }
 .tile { display: grid; justify-items: center; gap: 0.3rem }
 .tile :global(.level) { font-size: 0.75rem; line-height: 1 }
 
+.choice, .grow { scroll-margin-bottom: 9rem }
 .choice { width: 2.5rem; height: 2.5rem; padding: 0; border-radius: 50%; background: #4a3050; color: #fff6e8 }
 .choice.started { background: linear-gradient(to top, #b8486a 45%, #4a3050 45%) }
 .choice.finished { background: #ffbec4; color: var(--night) }
@@ -33,4 +34,14 @@ h2 { margin: 0; font-family: var(--font-heading); font-size: 1.4rem }
 .grow { width: 2.5rem; height: 2.5rem; padding: 0; border-style: dashed; border-radius: 50% }
 .grow[aria-busy="true"] :global(svg) { display: none }
 
-p { min-height: 3em; margin-top: 1.1rem }
+/* The level and the setter's word stay in sight of every sprout, however long the list is. */
+.sprouting {
+  position: sticky;
+  bottom: -1.5rem;
+  margin: 1.1rem -1.5rem -1.5rem;
+  padding: 0.75rem 1.5rem 1rem;
+  border-top: 1px solid var(--border);
+  background: var(--popover);
+}
+
+p { min-height: 3em; margin: 0.6rem 0 0 }

@@ -1,11 +1,13 @@
 // Which puzzle is which, and the dialog for choosing one.
 import icons { Icon }
+import storage
 import worker
 import widgets/dialog
 import ./atlas
 import ./clues { Board }
 import ./game
 import ./grades { Grade }
+import ./level { Level }
 import ./lung { Lung, column_of, row_of }
 import ./nursery
 import ./species { Species }
@@ -13,9 +15,12 @@ import ./species { Species }
 // Another tab may list an outline while the setter is at work on one like it. Then it starts again.
 const rounds = 3
 
-type Setback = nothing_new(Species) | unfinished
+type Setback = gave_up(Level, Species) | unfinished
 
 var is_choosing = false
+
+// The level that the sprouts grow. It's kept apart from the work, which choosing one never touches.
+live chosen = storage.slot("airways.level", Level.steady, on.outside_change: call_off())
 
 // The species that the setter was last asked for, and why it came back with nothing, if it did.
 var ordered: Species? = none
@@ -45,8 +50,18 @@ fn choose(board: Str) {
 
 // A lung that arrived later would take the place of the one that's being played.
 fn close() {
-  grow.stop()
+  call_off()
   @is_choosing = false
+}
+
+fn choose_level(level: Level) {
+  if level == @chosen.value { return }
+  call_off()
+  @chosen.set(level)
+}
+
+fn call_off() {
+  grow.stop()
   @setback = none
 }
 
@@ -55,22 +70,24 @@ action grow(wanted: Species) {
 
   @ordered = wanted
   @setback = none
+  level = @chosen.value
   for _ in 0..rounds {
     seed = Random.below(1_000_000_000)
     earlier = game.progress.listed_fresh(wanted)
-    found = await worker.run(() => nursery.fresh_board(wanted, seed, earlier)) else break
-    board = found else {
-      @setback = :nothing_new(wanted)
+    found = await worker.run(() => nursery.fresh_board(wanted, level, seed, earlier)) else {
+      @setback = :unfinished
       return
     }
 
+    board = found else break
+    grades.remember(board, level)
     if game.open_fresh(wanted, board) {
       @is_choosing = false
       return
     }
   }
 
-  @setback = :unfinished
+  @setback = :gave_up(level, wanted)
 }
 
 pub view NextButton() {
@@ -100,19 +117,35 @@ pub view Chooser() {
         </button>
       </header>
       for shelf in Species.all { <Shelf shelved={shelf}/> }
-      <p class="muted" role="status">
-        if grow.running {
-          "The setter is taking away clues for as long as the tree stays forced…"
-        } else if @setback is some(:nothing_new(asked)) {
-          "The setter found no new {asked.name}. Finishing or clearing the earlier ones may make room."
-        } else if @setback is some(:unfinished) {
-          "The setter couldn't finish that one. Try again."
-        } else {
-          "The sprout grows a fresh puzzle. Earlier ones stay only if you're partway through them."
-        }
-      </p>
+      <Sprouting/>
     </dialog.Dialog>
   }
+}
+
+view Sprouting() {
+  <div class="sprouting">
+    <div class="row">
+      <span id="sprouts-grow">"Sprouts grow"</span>
+      <div class="segmented" role="group" aria-labelledby="sprouts-grow">
+        for level in Level.all {
+          <button aria-pressed={@chosen.value == level} on.click={choose_level(level)}>
+            {level.label}
+          </button>
+        }
+      </div>
+    </div>
+    <p class="muted" role="status">
+      if grow.running {
+        "The setter is shaping a lung, and taking away the clues that it can spare…"
+      } else if @setback is some(:gave_up(level, asked)) {
+        "The setter found no {level.name} {asked.name}. Try again."
+      } else if @setback is some(:unfinished) {
+        "The setter couldn't finish that one. Try again."
+      } else {
+        "The sprout grows a fresh puzzle. Earlier ones stay only if you're partway through them."
+      }
+    </p>
+  </div>
 }
 
 view Shelf(shelved: Species) {

@@ -1,9 +1,9 @@
 import json
 import test_tabs { becomes_true, css, wait }
-import ./helpers { board }
+import ./helpers { board, largest_whale, longest_hint, puzzle_from, shaped_puzzle, tough_mouse }
 import ./lung { column_of, row_of }
 import ./outlines { cells_apart, faults }
-import ./player { Player, first_visit, saved_text, switch_to, title_of, visit_with }
+import ./player { Player, first_visit, level_shown, saved_text, switch_to, title_of, visit_with }
 import ./progress { Progress, SavedCell }
 
 with test_tabs
@@ -119,7 +119,7 @@ fn places(text: Str) -> List<Text> {
   board(text).lung.cells.map(cell => "{column_of(cell)},{row_of(cell)}")
 }
 
-test "twelve mice are all listed as started, and each has a legal outline and picture of its own" {
+test "twelve steady mice are all listed as started, and each has a legal outline and picture of its own" {
   set_time_limit(5m)
   player = first_visit()
   var grown = List<Text>()
@@ -128,6 +128,7 @@ test "twelve mice are all listed as started, and each has a legal outline and pi
     player.tab.press("escape")
     player.tab.press("shift+left")
     mouse = saved_work(player).current
+    expect 5 <= longest_hint(puzzle_from(mouse)) <= 7 and level_shown(player) == "Steady"
     expect faults(mouse, :mouse).is_empty() and player.aired() == "2 of 23 cells have air"
     expect (atlas.boards(:mouse) + grown).all(other => cells_apart(mouse, other) >= 2)
     grown.push(mouse)
@@ -165,7 +166,7 @@ test "nothing changes when the setter gives up" with Random = SameSeed {} {
   }
 
   expect player.tab.texts(css("dialog [role=status]"))
-    == ["The setter found no new mouse. Finishing or clearing the earlier ones may make room."]
+    == ["The setter found no steady mouse. Try again."]
   expect grown >= 2 and choices(player) == 32 + grown and saved_text(player) == before
   player.tab.click("Close")
   expect title_of(player) == "Fresh mouse" and player.aired() == "2 of 23 cells have air"
@@ -195,4 +196,120 @@ test "a mouse keeps clear of one that another tab lists while the setter is at w
   after = saved_work(player)
   expect after.sketches == theirs.sketches and after.fresh.get("mouse") == after.current
   expect cells_apart(after.current, grown[0]) >= 2
+}
+
+fn chosen_level(player: Player) -> List<Text> {
+  player.tab.texts(css("dialog [aria-pressed=true]"))
+}
+
+fn choose_level_in(player: Player, label: Str) {
+  switch_to(player, label)
+  player.tab.click("Close")
+}
+
+// Follows Hint to the end, and gives the most lines that one had.
+fn longest_hint_on(player: Player) -> Int {
+  player.tab.set_frame_rate(1)
+  var longest = 0
+  while player.tab.count(css(".finish")) == 0 {
+    lines = player.follow_hint().strip_prefix("1 of ")?.to_int() else panic("it has no count")
+    longest = max(longest, lines)
+  }
+
+  longest
+}
+
+test "the level is Steady at first and lasts through a reload, and a sprout gives just that level" {
+  set_time_limit(8m)
+  player = first_visit()
+  player.tab.click(css("#chooser"))
+  expect chosen_level(player) == ["Steady"]
+  player.tab.click("Gentle")
+  player.tab.reload()
+  expect try_to_grow(player, "whale")
+  expect player.aired() == "1 of 76 cells have air" and level_shown(player) == "Gentle"
+  expect longest_hint_on(player) <= 4
+
+  choose_level_in(player, "Tough")
+  expect try_to_grow(player, "mouse")
+  expect player.aired() == "1 of 23 cells have air" and level_shown(player) == "Tough"
+  expect longest_hint_on(player) >= 8
+}
+
+test "an older page's fresh mouse is listed as Gentle, and keeps its passage when the next is grown" {
+  set_time_limit(120s)
+  player = visit_with(
+    `{"current":"","sketches":{"NAME":[{"cell":51,"right":"passage","down":"blank","notes":[]}]},"finished":[],"fresh":{"mouse":"NAME"},"has_lost_work":false}`.replace(
+      "NAME",
+      "--.-.--/-..-.1-/1.3.11./.1.-..1/..---..",
+    )
+  )
+
+  expect player.tab.count(css("[role=alert]")) == 0
+  player.tab.click(css("#chooser"))
+  expect player.tab.is_visible("Fresh mouse, started")
+  expect becomes_true(5s, () => player.tab.texts(css("#level-of-fresh-mouse")) == ["Gentle"])
+  player.tab.click("Tough")
+  player.tab.click("Close")
+  expect try_to_grow(player, "mouse") and level_shown(player) == "Tough"
+  switch_to(player, "Earlier mouse 1, started")
+  expect player.aired() == "2 of 23 cells have air" and level_shown(player) == "Gentle"
+}
+
+test "choosing another level calls the setter off, even in another tab" {
+  set_time_limit(120s)
+  player = first_visit()
+  player.tap(2.5, 2.0)
+  switch_to(player, "Tough")
+  before = saved_text(player)
+  player.tab.click("Grow a fresh whale")
+  expect player.tab.count(css(".grow[aria-busy=true]")) == 1
+  if each(true, false) {
+    player.tab.click("Gentle")
+  } else {
+    player.tab.store(:local, "airways.level", `"gentle"`)
+  }
+
+  wait(30s)
+  expect chosen_level(player) == ["Gentle"] and player.tab.count(css("[aria-busy=true]")) == 0
+  expect choices(player) == 32 and saved_text(player) == before
+  expect title_of(player) == "Mouse 1" and player.aired() == "2 of 23 cells have air"
+}
+
+test "choosing the same level again lets the setter go on" {
+  player = first_visit()
+  switch_to(player, "Grow a fresh mouse")
+  player.tab.click("Steady")
+  expect becomes_true(5s, () => title_of(player) == "Fresh mouse")
+}
+
+test "a saved level that can't be read is Steady, and costs no work" {
+  player = first_visit()
+  player.tap(2.5, 2.0)
+  player.tab.store(:local, "airways.level", "oops")
+  player.tab.reload()
+  player.tab.click(css("#chooser"))
+  expect chosen_level(player) == ["Steady"] and player.aired() == "2 of 23 cells have air"
+}
+
+test "on a phone, the levels and every listed lung are in reach without scrolling sideways" {
+  set_time_limit(120s)
+  var work = Progress { current: tough_mouse }
+  for mouse in List.filled_by(12, seed => shaped_puzzle(:mouse, seed).board) {
+    work.sketches[mouse.to_text()] = [SavedCell { cell: mouse.lung.windpipe, right: :passage }]
+  }
+
+  (work.fresh["mouse"], work.fresh["whale"]) = (tough_mouse, largest_whale)
+  player = visit_with(json.encode(work))
+  player.tab.resize(390, 700)
+  expect level_shown(player) == "Tough" and not player.tab.overflows_horizontally(css("html"))
+  player.tab.click(css("#chooser"))
+  expect choices(player) == 32 + 14 and not player.tab.overflows_horizontally(css("dialog"))
+  for label in ["Gentle", "Steady", "Tough"] {
+    box = player.tab.bounding_box(label)
+    expect box.x >= 0.0 and box.x + box.width <= 390.0 and box.y + box.height <= 700.0
+  }
+
+  player.tab.click("Fresh whale")
+  expect player.aired() == "1 of 76 cells have air"
 }

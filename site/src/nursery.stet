@@ -7,16 +7,18 @@ import ./sculptor
 import ./setter
 import ./shape
 import ./species { Species }
+import ./tuner
 
 // Someone is waiting, so the setter doesn't try as hard as it did for the atlas.
-const usual_effort = 4000
+const usual_effort = 1000
 
-// Some outlines have no forced tree, so each gets one start, and then the setter takes another.
+// Some outlines have no forced tree, or none at the level, so each try takes another.
 const tries = 20
 
-// `earlier` is the fresh puzzles that the player still has. It's none if nothing new turns up.
+// `earlier` is the fresh puzzles that the player still has. It's none if the setter gives up.
 export fn fresh_board(
   species: Species,
+  level: Level,
   seed: Int,
   earlier: [Text],
   effort: Int = usual_effort,
@@ -34,13 +36,21 @@ export fn fresh_board(
       }
   }
 
+  // It has just the level that was asked for, and no clue to spare.
+  claim if result is some(board) {
+    Puzzle.parse(board) is some(fresh)
+      and Level.of(fresh) == level
+      and tuner.needs_every_clue(fresh.board, level)
+  }
+
   known = atlas.boards(species).list() + earlier
   for attempt in 0..tries {
     lung = sculptor.carve(species.lung(), seed +% attempt)
     if not shape.fits(lung, species.lung()) or not shape.is_apart_from(lung, known) { continue }
     made = setter.set(lung, seed +% attempt, effort, starts: 1) else continue
-    board = made.board.to_text()
-    if Puzzle.parse(board)?.board.lung == lung { return board }
+    tuned = tuner.tune(made, level, seed +% attempt) else continue
+    board = tuned.to_text()
+    if tuned.lung == lung and Board.parse(board) == tuned { return board }
   }
 
   none

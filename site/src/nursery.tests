@@ -1,9 +1,9 @@
 import ./atlas
-import ./helpers { puzzle_from }
+import ./helpers { expect_no_spare_clue, label_by_hints, puzzle_from }
 import ./outlines { cells_apart, faults }
 
 fn grown(species: Species, seed: Int, earlier: [Text]) -> Text {
-  fresh_board(species, seed, earlier, effort: 20) else panic("the setter gave up")
+  fresh_board(species, :steady, seed, earlier, effort: 20) else panic("the setter gave up")
 }
 
 test "the same seed gives another outline once the player has the first" {
@@ -22,4 +22,14 @@ test "lungs that are grown one after another keep the rules of shape, and all di
     expect (atlas.boards(species) + listed).all(other => cells_apart(board, other) >= 2)
     listed.push(board)
   }
+}
+
+test "every size grows at every level, with no clue to spare" {
+  set_time_limit(4m)
+  species = each(Species.mouse, Species.fox, Species.human, Species.whale)
+  level = each(Level.gentle, Level.steady, Level.tough)
+  board = fresh_board(species, level, 14, [], effort: 100) else panic("the setter gave up")
+  expect label_by_hints(puzzle_from(board)) == level.label and level_of(board) == level
+  expect faults(board, species).is_empty()
+  expect_no_spare_clue(puzzle_from(board))
 }
