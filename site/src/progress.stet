@@ -129,14 +129,26 @@ pub fn Progress.add_fresh(edit self, species: Species, board: Str) -> Bool {
   listed = atlas.boards(species).list() + @listed_fresh(species)
   if not shape.fits(lung, species.lung()) or not shape.is_apart_from(lung, listed) { return false }
 
+  @forget_spent(species)
+  @fresh[species.name] = board
+  true
+}
+
+fn Progress.forget_spent(edit self, species: Species) {
+  claim @fresh == old @fresh
+  claim every other: Text {
+    if (old self).is_under_way(other) or not is_fresh(other, species) {
+      @sketches.get(other) == (old @sketches).get(other)
+        and @finished.has(other) == (old @finished).has(other)
+    }
+  }
+
   spent = (@sketches.keys() + @finished).filter(other => {
     is_fresh(other, species) and not @is_under_way(other)
   })
 
-  @fresh[species.name] = board
   @sketches.retain((other, _) => not spent.has(other))
   @finished.retain(other => not spent.has(other))
-  true
 }
 
 pub fn Progress.sketch_of(self, board: Board) -> Sketch {

@@ -44,6 +44,7 @@ pub fn Puzzle.of(take board: Board) -> Puzzle? {
 pub fn Puzzle.parse(text: Str) -> Puzzle? {
   // The text may come from the browser's storage, so it could be anything.
   claim never panics
+  claim if result is some(puzzle) { Board.parse(text) == puzzle.board }
 
   Puzzle.of(try Board.parse(text))
 }

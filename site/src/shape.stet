@@ -47,6 +47,8 @@ fn is_one_piece(lung: Lung) -> Bool {
 
 // How many of this lung's cells the other lacks, once they're lined up at the windpipe's.
 pub fn moved_cells(lung: Lung, other: Lung) -> Int {
+  claim if lung == other { result == 0 }
+
   lung.cells.count(cell => {
     not other.cells.any(twin => {
       across(other, twin) == across(lung, cell) and below(other, twin) == below(lung, cell)

@@ -115,17 +115,25 @@ fn drop_spare_clues(take first: Board, level: Level) -> Board {
   proved require has_level(first, level)
   claim has_level(result, level) and needs_every_clue(result, level)
 
-  var board = first
-  loop {
-    before = copy board
-    for cell in before.lung.cells {
+  var board = first, has_dropped = true
+  while has_dropped {
+    invariant has_level(board, level) and (has_dropped or needs_every_clue(board, level))
+
+    has_dropped = false
+    cells = copy board.lung.cells
+    for at, cell in cells {
+      invariant has_level(board, level) and board.lung.cells == cells
+      invariant has_dropped or every tried in cells[..at] {
+        board.clues[tried] == :blank or not has_level(without_clue(board, tried), level)
+      }
+
       if board.clues[cell] == :blank { continue }
       fewer = without_clue(board, cell)
-      if has_level(fewer, level) { board = fewer }
+      if has_level(fewer, level) { (board, has_dropped) = (fewer, true) }
     }
-
-    if board == before { return board }
   }
+
+  board
 }
 
 fn without_clue(take board: Board, cell: Cell) -> Board {
