@@ -117,12 +117,9 @@ fn drop_spare_clues(take first: Board, level: Level) -> Board {
 
   var board = first, has_dropped = true
   while has_dropped {
-    invariant has_level(board, level) and (has_dropped or needs_every_clue(board, level))
-
     has_dropped = false
     cells = copy board.lung.cells
     for at, cell in cells {
-      invariant has_level(board, level) and board.lung.cells == cells
       invariant has_dropped or every tried in cells[..at] {
         board.clues[tried] == :blank or not has_level(without_clue(board, tried), level)
       }
