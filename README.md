@@ -2,7 +2,7 @@
 
 A logic puzzle on a canvas. Draw one branching airway through every cell of a lung, from a few
 numbers and fork marks, and the finished lung swells with a breath. There are 32 puzzles in four
-sizes, and the setter grows fresh ones in the page.
+sizes, and the setter grows fresh ones in the page, in new shapes and at the level that you choose.
 
 It's written in Stet, whose pages are experimental. It has only been tried in Chromium.
 
@@ -29,8 +29,10 @@ It's written in Stet, whose pages are experimental. It has only been tried in Ch
 
 - Begin with a lung blank, follow Hint until it's finished, and take the longest hint. With up to 4
   lines the lung is Gentle, with 5 to 7 Steady, and with 8 or more Tough. Your drawing never changes it.
-- Every lung shows its level in words, beside its name when it's open and in the list.
-- The dialog chooses the level that the sprouts grow. It's Steady at first, and lasts through reloads.
+- Every lung shows its level in words, beside its name when it's open and in the list. A saved fresh
+  one's is worked out from its hints once a visit, so it may take a moment to appear.
+- The dialog chooses the level that the sprouts grow. It's Steady at first, lasts through reloads,
+  and is the same in every tab. It's kept apart from your work, as "airways.level".
 
 ## Fresh puzzles
 
@@ -45,12 +47,23 @@ It's written in Stet, whose pages are experimental. It has only been tried in Ch
   4. Lined up at the windpipe's cell, it's at least two moved cells away from every lung of its size
      that's listed when it's grown. That includes the eight, the one that it replaces, and any that
      another tab has listed meanwhile. So it never has the answer of one of those.
-- If the setter gives up, the dialog says "The setter found no gentle whale. Try again.", with the level
-  and size that you asked for, and nothing else changes.
-- Closing the dialog or choosing another level calls the setter off.
+- The setter gives up after 20 outlines. Then the dialog says "The setter found no gentle whale. Try
+  again.", with the level and size that you asked for, and nothing else changes.
+- Closing the dialog calls the setter off, and so does choosing another level, in any tab.
 - Each size has one latest fresh lung, whatever its level. One that you're partway through stays in the
   list when you grow the next. Finished and blank ones go when the next of their size is grown, even if
-  another tab is showing one.
+  another tab is showing one. In the list, the latest has a leaf.
+
+These are the seconds from pressing a sprout to having the lung, in the built site, in headless Chromium
+on a four-core Linux machine, of which the setter uses one core. Each is the median, the time that nine
+in ten were within, and the longest, of 40. The setter never gave up.
+
+| | Gentle | Steady | Tough |
+|-|-|-|-|
+| Mouse | 0.2, 0.2, 0.3 | 0.2, 0.4, 1.9 | 0.6, 2.4, 11.2 |
+| Fox | 0.4, 0.5, 0.7 | 0.3, 0.5, 0.6 | 0.6, 3.0, 3.4 |
+| Human | 0.8, 1.0, 1.7 | 0.6, 0.7, 1.0 | 0.6, 1.2, 3.5 |
+| Whale | 2.5, 3.4, 4.1 | 1.6, 2.5, 3.1 | 1.2, 1.8, 4.1 |
 
 ## Saved work
 
@@ -65,13 +78,15 @@ It's written in Stet, whose pages are experimental. It has only been tried in Ch
 - The damaged text is copied to "airways.unread" in local storage, and later ones to "airways.unread.2"
   and so on. The page never loads or removes them.
 
-It's all one value in local storage, "airways", which has these limits:
+The work is all one value in local storage, "airways", which has these limits:
 
 - A browser that's killed can lose about its last minute of saves, on any lung. Nothing is damaged
   then, so the page can't tell, and doesn't say.
 - If two tabs save within a few milliseconds, one of the changes can be lost.
 - Damage that leaves work which could have been saved, such as a passage changed to a wall, isn't
   noticed. If it turns one lung's name into exactly another's, the work is taken for that other lung's.
+- A tab that's still running the page from before fresh outlines takes them for damage, and drops them
+  when it saves, though it keeps the copy. Reload such a tab first.
 - If storage is full, the page says that it couldn't save, and the damaged text may not get its copy.
 
 ## The rules that it keeps
@@ -94,10 +109,14 @@ The page refuses a passage that would close a loop or split three ways, and says
   tree in this grid gets past rank 8.
 - A tree that passes the check of rules 1 to 3 gives every cell a route and has no loop. Working out
   a tree's ranks follows rule 3, and succeeds for every legal tree.
-- **A fresh puzzle is added to the list exactly when no listed puzzle of its size has its answer,**
-  which means that no drawing finishes both. One that's turned away changes nothing. The setter never
-  offers the answer of one of the 32 of that size, or of a puzzle that it's told of. That the page
-  tells it of the listed ones is only tested.
+- **A fresh puzzle is added to the list exactly when its outline passes the check of shape, and is two
+  moved cells from every listed lung of its size.** So it never has the answer of one of those. One
+  that's turned away changes nothing. The setter offers only outlines that pass, and that are as far
+  from the eight and from those that it's told of. That the check matches the first three rules of
+  shape, that moved cells are counted rightly, and that the page tells the setter what's listed, are
+  only tested.
+- **The setter gives the level that it's asked for or nothing, and never a clue to spare.** The levels'
+  limits of 4 and 7 lines are proved too. Following the hints to find the longest is only tested.
 - No text makes the reading of a puzzle panic. That it always ends is only tested.
 
 **Drawing**
@@ -147,8 +166,9 @@ things, and shows what they return, is only tested.
 ## What's checked as it runs
 
 - That a puzzle's answer keeps rules 1 to 3 and meets every clue. A board that fails isn't played.
-- That a fresh puzzle's answer is new. The proof above holds because the setter tests each puzzle,
-  and the list tests it again as it's saved, in case another tab has listed that answer meanwhile.
+- That a fresh puzzle has a legal outline that's far enough from the others, and the right level. The
+  proofs above hold because the setter tests each puzzle, and tries it without each clue. The list tests
+  the outline again as it's saved, in case another tab has listed one like it meanwhile.
 - That an unfinished lung has a hint. If none were found, the page would report an error.
 - That the sketch fits the lung that's open, whenever warnings or a hint are worked out. The proofs of
   air, warnings and hints start from that. It's proved of a new or loaded sketch, and that drawing and
@@ -159,8 +179,10 @@ things, and shows what they return, is only tested.
 - That the check of the rules and the solver agree with a brute-force model, which lists every tree in
   a grid of 12 cells. The model also checks refusals, ranks so far, when a clue fills in, and each
   kind of warning, on half-drawn lungs.
-- That the setter finds puzzles at all, and keeps no clue that the solver could do without. About 30%
-  of the cells have clues in the 32, and about 40% in a fresh one.
+- That the setter finds puzzles at all, at each size and level. About 30% of the cells have clues in
+  the 32. In a fresh one it's from a third, in a mouse, to a half, in a gentle whale.
+- The rules of shape and the count of moved cells, against a model that reads a board's text.
+- The levels of the 32, which are written in a table, against their hints.
 - That hints finish the 32 and fresh puzzles of each size, from nothing or from a player's own
   passages, walls and notes, and that an argument has no step to spare.
 - The hints' words and shading. A reader that shares no code with them checks the cells and ranks in
@@ -180,11 +202,12 @@ It's all in site/src.
 | lung, airway, clues, puzzle | The rules |
 | subtrees, proofs/ | Lemmas about trees, loops and warnings, none of which runs |
 | knowledge, junction, routes, solver, soundness | Deduction, and its proof |
-| setter, species, atlas, nursery | Making puzzles |
+| species, shape, level | Sizes, the rules of shape, and levels |
+| sculptor, setter, tuner, atlas, nursery | Making outlines and puzzles |
 | borders, sketch, survey, stroke, progress, salvage, wording | What the player draws, and what's saved and said of it |
 | hint, relay, explanation, reasons | Finding a hint, and putting it in words |
 | game, input, cursor, keys, tutor | The page's state |
-| app, controls, hint_card, library, guide | The panel |
+| app, controls, hint_card, library, grades, guide | The panel |
 | stage, geometry, motion, paint/ | The canvas |
 
 The page uses Stet's look, icons, dialog, shortcuts, tooltips and undo. It leaves out toasts, since a
