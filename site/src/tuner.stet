@@ -1,7 +1,7 @@
 // Brings a puzzle to a level. It changes the tree and the clues a patch at a time, and follows the
 // hints after each change. The changes needn't be trusted, since `has_level` has the last word.
 import random { Rng }
-import ./clues { Board }
+import ./clues { Board, Clue }
 import ./level { Level, read_hints }
 import ./lung { Cell, Lung }
 import ./puzzle { Puzzle }
@@ -136,4 +136,11 @@ fn drop_spare_clues(take first: Board, level: Level) -> Board {
 fn without_clue(take board: Board, cell: Cell) -> Board {
   board.clues[cell] = :blank
   board
+}
+
+// `needs_every_clue` shares this helper with the code, so a slip in it would fool them both.
+pub proof fn takes_just_that_clue(board: Board, cell: Cell, other: Cell) {
+  spec fewer = without_clue(board, cell)
+  claim fewer.lung == board.lung
+  claim fewer.clues[other] == if other == cell { Clue.blank } else { board.clues[other] }
 }
