@@ -11,6 +11,13 @@ It's written in Stet, whose pages are experimental. It has only been tried in Ch
     stet prove
     stet release        # writes the site to site/dist
 
+## A question for the owner
+
+Should a fresh lung that you're partway through leave the list once five newer ones have been grown?
+"Keep my last five fresh lungs" has the oldest leave, and doesn't mention half-drawn ones. The ticket
+before it says that growing a lung must never cost you work that you're partway through. So for now
+such a lung stays, and only finished and blank ones leave.
+
 ## Playing
 
 - Drag from cell to cell to draw a passage, and along a passage to rub it out. A tap on a border does
@@ -50,9 +57,15 @@ It's written in Stet, whose pages are experimental. It has only been tried in Ch
 - The setter gives up after 20 outlines. Then the dialog says "The setter found no gentle whale. Try
   again.", with the level and size that you asked for, and nothing else changes.
 - Closing the dialog calls the setter off, and so does choosing another level, in any tab.
-- Each size has one latest fresh lung, whatever its level. One that you're partway through stays in the
-  list when you grow the next. Finished and blank ones go when the next of their size is grown, even if
-  another tab is showing one. In the list, the latest has a leaf.
+- Each size keeps the five that were grown most recently, in any tab and at any level. They're listed
+  oldest first, on a row under the eight that ends with the sprout, and the latest has a leaf. Opening,
+  finishing or starting one over doesn't change its place.
+- A lung leaves only when another of its size arrives. Then any that's older than the five goes, with
+  all that's saved of it, even if another tab is showing it, **unless you're partway through it.** That
+  one keeps its place, so the row can have more than five. Once it's finished or blank, it goes when the
+  next arrives.
+- If you draw on a lung that has left, in a tab that's still showing it, it's listed again as the oldest.
+- The earlier lungs that an older page saved count as grown in the order in which it listed them.
 
 These are the seconds from pressing a sprout to having the lung, in the built site, in headless Chromium
 on a four-core Linux machine, of which the setter uses one core. Each is the median, the time that nine
@@ -85,8 +98,9 @@ The work is all one value in local storage, "airways", which has these limits:
 - If two tabs save within a few milliseconds, one of the changes can be lost.
 - Damage that leaves work which could have been saved, such as a passage changed to a wall, isn't
   noticed. If it turns one lung's name into exactly another's, the work is taken for that other lung's.
-- A tab that's still running the page from before fresh outlines takes them for damage, and drops them
-  when it saves, though it keeps the copy. Reload such a tab first.
+- A tab that's still running an older page takes what's new to it for damage, and drops that when it
+  saves, though it keeps the copy. That's the order of the fresh lungs and the blank earlier ones, and
+  in a page from before fresh outlines, those too. Reload such a tab first.
 - If storage is full, the page says that it couldn't save, and the damaged text may not get its copy.
 
 ## The rules that it keeps
@@ -95,6 +109,10 @@ The work is all one value in local storage, "airways", which has these limits:
 2. No passage splits more than two ways.
 3. A tip has rank one. Two branches of the same rank make the next, and unequal ones keep the higher.
 4. The clues force the tree.
+5. The five newest fresh lungs of each size are listed in the order in which they were grown, and each
+   opens as you left it.
+6. Growing a lung never changes the 32 or a lung of another size, and never costs you work that you're
+   partway through.
 
 Where the brief is silent: a cell has at most one clue, and a cell with no fork mark may still fork.
 The page refuses a passage that would close a loop or split three ways, and says why.
