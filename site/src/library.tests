@@ -137,7 +137,7 @@ test "twelve steady mice are all listed as started, and each has a legal outline
   player.tab.reload()
   player.tab.click(css("#chooser"))
   expect choices(player) == 32 + 12 and player.tab.count(css(".choice.started")) == 12
-  for index, mouse in grown[..11].sorted() {
+  for index, mouse in grown[..11] {
     expect pictured(player, "Earlier mouse {index + 1}") == places(mouse)
   }
 

@@ -19,6 +19,8 @@ pub data SavedCell {
 pub data Progress {
   current: Text = "",
   sketches: Map<Text, List<SavedCell>> = Map(),
+  // The fresh puzzles of every size, in the order in which they were grown.
+  grown: List<Text> = [],
   // A puzzle stays here even if it's started over.
   finished: List<Text> = [],
   // The latest puzzle that was grown for each species, by the species' name.
@@ -43,6 +45,9 @@ pub fn Progress.keep(edit self, board: Board, sketch: Sketch, is_complete: Bool)
       == ((old @finished).has(other) or (is_complete and other == board.to_text()))
   }
 
+  // A puzzle that's listed only for its marks would otherwise go when they do.
+  @grown = @by_age()
+
   name = board.to_text()
   cells = board.lung.cells.map(cell => SavedCell {
     cell,
@@ -62,7 +67,14 @@ fn Progress.is_under_way(self, board: Str) -> Bool {
     and not (Puzzle.parse(board) is some(puzzle) and @sketch_of(puzzle.board).completes(puzzle))
 }
 
-// The fresh puzzles of this size that there's work on, apart from the latest.
+// The fresh puzzles of every size, oldest first. Those that have marks but no recorded place come
+// first. Either an older page saved them, and listed them in this order, or they were drawn on in
+// one tab after another had cleared them away.
+fn Progress.by_age(self) -> List<Text> {
+  @sketches.keys().filter(board => not atlas.has(board) and not @grown.has(board)).sorted() + @grown
+}
+
+// The fresh puzzles of this size apart from the latest, oldest first.
 pub fn Progress.earlier_fresh(self, species: Species) -> List<Text> {
   // So all that's saved can be opened again.
   claim every board: Text {
@@ -72,7 +84,7 @@ pub fn Progress.earlier_fresh(self, species: Species) -> List<Text> {
   }
 
   latest = @fresh.get(species.name)
-  @sketches.keys().filter(board => latest != board and is_fresh(board, species)).sorted()
+  @by_age().filter(board => latest != board and is_fresh(board, species))
 }
 
 // All the fresh puzzles of this size that the player can choose.
@@ -130,6 +142,7 @@ pub fn Progress.add_fresh(edit self, species: Species, board: Str) -> Bool {
   if not shape.fits(lung, species.lung()) or not shape.is_apart_from(lung, listed) { return false }
 
   @forget_spent(species)
+  @grown.push(board)
   @fresh[species.name] = board
   true
 }
@@ -143,12 +156,11 @@ fn Progress.forget_spent(edit self, species: Species) {
     }
   }
 
-  spent = (@sketches.keys() + @finished).filter(other => {
-    is_fresh(other, species) and not @is_under_way(other)
-  })
-
-  @sketches.retain((other, _) => not spent.has(other))
-  @finished.retain(other => not spent.has(other))
+  staying =
+    @listed_fresh(species).filter(other => is_fresh(other, species) and @is_under_way(other))
+  @sketches.retain((other, _) => not is_fresh(other, species) or staying.has(other))
+  @finished.retain(other => not is_fresh(other, species) or staying.has(other))
+  @grown = @grown.filter(other => not is_fresh(other, species)) + staying
 }
 
 pub fn Progress.sketch_of(self, board: Board) -> Sketch {

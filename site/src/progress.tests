@@ -62,8 +62,32 @@ test "a finished fresh puzzle keeps its outline from being grown again until it'
   progress.keep(puzzle.board, solved(puzzle), true)
   expect not progress.add_fresh(:mouse, name)
   progress.keep(puzzle.board, Sketch(puzzle.board.lung), false)
+  expect not progress.add_fresh(:mouse, name)
+
+  // An older page stopped listing one that was started over, but still counted it as finished.
+  progress = Progress { finished: [name] }
   expect progress.add_fresh(:mouse, name) and progress.finished.is_empty()
   expect not progress.add_fresh(:mouse, name)
+}
+
+test "an older page's earlier puzzles keep the order that it listed, even when they're started over" {
+  var progress = Progress {}
+  own = fresh_puzzle(:mouse, 1).board.to_text()
+  for puzzle in [own, tough_mouse, gentle_mouse].map(text => puzzle_from(text)) {
+    progress.sketches[puzzle.board.to_text()] = [
+      SavedCell { cell: puzzle.board.lung.windpipe, right: :passage },
+    ]
+  }
+
+  (latest, listed) =
+    each((own, [tough_mouse, gentle_mouse, own]), (tough_mouse, [own, gentle_mouse, tough_mouse]))
+
+  progress.fresh["mouse"] = latest
+  expect progress.listed_fresh(:mouse) == listed
+  for name in listed.reversed() {
+    progress.keep(board(name), Sketch(board(name).lung), false)
+    expect progress.listed_fresh(:mouse) == listed
+  }
 }
 
 test "a puzzle isn't added if its outline is illegal, or within one cell of a listed one" {

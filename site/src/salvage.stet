@@ -32,15 +32,20 @@ fn pick_through(text: Str) -> Progress {
     before = text[..text.size - rest.size]
     value = after.trim().strip_prefix(":")
     rest = after
-    if value is not none and word is "current" | "sketches" | "finished" | "fresh" {
+    if value is not none and word is "current" | "sketches" | "grown" | "finished" | "fresh" {
       heading = word
     }
+
+    // The first list of names after the drawings is the grown ones, even if its heading is damaged.
+    if heading == "sketches" and word == ":[" { heading = "grown" }
 
     species = species_of(word) else continue
     if value is some(drawing) {
       found.sketches[word] = decode<List<SavedCell>>(leading_list(drawing)) else continue
     } else if heading == "fresh" or before.ends_with("\"{species.name}\":\"") {
       found.fresh[species.name] = word
+    } else if heading == "grown" {
+      found.grown.push(word)
     } else if heading == "finished" {
       found.finished.push(word)
     } else if heading == "current" {
@@ -77,6 +82,11 @@ fn sound_part(found: Progress) -> Progress {
   for name, cells in found.sketches {
     sound = sound_cells(name, cells)
     if not sound.is_empty() { kept.sketches[name] = sound }
+  }
+
+  for name in found.grown {
+    if species_of(name) is none or atlas.has(name) or kept.grown.has(name) { continue }
+    kept.grown.push(name)
   }
 
   kept.finished = found.finished.filter(name => species_of(name) is not none)

@@ -13,9 +13,11 @@ const lungs: List<Text> = [
   atlas.boards(:whale)[0],
 ]
 
-// Each lung has a passage, a wall and notes. All but one have been finished before.
+// Each lung has a passage, a wall and notes. All but one have been finished before. There's also a
+// blank mouse, which only its place in the list keeps.
 fn sample() -> Progress {
   var saved = Progress { current: lungs[3], finished: [lungs[0], fresh_fox, lungs[3]] }
+  saved.grown = [tough_mouse, fresh_fox, earlier_mouse]
   saved.fresh["fox"] = fresh_fox
   for name in lungs {
     windpipe = puzzle_from(name).board.lung.windpipe
@@ -36,7 +38,7 @@ fn parts() -> List<Part> {
   text = json.encode(saved)
   var pieces = [(saved.current, json.quote(saved.current))].list()
   for name, cells in saved.sketches { pieces.push((name, "\"{name}\":{json.encode(cells)}")) }
-  for name in saved.finished { pieces.push((name, json.quote(name))) }
+  for name in saved.grown + saved.finished { pieces.push((name, json.quote(name))) }
   pieces.push((fresh_fox, "\"fox\":\"{fresh_fox}\""))
 
   var found = List<Part>(), end = 0
@@ -65,6 +67,9 @@ fn expect_only_loss(saved: Progress, lung: Str, damaged: Str) {
   for other in lungs {
     if other != lung { expect work_on(found, other) == work_on(saved, other) }
   }
+
+  others = saved.grown.filter(other => other != lung)
+  expect found.grown.filter(name => others.has(name)) == others
 
   // Damage that leaves well-formed work can't be noticed. Whatever is dropped has to be told.
   is_as_written = { json.decode_strict<Progress>(damaged) == found } catch _ { false }
@@ -101,7 +106,7 @@ test "whatever takes the place of a stretch of a lung's work, the others keep th
 
 test "a word that strays among the finished lungs isn't taken for a heading" {
   saved = sample()
-  (text, part) = (json.encode(saved), parts()[5])
+  (text, part) = (json.encode(saved), parts()[8])
   stray = each(`"fox`, `"fox":`, `"fresh`)
   expect_only_loss(saved, part.lung, text[..part.start] + stray + text[part.start..])
 }
@@ -111,6 +116,7 @@ test "whatever the page saves is read back whole, with no word of damage" (seed:
   var saved = Progress { current: atlas.boards(species)[seed % 8] }
   grown = fresh_puzzle(:mouse, seed)
   saved.fresh["mouse"] = grown.board.to_text()
+  if seed % 5 > 0 { expect saved.add_fresh(:fox, steady_fox) }
   for puzzle in [grown, puzzle_from(saved.current)] {
     saved.keep(puzzle.board, part_of_answer(puzzle, seed), seed % 3 == 0)
   }
@@ -145,9 +151,17 @@ test "text that's cut short keeps the drawings before the cut" {
 
 test "a damaged heading never makes a lung count as finished" {
   saved = Progress { ..sample(), finished: [] }
-  found = opened(json.encode(saved).replace(each("current", "sketches", "finished", "fresh"), "x"))
+  heading = each("current", "sketches", "grown", "finished", "fresh")
+  found = opened(json.encode(saved).replace(heading, "x"))
   expect found.has_lost_work and found.finished.is_empty()
   expect found.sketches == saved.sketches and found.fresh == saved.fresh
+  expect found.grown == saved.grown
+}
+
+test "a name that couldn't have been grown is dropped and told, and the rest keep their order" {
+  var damaged = sample()
+  damaged.grown.push(each(tough_mouse, atlas.boards(:fox)[0], "oops"))
+  expect opened(json.encode(damaged)) == Progress { ..sample(), has_lost_work: true }
 }
 
 test "work on an outline of its own is read back whole, in cells that the usual one lacks too" (
