@@ -19,6 +19,28 @@ pub const steady_fox = "--.--.-/-.2-3.-/-.....2/1..-.../.2.-..Y/.3.-.../.---2.."
 // It's as wide and as tall as a whale may be.
 pub const largest_whale = "--.----..----/--..---2Y----/--22..-..----/--.1YY..2.---/--Y2Y.-.3.---/--2.1.-311---/...22Y-YY.---/-2.23.-..3---/-..3Y1--32.1./--.3Y.--Y2.12/--------1...."
 
+// Each of these is far enough from the others to be listed beside them.
+pub const grown_mice: List<Text> = [
+  "--.---..-/-2.1-.YY./-....Y1Y2/-22----../--------.",
+  "--.--.-/-.Y-.1-/..3-.1-/11..1.-/.2.-.1-/.------",
+  "-----.-/-..-12-/2.Y..2-/212-.2-/...-2.-/-.2----",
+  "------.--/---.-2.--/---....--/--..-Y2.-/-..--.Y2-/..2---..-",
+  "-.-------/-..------/-2..-.---/-.2Y..2--/..3.-..2-/------...",
+  "-.2------/-..2-2.--/-......2-/-Y2--...-/...---.--",
+  "--..-----/--2Y-2.--/--.....1-/-.Y2--.../-.21--2.-",
+  "--.------/--.2-.1--/-.Y....--/-1Y.-1..-/...2--.--/-.-------",
+  "------.--/---.-.2--/--1..2..-/-...---../-12----Y2/-..----..",
+]
+
+pub const grown_foxes: List<Text> = [
+  "-.Y3--.--/..Y3-2..-/.13..3..-/2..----.-/.2Y----.-/-..----../-------1./-------.-",
+  "--.------/-2.1-...-/-..3....-/.Y---.22./2Y---Y3Y./..---.2.-/..-------/.--------",
+  "--.2-----/-12.-.2--/.Y.2..22-/.Y2--1YY-/-YY--2..-/-..--...-/------1.-/------.--",
+  "---.-.---/--.2-.3--/--2Y-33--/--.Y.3.--/-.Y.-1..-/..2--23../.1---.2.-/-.-------",
+  "---.-----/--.2-.---/--1...3--/-.Y.-1.--/-.Y3-..--/.2Y2-1Y.-/YY.---2.-/..----.--",
+  "-----2.--/--..-.2--/--YY.2.--/-2Y.-1..-/-Y.--21.2/-..--..../-Y2------/...------",
+]
+
 // The cell at this place in a board's text, counting from zero.
 pub fn at(column: Int, row: Int) -> Cell {
   cell_at(column + 1, row + 1) else panic("that's off the grid")

@@ -142,7 +142,7 @@ view Sprouting() {
       } else if @setback is some(:unfinished) {
         "The setter couldn't finish that one. Try again."
       } else {
-        "The sprout grows a fresh puzzle. Earlier ones stay only if you're partway through them."
+        "The sprout grows a fresh puzzle. Each size keeps its last five, and any that you're partway through."
       }
     </p>
   </div>

@@ -1,9 +1,11 @@
 import json
 import test_tabs { becomes_true, css, wait }
 import ./helpers { board, largest_whale, longest_hint, puzzle_from, shaped_puzzle, tough_mouse }
-import ./lung { column_of, row_of }
 import ./outlines { cells_apart, faults }
-import ./player { Player, first_visit, level_shown, saved_text, switch_to, title_of, visit_with }
+import ./player {
+  Player, first_visit, level_shown, pictured, places, saved_text, saved_work, switch_to, title_of,
+  try_to_grow, visit_with,
+}
 import ./progress { Progress, SavedCell }
 
 with test_tabs
@@ -47,7 +49,7 @@ test "a finished lung is counted, even after starting over, and leads to the nex
   ]
 }
 
-test "a fresh lung can be grown, played and found again, and a blank one gives way to the next" {
+test "a fresh lung can be grown, played and found again, and a blank one stays beside the next" {
   set_time_limit(120s)
   player = first_visit()
   switch_to(player, "Grow a fresh fox")
@@ -61,7 +63,7 @@ test "a fresh lung can be grown, played and found again, and a blank one gives w
   player.start_over()
   grow_fox(player)
   player.tab.click(css("#chooser"))
-  expect player.tab.count(css(".choice")) == 33
+  expect player.tab.count(css(".choice")) == 34
   expect (player.tab.stored(:local, "airways") else "").contains(`"sketches":{}`)
 }
 
@@ -97,28 +99,6 @@ test "a lung that's begun after another tab has grown the next can be found agai
 
 fn choices(player: Player) -> Int { player.tab.count(css(".choice")) }
 
-fn saved_work(player: Player) -> Progress { json.decode<Progress>(saved_text(player)) }
-
-// Returns false if the dialog stays open.
-fn try_to_grow(player: Player, size: Str) -> Bool {
-  switch_to(player, "Grow a fresh {size}")
-  expect becomes_true(60s, () => player.tab.count(css(".grow[aria-busy=true]")) == 0)
-  player.tab.count(css("dialog")) == 0
-}
-
-// The column and row of each cell in a started lung's picture.
-fn pictured(player: Player, label: Str) -> List<Text> {
-  cells = `[aria-label="LABEL, started"] .outline rect`.replace("LABEL", label)
-  List.filled_by(player.tab.count(css(cells)), index => {
-    cell = css("{cells}:nth-of-type({index + 1})")
-    "{player.tab.attribute(cell, "x") else ""},{player.tab.attribute(cell, "y") else ""}"
-  })
-}
-
-fn places(text: Str) -> List<Text> {
-  board(text).lung.cells.map(cell => "{column_of(cell)},{row_of(cell)}")
-}
-
 test "twelve steady mice are all listed as started, and each has a legal outline and picture of its own" {
   set_time_limit(5m)
   player = first_visit()
@@ -138,10 +118,10 @@ test "twelve steady mice are all listed as started, and each has a legal outline
   player.tab.click(css("#chooser"))
   expect choices(player) == 32 + 12 and player.tab.count(css(".choice.started")) == 12
   for index, mouse in grown[..11] {
-    expect pictured(player, "Earlier mouse {index + 1}") == places(mouse)
+    expect pictured(player, "Earlier mouse {index + 1}, started") == places(mouse)
   }
 
-  expect pictured(player, "Fresh mouse") == places(grown[11])
+  expect pictured(player, "Fresh mouse, started") == places(grown[11])
 }
 
 // With this, every new tab draws the same random numbers.
@@ -202,11 +182,6 @@ fn chosen_level(player: Player) -> List<Text> {
   player.tab.texts(css("dialog [aria-pressed=true]"))
 }
 
-fn choose_level_in(player: Player, label: Str) {
-  switch_to(player, label)
-  player.tab.click("Close")
-}
-
 // Follows Hint to the end, and gives the most lines that one had.
 fn longest_hint_on(player: Player) -> Int {
   player.tab.set_frame_rate(1)
@@ -230,7 +205,7 @@ test "the level is Steady at first and lasts through a reload, and a sprout give
   expect player.aired() == "1 of 76 cells have air" and level_shown(player) == "Gentle"
   expect longest_hint_on(player) <= 4
 
-  choose_level_in(player, "Tough")
+  player.choose_level("Tough")
   expect try_to_grow(player, "mouse")
   expect player.aired() == "1 of 23 cells have air" and level_shown(player) == "Tough"
   expect longest_hint_on(player) >= 8

@@ -1,8 +1,10 @@
 // Plays the page as a person would. Cells are given as a column and a row, counted from zero.
+import json
 import test_tabs { BrowserTab, TestColor, becomes_true, css, open_blank_tab, open_tab, wait }
 import ./geometry { Frame, Point }
-import ./helpers { puzzle_from }
+import ./helpers { board, puzzle_from }
 import ./lung { Lung, column_of, row_of }
+import ./progress { Progress }
 import ./species { Species }
 
 pub const canvas = css("#lung")
@@ -76,8 +78,8 @@ pub fn Player.solve_first(self) {
 }
 
 // Taps each of the passages that finish this puzzle.
-pub fn Player.draw_answer(self, board: Str) {
-  answer = puzzle_from(board).answer
+pub fn Player.draw_answer(self, name: Str) {
+  answer = puzzle_from(name).answer
   for cell in @lung.cells {
     if cell == @lung.windpipe { continue }
     side = answer.sources[cell]
@@ -113,6 +115,33 @@ pub fn level_shown(player: Player) -> Text {
 pub fn switch_to(player: Player, label: Str) {
   player.tab.click(css("#chooser"))
   player.tab.click(label)
+}
+
+pub fn Player.choose_level(self, label: Str) {
+  switch_to(self, label)
+  @tab.click("Close")
+}
+
+pub fn saved_work(player: Player) -> Progress { json.decode<Progress>(saved_text(player)) }
+
+// Returns false if the dialog stays open.
+pub fn try_to_grow(player: Player, size: Str) -> Bool {
+  switch_to(player, "Grow a fresh {size}")
+  expect becomes_true(60s, () => player.tab.count(css(".grow[aria-busy=true]")) == 0)
+  player.tab.count(css("dialog")) == 0
+}
+
+// The column and row of each cell in a listed lung's picture.
+pub fn pictured(player: Player, label: Str) -> List<Text> {
+  cells = `[aria-label="LABEL"] .outline rect`.replace("LABEL", label)
+  List.filled_by(player.tab.count(css(cells)), index => {
+    cell = css("{cells}:nth-of-type({index + 1})")
+    "{player.tab.attribute(cell, "x") else ""},{player.tab.attribute(cell, "y") else ""}"
+  })
+}
+
+pub fn places(text: Str) -> List<Text> {
+  board(text).lung.cells.map(cell => "{column_of(cell)},{row_of(cell)}")
 }
 
 // The color at a place, once the picture has stopped moving.

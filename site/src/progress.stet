@@ -8,6 +8,9 @@ import ./shape
 import ./sketch { Mark, Sketch }
 import ./species { Species }
 
+// How many of its newest fresh puzzles each size keeps, counting the latest.
+const shelf_size = 5
+
 // One cell's share of a sketch.
 pub data SavedCell {
   cell: Cell,
@@ -104,8 +107,8 @@ spec fn Progress.lists(self, species: Species, board: Text) -> Bool {
     or @earlier_fresh(species).has(board)
 }
 
-// Returns false if the outline won't do. Otherwise the older ones that are finished or blank are
-// forgotten, so that they don't pile up.
+// Returns false if the outline won't do. Otherwise those that are too old for the shelf are
+// forgotten, unless they're partway done.
 pub fn Progress.add_fresh(edit self, species: Species, board: Str) -> Bool {
   // A puzzle is taken exactly when its outline is legal, and two cells from all that can be chosen.
   claim result
@@ -141,13 +144,14 @@ pub fn Progress.add_fresh(edit self, species: Species, board: Str) -> Bool {
   listed = atlas.boards(species).list() + @listed_fresh(species)
   if not shape.fits(lung, species.lung()) or not shape.is_apart_from(lung, listed) { return false }
 
-  @forget_spent(species)
+  @make_room(species)
   @grown.push(board)
   @fresh[species.name] = board
   true
 }
 
-fn Progress.forget_spent(edit self, species: Species) {
+// Leaves a place on the shelf for one more.
+fn Progress.make_room(edit self, species: Species) {
   claim @fresh == old @fresh
   claim every other: Text {
     if (old self).is_under_way(other) or not is_fresh(other, species) {
@@ -156,8 +160,9 @@ fn Progress.forget_spent(edit self, species: Species) {
     }
   }
 
-  staying =
-    @listed_fresh(species).filter(other => is_fresh(other, species) and @is_under_way(other))
+  listed = @listed_fresh(species).filter(other => is_fresh(other, species))
+  too_old = max(listed.size - (shelf_size - 1), 0)
+  staying = listed[..too_old].filter(other => @is_under_way(other)) + listed[too_old..]
   @sketches.retain((other, _) => not is_fresh(other, species) or staying.has(other))
   @finished.retain(other => not is_fresh(other, species) or staying.has(other))
   @grown = @grown.filter(other => not is_fresh(other, species)) + staying
