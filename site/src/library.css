@@ -8,6 +8,10 @@ h2 { margin: 0; font-family: var(--font-heading); font-size: 1.4rem }
 .shelf small { margin-inline-start: 0.6rem; color: var(--muted-foreground); font-weight: 400 }
 .shelf > div { display: flex; flex-wrap: wrap; align-items: start; gap: 0.6rem 0.4rem; margin: 0 }
 
+/* Five pictures and the sprout fit across a phone. */
+.fresh { --picture: 3.4rem; padding-top: 0.25rem }
+@media (max-width: 450px) { .fresh { --picture: 2.85rem } }
+
 .tile { display: grid; justify-items: center; gap: 0.3rem }
 .tile :global(.level) { font-size: 0.75rem; line-height: 1 }
 
@@ -17,7 +21,7 @@ h2 { margin: 0; font-family: var(--font-heading); font-size: 1.4rem }
 .choice.finished { background: #ffbec4; color: var(--night) }
 .choice[aria-current="true"] { box-shadow: 0 0 0 2px var(--night), 0 0 0 4px #ffd166 }
 
-.choice:has(.outline) { position: relative; width: 3.4rem; height: 3.4rem; border-radius: var(--radius) }
+.choice:has(.outline) { position: relative; width: var(--picture); height: var(--picture); border-radius: var(--radius) }
 .choice .outline { width: 88%; height: 88%; fill: currentColor; shape-rendering: crispEdges }
 .outline line { stroke: #3d8fd6; stroke-width: 0.4 }
 
@@ -32,6 +36,7 @@ h2 { margin: 0; font-family: var(--font-heading); font-size: 1.4rem }
 }
 
 .grow { width: 2.5rem; height: 2.5rem; padding: 0; border-style: dashed; border-radius: 50% }
+.tile + .grow { margin-top: calc((var(--picture) - 2.5rem) / 2) }
 .grow[aria-busy="true"] :global(svg) { display: none }
 
 /* The level and the setter's word stay in sight of every sprout, however long the list is. */

@@ -162,6 +162,8 @@ view Shelf(shelved: Species) {
       for index, board in @boards key index {
         <Choice board={board} label="{shelved.label} {index + 1}">"{index + 1}"</Choice>
       }
+    </div>
+    <div class="fresh">
       for index, board in game.progress.earlier_fresh(shelved) key index {
         <Choice board={board} label="Earlier {shelved.name} {index + 1}">
           <Outline board={board} usual={shelved.lung()}/>

@@ -26,8 +26,8 @@ fn finish(player: Player, name: Str) {
 fn labels(player: Player) -> List<Text> {
   var found = List<Text>()
   for shelf in 1..=4 {
-    tiles = ".shelf:nth-of-type({shelf}) .tile"
-    for place in 9..=player.tab.count(css(tiles)) {
+    tiles = ".shelf:nth-of-type({shelf}) .fresh .tile"
+    for place in 1..=player.tab.count(css(tiles)) {
       found.push(
         player.tab.attribute(css("{tiles}:nth-child({place}) .choice"), "aria-label") else ""
       )
@@ -175,6 +175,49 @@ test "a lung that's begun after another tab has cleared it away is listed again,
   second.tab.click(css("#chooser"))
   expect labels(second).size == 6
   expect pictured(second, "Earlier mouse 1, started") == places(mice[0])
+}
+
+test "two tabs list foxes in the order in which either grew them, on a row below Fox 8" {
+  set_time_limit(3m)
+  (first, second) = (first_visit(), first_visit())
+  foxes = [grow(first, "fox"), grow(second, "fox"), grow(first, "fox")]
+  wanted: List<Text> = ["Earlier fox 1", "Earlier fox 2", "Fresh fox"]
+  second.tab.resize(390, 700)
+  for (player, width) in [(first, 1200.0), (second, 390.0)] {
+    expect_listed(player, wanted, foxes)
+    player.tab.click(css("#chooser"))
+    expect_row(player, wanted, "Fox", width)
+  }
+
+  second.tab.click("Earlier fox 1")
+  expect saved_work(second).current == foxes[0]
+}
+
+// The lungs and then the sprout go from left to right, under the eight and within the screen.
+fn expect_row(player: Player, wanted: [Text], size: Str, width: F64) {
+  wait(1s)
+  expect not player.tab.overflows_horizontally(css("dialog"))
+  eighth = player.tab.bounding_box(css("#level-of-{size.lower_ascii()}-8"))
+  start = player.tab.bounding_box(wanted[0])
+  expect start.y >= eighth.y + eighth.height
+  var edge = 0.0
+  for label in wanted.list() + ["Grow a fresh {size.lower_ascii()}"] {
+    box = player.tab.bounding_box(css("dialog [aria-label=\"{label}\"]"))
+    expect box.x >= edge and start.y <= box.y and box.y + box.height <= start.y + start.height
+    edge = box.x + box.width
+  }
+
+  expect edge <= width
+}
+
+test "five lungs and the sprout fit on one row, even on a phone" {
+  var work = Progress {}
+  for mouse in grown_mice[..5] { expect work.add_fresh(:mouse, mouse) }
+  player = visit_with(json.encode(work))
+  width = each(390, 1200)
+  player.tab.resize(width, 700)
+  player.tab.click(css("#chooser"))
+  expect_row(player, five("mouse"), "Mouse", F64(width))
 }
 
 test "the dialog says which fresh lungs are kept" {
