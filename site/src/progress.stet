@@ -8,6 +8,8 @@ import ./shape
 import ./sketch { Mark, Sketch }
 import ./species { Species }
 
+part proofs/progress
+
 // How many of its newest fresh puzzles each size keeps, counting the latest.
 const shelf_size = 5
 
@@ -36,7 +38,7 @@ pub SavedCell is Json
 pub Progress is Json
 
 pub fn Progress.keep(edit self, board: Board, sketch: Sketch, is_complete: Bool) {
-  claim @fresh == old @fresh
+  claim identical(@fresh, old @fresh)
 
   // Saving one lung never touches the work on another, or forgets that one was finished.
   claim every other: Text {
@@ -46,6 +48,13 @@ pub fn Progress.keep(edit self, board: Board, sketch: Sketch, is_complete: Bool)
   claim every other: Text {
     @finished.has(other)
       == ((old @finished).has(other) or (is_complete and other == board.to_text()))
+  }
+
+  // Drawing on a lung that can be chosen, finishing it or clearing it never moves any in the list.
+  claim every species: Species {
+    if (old self).listing(species).has(board.to_text()) or not fresh_of(board.to_text(), species) {
+      @listing(species) == (old self).listing(species)
+    }
   }
 
   // A puzzle that's listed only for its marks would otherwise go when they do.
@@ -62,6 +71,13 @@ pub fn Progress.keep(edit self, board: Board, sketch: Sketch, is_complete: Bool)
   marked = cells.filter(saved => saved != SavedCell { cell: saved.cell })
   if marked.is_empty() { _ = @sketches.swap_remove(name) } else { @sketches[name] = marked }
   if is_complete and not @finished.has(name) { @finished.push(name) }
+  prove every species: Species {
+    if (old self).listing(species).has(board.to_text()) or not fresh_of(board.to_text(), species) {
+      @earlier(species) == (old self).earlier(species)
+    }
+  } by {
+    keeps_its_order(old self, self, species, board.to_text())
+  }
 }
 
 // Whether something is drawn on this puzzle, and it isn't the answer yet.
@@ -74,14 +90,18 @@ fn Progress.is_under_way(self, board: Str) -> Bool {
 // first. Either an older page saved them, and listed them in this order, or they were drawn on in
 // one tab after another had cleared them away.
 fn Progress.by_age(self) -> List<Text> {
+  claim result == @ages()
+
   @sketches.keys().filter(board => not atlas.has(board) and not @grown.has(board)).sorted() + @grown
 }
 
 // The fresh puzzles of this size apart from the latest, oldest first.
 pub fn Progress.earlier_fresh(self, species: Species) -> List<Text> {
+  claim result == @earlier(species)
+
   // So all that's saved can be opened again.
   claim every board: Text {
-    if @sketches.has(board) and is_fresh(board, species) {
+    if @sketches.has(board) and fresh_of(board, species) {
       result.has(board) or @fresh.get(species.name) == board
     }
   }
@@ -92,19 +112,36 @@ pub fn Progress.earlier_fresh(self, species: Species) -> List<Text> {
 
 // All the fresh puzzles of this size that the player can choose.
 pub fn Progress.listed_fresh(self, species: Species) -> List<Text> {
+  claim result == @listing(species)
+
   var listed = @earlier_fresh(species)
   if @fresh.get(species.name) is some(latest) { listed.push(latest) }
   listed
 }
 
 fn is_fresh(board: Str, species: Species) -> Bool {
-  not atlas.has(board) and Board.parse(board) is some(it) and shape.fits(it.lung, species.lung())
+  claim result == fresh_of(board, species)
+
+  fresh_lung(board, species) is not none
+}
+
+fn fresh_lung(board: Str, species: Species) -> Lung? {
+  if atlas.has(board) { return none }
+  lung = try Board.parse(board)?.lung
+  if shape.fits(lung, species.lung()) { lung } else { none }
 }
 
 spec fn Progress.lists(self, species: Species, board: Text) -> Bool {
   atlas.boards(species).has(board)
     or @fresh.get(species.name) == board
-    or @earlier_fresh(species).has(board)
+    or @earlier(species).has(board)
+}
+
+spec fn Progress.last_four_and_partway(self, species: Species) -> [Text] {
+  shelf = @listing(species).filter(board => fresh_of(board, species))
+  older = max(shelf.size - 4, 0)
+  shelf[..older].filter(board => board.size <= Size.max_items() and @is_under_way(board))
+    + shelf[older..]
 }
 
 // Returns false if the outline won't do. Otherwise those that are too old for the shelf are
@@ -132,9 +169,31 @@ pub fn Progress.add_fresh(edit self, species: Species, board: Str) -> Bool {
     name == species.name or @fresh.get(name) == (old @fresh).get(name)
   }
 
+  // The new one is listed last, after the four before it. Of the rest, just those under way stay.
+  claim if result {
+    @listing(species) == (old self).last_four_and_partway(species) + [board]
+  }
+
+  // One that stays opens as it was left, and nothing is saved of one that has gone.
+  claim every other: Text {
+    if result and other != board and fresh_of(other, species) {
+      if @listing(species).has(other) {
+        @sketches.get(other) == (old @sketches).get(other)
+          and @finished.has(other) == (old @finished).has(other)
+      } else {
+        not @sketches.has(other) and not @finished.has(other) and not @grown.has(other)
+      }
+    }
+  }
+
+  // The other sizes list the same lungs, in the same order.
+  claim every size: Species {
+    size == species or @listing(size) == (old self).listing(size)
+  }
+
   // Nobody loses a lung that they're partway through, or anything on one that comes with the page.
   claim every other: Text {
-    if (old self).is_under_way(other) or atlas.has(other) or not is_fresh(other, species) {
+    if (old self).is_under_way(other) or atlas.has(other) or not fresh_of(other, species) {
       @sketches.get(other) == (old @sketches).get(other)
         and @finished.has(other) == (old @finished).has(other)
     }
@@ -142,30 +201,101 @@ pub fn Progress.add_fresh(edit self, species: Species, board: Str) -> Bool {
 
   lung = Puzzle.parse(board)?.board.lung else return false
   listed = atlas.boards(species).list() + @listed_fresh(species)
+  prove every other: Text { listed.has(other) == @lists(species, other) }
   if not shape.fits(lung, species.lung()) or not shape.is_apart_from(lung, listed) { return false }
 
-  @make_room(species)
-  @grown.push(board)
-  @fresh[species.name] = board
+  staying = @staying(species)
+  prove not staying.has(board)
+  @shelve(species, staying, board)
   true
 }
 
-// Leaves a place on the shelf for one more.
-fn Progress.make_room(edit self, species: Species) {
-  claim @fresh == old @fresh
-  claim every other: Text {
-    if (old self).is_under_way(other) or not is_fresh(other, species) {
-      @sketches.get(other) == (old @sketches).get(other)
-        and @finished.has(other) == (old @finished).has(other)
+// The fresh puzzles of this size that stay when one more arrives, oldest first.
+fn Progress.staying(self, species: Species) -> List<Text> {
+  claim result == @last_four_and_partway(species)
+  claim every board in result { fresh_of(board, species) and @listing(species).has(board) }
+  claim every board: Text {
+    if fresh_of(board, species) and @is_under_way(board) { result.has(board) }
+  }
+
+  listed = @listed_fresh(species).filter(board => is_fresh(board, species))
+  too_old = max(listed.size - (shelf_size - 1), 0)
+  prove every board: Text {
+    if fresh_of(board, species) and @sketches.has(board) {
+      @listing(species).has(board) and listed.has(board)
     }
   }
 
-  listed = @listed_fresh(species).filter(other => is_fresh(other, species))
-  too_old = max(listed.size - (shelf_size - 1), 0)
-  staying = listed[..too_old].filter(other => @is_under_way(other)) + listed[too_old..]
-  @sketches.retain((other, _) => not is_fresh(other, species) or staying.has(other))
-  @finished.retain(other => not is_fresh(other, species) or staying.has(other))
-  @grown = @grown.filter(other => not is_fresh(other, species)) + staying
+  prove listed == listed[..too_old] + listed[too_old..]
+  prove every board in listed { listed[..too_old].has(board) or listed[too_old..].has(board) }
+  listed[..too_old].filter(board => @is_under_way(board)) + listed[too_old..]
+}
+
+// Lists these and then the latest, and clears away the other fresh puzzles of this size.
+fn Progress.shelve(edit self, species: Species, staying: [Text], latest: Str) {
+  proved require not staying.has(latest) and every other in staying { fresh_of(other, species) }
+  proved require Board.parse(latest) is some(it) and shape.fits(it.lung, species.lung())
+  claim @listing(species) == staying + [latest]
+  claim every size: Species {
+    size == species or @listing(size) == (old self).listing(size)
+  }
+
+  claim @fresh.get(species.name) == latest
+  claim every name: Text {
+    name == species.name or @fresh.get(name) == (old @fresh).get(name)
+  }
+
+  claim every other: Text {
+    if staying.has(other) or not fresh_of(other, species) {
+      @sketches.get(other) == (old @sketches).get(other)
+        and @finished.has(other) == (old @finished).has(other)
+    } else {
+      not @sketches.has(other)
+        and not @finished.has(other)
+        and (other == latest or not @grown.has(other))
+    }
+  }
+
+  others = @by_age().filter(other => not is_fresh(other, species))
+  prove others == of_other_sizes(@ages(), species)
+  @forget_all_but(species, staying)
+  @grown = others + staying
+  @grown.push(latest)
+  @fresh[species.name] = latest
+
+  prove every other, _ in @sketches { atlas.has(other) or @grown.has(other) }
+  proof all_are_placed(self)
+  proof lists_its_own(old self, self, species, staying, latest)
+  prove every size: Species {
+    size == species or @earlier(size) == (old self).earlier(size)
+  } by {
+    if size != species {
+      lists_another(old self, self, species, staying, latest, size)
+    }
+  }
+}
+
+fn Progress.forget_all_but(edit self, species: Species, staying: [Text]) {
+  claim identical(@fresh, old @fresh)
+  claim every other: Text {
+    if staying.has(other) or not fresh_of(other, species) {
+      @sketches.get(other) == (old @sketches).get(other)
+        and @finished.has(other) == (old @finished).has(other)
+    } else {
+      not @sketches.has(other) and not @finished.has(other)
+    }
+  }
+
+  spent = (@sketches.keys() + @finished).filter(
+    other => is_fresh(other, species) and not staying.has(other)
+  )
+  prove every other in spent { fresh_of(other, species) and not staying.has(other) }
+  prove every other in @sketches.keys() + @finished {
+    spent.has(other) or staying.has(other) or not fresh_of(other, species)
+  }
+
+  @sketches.retain((other, _) => not spent.has(other))
+  @finished.retain(other => not spent.has(other))
 }
 
 pub fn Progress.sketch_of(self, board: Board) -> Sketch {
