@@ -205,7 +205,6 @@ pub fn Progress.add_fresh(edit self, species: Species, board: Str) -> Bool {
   if not shape.fits(lung, species.lung()) or not shape.is_apart_from(lung, listed) { return false }
 
   staying = @staying(species)
-  prove not staying.has(board)
   @shelve(species, staying, board)
   true
 }

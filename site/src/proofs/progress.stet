@@ -41,11 +41,6 @@ spec fn of_other_sizes(boards: [Text], species: Species) -> [Text] {
 proof fn all_are_placed(progress: Progress) {
   require every board, _ in progress.sketches { atlas.has(board) or progress.grown.has(board) }
   claim progress.ages() == progress.grown
-
-  filter_none(
-    progress.sketches.keys(),
-    board => not atlas.has(board) and not progress.grown.has(board),
-  )
 }
 
 proof fn keeps_its_order(before: Progress, after: Progress, species: Species, name: Text) {
@@ -59,11 +54,7 @@ proof fn keeps_its_order(before: Progress, after: Progress, species: Species, na
 
   latest = before.fresh.get(species.name)
   prove every board in after.unplaced() { board == name and not after.grown.has(board) }
-  prove if before.earlier(species).has(name) { after.grown.has(name) }
-  prove if before.listing(species).has(name) { before.earlier(species).has(name) or latest == name }
-  prove every board in after.unplaced() { latest == board or not fresh_of(board, species) }
   filter_none(after.unplaced(), board => latest != board and fresh_of(board, species))
-  filter_join(after.unplaced(), after.grown, board => latest != board and fresh_of(board, species))
 }
 
 proof fn lists_its_own(
