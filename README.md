@@ -84,7 +84,8 @@ in ten were within, and the longest, of 40. The setter never gave up.
   or open another lung.
 - A reload opens the lung that was last chosen in any tab.
 - Damage to one lung's saved work costs that lung's work at most. Where it can't be pinned to one lung,
-  the page keeps the lungs that it can still find, and otherwise starts afresh.
+  the page keeps the lungs that it can still find, and otherwise starts afresh. A fresh lung that
+  loses its place in the list but keeps its marks is listed as the oldest.
 - A saved lung whose outline breaks any of the first three rules of shape counts as damage.
 - After any damage, every tab says that some saved work couldn't be read, through reloads, until that's
   dismissed in one. It isn't said again for the same damage.
@@ -171,8 +172,13 @@ The page refuses a passage that would close a loop or split three ways, and says
 - Saving one lung never changes the work that's saved under another's name, or forgets that one was
   finished. That each puzzle has a name of its own is only tested.
 - **Growing a fresh puzzle never erases one that's partway done,** one of the 32, or one of another
-  size. Every fresh puzzle with work on it is listed. Telling a saved puzzle's size, and whether it's
-  partway done, is only tested.
+  size, and the other sizes list the same lungs in the same order. Every fresh puzzle with work on it
+  is listed. Telling a saved puzzle's size, and whether it's partway done, is only tested.
+- **A new puzzle is listed last, after the four before it and any older ones that are partway done,** all
+  in the order that they had. Those keep their work. The marks, the finish and the place of any other
+  fresh one of its size are cleared.
+- Saving work on a listed lung, even to finish or clear it, never changes the list or its order. That
+  the order survives a reload or damage, and is right for an older page's lungs, is only tested.
 - Once the saved text has been taken apart, which marks a lung keeps and whether it stays finished depend
   only on its own entries. Taking damaged text apart, the notice and the copy are only tested.
 - Any saved marks that can be read make a legal sketch. That the marks are saved at all, and make the
@@ -206,8 +212,9 @@ things, and shows what they return, is only tested.
 - The hints' words and shading. A reader that shares no code with them checks the cells and ranks in
   each line against the answer, in all 32 puzzles and in fresh ones of each size. It also checks that
   each rank that a line gives a lettered cell comes from a clue, a note or the lines so far.
-- That damage to one lung leaves the others' work exactly as it was. Each character of each lung's part
-  of a saved text is dropped or changed in turn, and random stretches are replaced.
+- The shelf of fresh lungs, against a model that numbers each lung as it's grown.
+- That damage to one lung leaves the others' work and order exactly as they were. Each character of each
+  lung's part of a saved text is dropped or changed in turn, and random stretches are replaced.
 - Everything on the page: the pointer, touch, keys, undo, saving, two tabs, the phone's layout, and the
   picture, from which tests read pixels back.
 
@@ -218,7 +225,7 @@ It's all in site/src.
 | Files | Job |
 |-|-|
 | lung, airway, clues, puzzle | The rules |
-| subtrees, proofs/ | Lemmas about trees, loops and warnings, none of which runs |
+| subtrees, proofs/ | Lemmas about trees, loops, warnings and the shelf's order, none of which runs |
 | knowledge, junction, routes, solver, soundness | Deduction, and its proof |
 | species, shape, level | Sizes, the rules of shape, and levels |
 | sculptor, setter, tuner, atlas, nursery | Making outlines and puzzles |
