@@ -125,6 +125,7 @@ fn is_fresh(board: Str, species: Species) -> Bool {
   fresh_lung(board, species) is not none
 }
 
+// This gives an optional, since a proof can call such a function without showing that it returns.
 fn fresh_lung(board: Str, species: Species) -> Lung? {
   if atlas.has(board) { return none }
   lung = try Board.parse(board)?.lung
@@ -137,6 +138,7 @@ spec fn Progress.lists(self, species: Species, board: Text) -> Bool {
     or @earlier(species).has(board)
 }
 
+// A latest that's also one of the 32 takes no place on the shelf.
 spec fn Progress.last_four_and_partway(self, species: Species) -> [Text] {
   shelf = @listing(species).filter(board => fresh_of(board, species))
   older = max(shelf.size - 4, 0)
