@@ -128,12 +128,12 @@ The page refuses a passage that would close a loop or split three ways, and says
   tree in this grid gets past rank 8.
 - A tree that passes the check of rules 1 to 3 gives every cell a route and has no loop. Working out
   a tree's ranks follows rule 3, and succeeds for every legal tree.
-- **A fresh puzzle is added to the list exactly when its outline passes the check of shape, and is two
-  moved cells from every listed lung of its size.** So it never has the answer of one of those. One
-  that's turned away changes nothing. The setter offers only outlines that pass, and that are as far
-  from the eight and from those that it's told of. That the check matches the first three rules of
-  shape, that moved cells are counted rightly, and that the page tells the setter what's listed, are
-  only tested.
+- **A fresh puzzle is added to the list exactly when its outline passes the check of shape, and is at
+  least two moved cells from every listed lung of its size.** So it never has the answer of one of
+  those. One that's turned away changes nothing.
+- The setter's outlines pass that check too, and are at least two moved cells from the eight and from
+  any others that it's told of. Here and above, it's only tested that the check matches the first three
+  rules of shape, and that moved cells are counted rightly.
 - **The setter gives the level that it's asked for or nothing, and never a clue to spare.** The levels'
   limits of 4 and 7 lines are proved too. Following the hints to find the longest is only tested.
 - No text makes the reading of a puzzle panic. That it always ends is only tested.
@@ -143,11 +143,14 @@ The page refuses a passage that would close a loop or split three ways, and says
 - **A sketch never has a loop or a three-way split.** That's a claim on the type `Sketch`.
 - **A mark is refused only if it's not between two of the lung's cells, or is a new passage that would
   split three ways or join cells that already have a route.** The refusal gives the right reason.
-  Someone who's drawing a legal tree is never refused one of its passages.
+  Someone who's drawing a legal tree is never refused one of its passages. This is about an unfinished
+  lung, since one that's breathing takes no more marks.
 - A mark that's taken changes that border alone, and one that's refused changes nothing. Changing a
   note changes no other note and no border.
 - Nothing calls Start over but the function that asks. That it waits for a yes is only tested.
-- **A lung counts as finished exactly when its passages are the answer's.**
+- **A lung breathes exactly when its passages are the answer's.** The list, its counts and Next lung go
+  by a saved record that it was finished, which outlasts Start over. Damage can lose that record, even
+  for a lung that still breathes (see REVIEWS.md).
 
 **Air and warnings**
 
@@ -169,20 +172,26 @@ The page refuses a passage that would close a loop or split three ways, and says
 
 **Saving**
 
-- Saving one lung never changes the work that's saved under another's name, or forgets that one was
-  finished. That each puzzle has a name of its own is only tested.
+- Saving one lung never changes another's saved work, or forgets that one was finished.
 - **Growing a fresh puzzle never erases one that's partway done,** one of the 32, or one of another
-  size, and the other sizes list the same lungs in the same order. Every fresh puzzle with work on it
-  is listed. Telling a saved puzzle's size, and whether it's partway done, is only tested.
-- **A new puzzle is listed last, after the four before it and any older ones that are partway done,** all
-  in the order that they had. Those keep their work. The marks, the finish and the place of any other
-  fresh one of its size are cleared.
-- Saving work on a listed lung, even to finish or clear it, never changes the list or its order. That
-  the order survives a reload or damage, and is right for an older page's lungs, is only tested.
-- Once the saved text has been taken apart, which marks a lung keeps and whether it stays finished depend
-  only on its own entries. Taking damaged text apart, the notice and the copy are only tested.
-- Any saved marks that can be read make a legal sketch. That the marks are saved at all, and make the
-  same sketch, is only tested.
+  size. The other sizes list the same lungs in the same order.
+- **A new puzzle is listed last.** The four just before it stay, and so do any older ones that are
+  partway done. They keep their order and their work. All that's saved of the other fresh ones of its
+  size is cleared.
+- Every fresh puzzle with marks on it is listed.
+- Saving work on a listed lung, even to finish or clear it, never changes the list or its order.
+- Once the saved text has been split into lungs, what one lung's part says never affects which marks
+  another is loaded with, or whether it's loaded as finished.
+- Any saved marks that can be read make a legal sketch.
+
+These parts of saving are only tested:
+
+- That your marks are saved at all, and that a reload brings back the same drawings in the same order.
+- That each puzzle is saved under a name of its own.
+- Telling a saved puzzle's size, and whether it's partway done.
+- The order of the lungs that an older page saved.
+- Splitting up damaged text, the order after damage, the notice and the copy. Growing goes by the list
+  as it was loaded, so after damage it can clear one of the five newest (see REVIEWS.md).
 
 The proofs are about the functions in the rules' files. That the page calls them with the right
 things, and shows what they return, is only tested.
