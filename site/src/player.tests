@@ -1,6 +1,9 @@
 // Plays the page as a person would. Cells are given as a column and a row, counted from zero.
 import json
-import test_tabs { BrowserTab, TestColor, becomes_true, css, open_blank_tab, open_tab, wait }
+import test_tabs {
+  BoundingBox, BrowserTab, TestColor, becomes_true, css, open_blank_tab, open_tab, wait,
+}
+import ./atlas
 import ./geometry { Frame, Point }
 import ./helpers { board, puzzle_from }
 import ./lung { Lung, column_of, row_of }
@@ -30,6 +33,30 @@ pub fn visit_with(saved: Str) -> Player {
   tab.resize(1200, 800)
   tab.visit("/")
   Player { tab, lung: Species.mouse.lung() }
+}
+
+// Opens a lung on a touch screen of this size.
+pub fn visit_by_phone(screen: (Int, Int), name: Str = atlas.boards(:mouse)[0]) -> Player {
+  tab = open_blank_tab()
+  tab.add_touch_screen()
+  tab.store(:local, "airways", json.encode(Progress { current: name }))
+  tab.resize(screen.0, screen.1)
+  tab.visit("/")
+  tab.set_frame_rate(4)
+  Player { tab, lung: board(name).lung }
+}
+
+// A browser scrolls by whole pixels, so a box may be a fraction of one over an edge.
+pub fn encloses(outer: BoundingBox, inner: BoundingBox) -> Bool {
+  inner.x > outer.x - 1.0
+    and inner.y > outer.y - 1.0
+    and inner.x + inner.width < outer.x + outer.width + 1.0
+    and inner.y + inner.height < outer.y + outer.height + 1.0
+}
+
+// Whether all of something is in the part of the panel that shows.
+pub fn Player.sees(self, target: Str) -> Bool {
+  encloses(@tab.bounding_box(css("aside")), @tab.bounding_box(target))
 }
 
 // A whole number is the center of a cell, so a half is on a border.
