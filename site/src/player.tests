@@ -54,6 +54,22 @@ pub fn encloses(outer: BoundingBox, inner: BoundingBox) -> Bool {
     and inner.y + inner.height < outer.y + outer.height + 1.0
 }
 
+pub fn Player.sees_lung(self) -> Bool {
+  picture = @tab.bounding_box(canvas)
+  (first, last) = (@pixel(-0.5, -0.5), @pixel(F64(@lung.width()) - 0.5, F64(@lung.height()) - 0.5))
+  cells = BoundingBox {
+    x: picture.x + first.x,
+    y: picture.y + first.y,
+    width: last.x - first.x,
+    height: last.y - first.y,
+  }
+
+  cells.width > 0.0
+    and encloses(picture, cells)
+    and encloses(@tab.bounding_box(css("main")), cells)
+    and not @tab.bounding_boxes(css("main > header, aside")).any(box => box.overlaps(cells))
+}
+
 // Whether all of something is in the part of the panel that shows.
 pub fn Player.sees(self, target: Str) -> Bool {
   encloses(@tab.bounding_box(css("aside")), @tab.bounding_box(target))

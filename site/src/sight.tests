@@ -1,5 +1,6 @@
 // What's in sight on a phone, where the panel shows only a part of itself at a time.
 import test_tabs { css }
+import ./atlas
 import ./player { Player, visit_by_phone }
 
 with test_tabs
@@ -21,4 +22,44 @@ test "the first line of Mouse 1's eighth hint is in sight, with its button and i
   expect player.tab.texts(newest_line) == ["A has nowhere to send air, so it's a tip, of rank 1."]
   expect can_read_hint(player) and player.sees("Go on")
   expect player.sees(css(".hint .muted", text: "1 of 3"))
+}
+
+fn is_hinting(player: Player) -> Bool { player.tab.count(css(".hint.open")) == 1 }
+fn is_finished(player: Player) -> Bool { player.tab.count(css(".finish")) == 1 }
+
+fn scroll_to_end_of_rules(player: Player) {
+  player.tab.scroll_by(css("aside"), 0.0, 5000.0)
+  expect player.sees(css("summary"))
+}
+
+test "at every step of every hint, its newest line, its button and the lung are in sight" {
+  set_time_limit(5m)
+  (screen, mouse) = each(((390, 844), 1), ((360, 640), 7), ((844, 390), 7), ((640, 360), 8))
+  player = visit_by_phone(screen, atlas.boards(:mouse)[mouse - 1])
+  while not is_finished(player) {
+    player.tab.tap(hint_button)
+    if is_hinting(player) { expect can_read_hint(player) and player.sees_lung() }
+  }
+}
+
+// A whale has the longest lines, and hints that run to two figures.
+test "a hint's next line comes into sight from wherever the panel was, on any phone" {
+  set_time_limit(5m)
+  (width, height) = each((360, 640), (640, 360), (932, 430))
+  player = visit_by_phone((width, height), atlas.boards(:whale)[7])
+  for step in 0..120 {
+    if step % 5 == 0 { scroll_to_end_of_rules(player) }
+    player.tab.press("h")
+    if is_hinting(player) { expect can_read_hint(player) }
+  }
+}
+
+test "a hint stays in sight when the phone is turned" {
+  player = visit_by_phone((640, 360))
+  for _ in 0..19 { player.tab.tap(hint_button) }
+  expect player.tab.is_visible("4 of 4")
+  for (width, height) in [(360, 640), (640, 360)] {
+    player.tab.resize(width, height)
+    expect can_read_hint(player)
+  }
 }
