@@ -32,6 +32,12 @@ such a lung stays, and only finished and blank ones leave.
 - Start over asks first. Escape means "Keep drawing", and no key draws, undoes or asks for a hint while
   the question is open. Clearing is one step of Undo, and a finished lung stays counted.
 
+## On a small screen
+
+A phone is any screen from 360 by 640 up, held either way. The lung stays put, and only the panel scrolls.
+
+- At every step of a hint, its newest line and its button are in sight, even if you turn the phone.
+
 ## Levels
 
 - Begin with a lung blank, follow Hint until it's finished, and take the longest hint. With up to 4

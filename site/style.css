@@ -54,6 +54,8 @@ aside {
   gap: 1rem;
   padding: 1.25rem 1.5rem 1.5rem;
   overflow-y: auto;
+  scroll-padding-block: 0.25rem;
+  container-type: inline-size;
 }
 
 /* It stays above even a hint, which comes first on a phone. */
@@ -105,7 +107,11 @@ aside {
   background: var(--hint);
 }
 
-.hint.open > .row { position: sticky; top: -1px; padding-block: 0.25rem; background: var(--hint) }
+/* The buttons stay on one row above the lines, and a line that's scrolled to stops short of them. */
+.hint.open > .row { position: sticky; top: -1px; flex-wrap: nowrap; padding-block: 0.25rem; background: var(--hint) }
+.hint.open > .row button { flex: none }
+.hint li { scroll-margin-top: 4.5rem }
+
 .hint ol { display: grid; gap: 0.5rem; margin: 0; padding: 0; list-style: none }
 .hint:not(.open) { gap: 0 }
 .hint li { margin: 0; color: var(--muted-foreground) }
@@ -126,6 +132,12 @@ aside {
 
 .finish > * { margin: 0 }
 .finish h2 { font-family: var(--font-heading); font-size: 1.5rem; font-style: italic; color: #fff6e8 }
+
+/* In a narrow panel, a button that has words does without its icon. */
+@container (width < 22rem) {
+  .hint.open > .row svg { display: none }
+  .hint.open > .row button { padding-inline: 0.6rem }
+}
 
 /* On a phone the lung stays in sight, and only the panel below it scrolls. */
 @media (orientation: portrait) {

@@ -7,7 +7,10 @@ pub view HintCard() {
 
     count = tutor.lesson?.lines_shown else return
     await next_draw()
-    Window.scroll_into_view("line-{count - 1}")
+    loop {
+      Window.scroll_into_view("line-{count - 1}")
+      await Window.wait_for(["resize"])
+    }
   }
 
   <section class="hint" class.open={tutor.lesson is not none} aria-label="Hint">

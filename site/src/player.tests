@@ -46,12 +46,11 @@ pub fn visit_by_phone(screen: (Int, Int), name: Str = atlas.boards(:mouse)[0]) -
   Player { tab, lung: board(name).lung }
 }
 
-// A browser scrolls by whole pixels, so a box may be a fraction of one over an edge.
 pub fn encloses(outer: BoundingBox, inner: BoundingBox) -> Bool {
-  inner.x > outer.x - 1.0
-    and inner.y > outer.y - 1.0
-    and inner.x + inner.width < outer.x + outer.width + 1.0
-    and inner.y + inner.height < outer.y + outer.height + 1.0
+  inner.x >= outer.x
+    and inner.y >= outer.y
+    and inner.x + inner.width <= outer.x + outer.width
+    and inner.y + inner.height <= outer.y + outer.height
 }
 
 pub fn Player.sees_lung(self) -> Bool {
