@@ -63,3 +63,38 @@ test "a hint stays in sight when the phone is turned" {
     expect can_read_hint(player)
   }
 }
+
+const trouble = css("#trouble")
+
+fn sees_finish(player: Player) -> Bool {
+  player.sees(css(".finish h2", text: "It breathes.")) and player.sees("Next lung")
+}
+
+// It changes whenever the panel scrolls.
+fn panel_offset(player: Player) -> F64 { player.tab.bounding_box(css(".status-area")).y }
+
+test "after Mouse 7's long hints, Hint is in sight, and so are a refusal and the finish" {
+  set_time_limit(120s)
+  player = visit_by_phone((390, 844), atlas.boards(:mouse)[6])
+  for _ in 0..5 { _ = player.follow_hint() }
+  expect player.sees(css(".hint .primary", text: "Hint"))
+  player.drag([(0.0, 3.0), (1.0, 3.0), (1.0, 4.0), (0.0, 4.0), (0.0, 3.0)])
+  expect player.trouble()
+    == "That would close a loop, and every cell has just one route to the windpipe."
+  expect player.sees(trouble)
+  player.tab.press("ctrl+z")
+  while not is_finished(player) { _ = player.follow_hint() }
+  expect sees_finish(player)
+}
+
+test "down in the rules, an ordinary mark leaves the panel where it is, and the last one doesn't" {
+  player = visit_by_phone(each((390, 844), (360, 640), (640, 360), (932, 430)))
+  player.draw_all_but_the_last()
+  player.tap(0.5, 4.0)
+  scroll_to_end_of_rules(player)
+  before = panel_offset(player)
+  player.tap(0.5, 4.0)
+  expect player.aired() == "22 of 23 cells have air" and panel_offset(player) == before
+  player.tap(1.5, 3.0)
+  expect sees_finish(player)
+}
