@@ -1,7 +1,10 @@
 // What's in sight on a phone, where the panel shows only a part of itself at a time.
+import random
 import test_tabs { css }
 import ./atlas
-import ./player { Player, visit_by_phone }
+import ./player { Player, switch_to, visit_by_phone }
+import ./sketch { Refusal }
+import ./wording { refusal_text }
 
 with test_tabs
 
@@ -97,4 +100,94 @@ test "down in the rules, an ordinary mark leaves the panel where it is, and the 
   expect player.aired() == "22 of 23 cells have air" and panel_offset(player) == before
   player.tap(1.5, 3.0)
   expect sees_finish(player)
+}
+
+type Move = tap | key | hint | escape | undo
+
+fn make(player: Player, move: Move, edit rng: random.Rng) {
+  (column, row) = (F64(rng.below(6)), F64(1 + rng.below(3)))
+  match move {
+    :tap if rng.chance(0.5) => player.tap(column + 0.5, row)
+    :tap => player.tap(column, row + 0.5)
+    :key => player.tab.press("shift+{["left", "right", "up", "down"][rng.below(4)]}")
+    :hint => player.tab.press("h")
+    :escape => player.tab.press("escape")
+    :undo => player.tab.press("ctrl+z")
+  }
+}
+
+test "wherever the panel is, it shows whatever a move brings up, and otherwise stays where it is" {
+  set_time_limit(5m)
+  (screen, seed) = each(((360, 640), 1), ((640, 360), 2), ((932, 430), 3))
+  player = visit_by_phone(screen)
+  var rng = random.new(seed), warning = "", met = Set<Text>()
+  for _ in 0..100 {
+    player.tab.scroll_by(css("aside"), 0.0, F64(rng.below(900) - 300))
+    (offset, was_hinting, said) = (panel_offset(player), is_hinting(player), player.trouble())
+    move = if rng.chance(0.5) { Move.tap } else { Move.all[rng.below(5)] }
+    make(player, move, edit rng)
+
+    words = player.trouble()
+    is_refusal = Refusal.all.any(it => refusal_text(it) == words)
+    var news = List<(Text, Bool)>()
+    if is_refusal and words != said { news.push(("refusal", player.sees(trouble))) }
+    if not is_refusal and words != "" and words != warning {
+      news.push(("warning", player.sees(trouble)))
+    }
+
+    if was_hinting and not is_hinting(player) { news.push(("Hint", player.sees(hint_button))) }
+    if move == :hint and is_hinting(player) { news.push(("line", can_read_hint(player))) }
+
+    // A refusal that was already showing may be the old one, or another like it.
+    if news.is_empty() and not is_refusal { news.push(("nothing", panel_offset(player) == offset)) }
+    for (kind, is_right) in news {
+      expect (kind, is_right) == (kind, true)
+      met.add(kind)
+    }
+
+    if not is_refusal { warning = words }
+  }
+
+  expect met.size == 5
+}
+
+test "a refusal comes into sight each time, and the warning that it hid isn't new" {
+  player = visit_by_phone((360, 640))
+  player.drag([(3.0, 2.0), (5.0, 2.0)])
+  player.tap(4.0, 2.5)
+  player.tap(4.0, 2.0)
+  is_by_key = each(true, false)
+  for _ in 0..2 {
+    scroll_to_end_of_rules(player)
+    if is_by_key { player.tab.press("shift+up") } else { player.tap(4.0, 1.5) }
+    expect player.trouble() == "A passage can't split more than two ways." and player.sees(trouble)
+  }
+
+  scroll_to_end_of_rules(player)
+  before = panel_offset(player)
+  player.tap(0.5, 4.0)
+  expect player.trouble() == "The branches beyond a 1 already make rank 2."
+  expect panel_offset(player) == before
+}
+
+test "a lung that's opened shows its finish or its warning, even if the last had the same" {
+  set_time_limit(120s)
+  player = visit_by_phone((360, 640))
+  is_solved = each(true, false)
+  for (name, next) in [(atlas.boards(:mouse)[0], "Mouse 2"), (atlas.boards(:mouse)[1], "Mouse 1")] {
+    if is_solved {
+      player.draw_answer(name)
+    } else {
+      for key in ["escape", "w", "shift+left", "shift+right"] { player.tab.press(key) }
+    }
+
+    scroll_to_end_of_rules(player)
+    switch_to(player, css(".choice[aria-label^=\"{next}\"]"))
+  }
+
+  expect if is_solved {
+    sees_finish(player)
+  } else {
+    player.trouble() != "" and player.sees(trouble)
+  }
 }
