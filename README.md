@@ -37,6 +37,10 @@ such a lung stays, and only finished and blank ones leave.
 A phone is any screen from 360 by 640 up, held either way. The lung stays put, and only the panel scrolls.
 
 - At every step of a hint, its newest line and its button are in sight, even if you turn the phone.
+- A refusal, a new warning and the finish come into sight as they appear, or as their lung is opened.
+  So does Hint, when a hint ends on an unfinished lung. No other mark scrolls the panel.
+- One warning shows at a time. It's new if its words differ from those of the last that showed, so one
+  that comes back from behind a refusal isn't.
 
 ## Levels
 

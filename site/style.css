@@ -133,8 +133,11 @@ aside {
 .finish > * { margin: 0 }
 .finish h2 { font-family: var(--font-heading); font-size: 1.5rem; font-style: italic; color: #fff6e8 }
 
-/* In a narrow panel, a button that has words does without its icon. */
 @container (width < 22rem) {
+  /* Two lines are no taller than the buttons, so choosing a cell moves nothing. */
+  .note-pad span { line-height: 1.1 }
+
+  /* A button that has words does without its icon. */
   .hint.open > .row svg { display: none }
   .hint.open > .row button { padding-inline: 0.6rem }
 }

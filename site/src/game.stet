@@ -27,6 +27,9 @@ pub var sketch = @saved.value.sketch_of(@puzzle.board)
 // Why a mark of the latest step wasn't made.
 pub var refusal: Refusal? = none
 
+// This goes up with every refusal, even one that has the same reason as the last.
+pub var refusal_count = 0
+
 // The sketch as it was after the last whole step. The two differ only during a drag.
 var settled = @sketch
 var history = undo.History<Sketch>.new()
@@ -68,6 +71,7 @@ pub fn mark(border: Border, wanted: Mark) {
 
   // A drag goes on past a refusal, and the reason has to outlast it, unless it finishes the lung.
   if refused is not none or @is_complete { @refusal = refused }
+  if refused is not none { @refusal_count += 1 }
 }
 
 // Makes a mark, or rubs it out if it's there already.

@@ -13,7 +13,18 @@ pub view HintCard() {
     }
   }
 
-  <section class="hint" class.open={tutor.lesson is not none} aria-label="Hint">
+  // Once a hint ends, the panel goes back up to its controls, as far as it can with Hint in sight.
+  task show_button_again {
+    loop {
+      await until tutor.lesson is not none
+      await until tutor.lesson is none
+      await next_draw()
+      Window.scroll_into_view("status")
+      Window.scroll_into_view("hint")
+    }
+  }
+
+  <section id="hint" class="hint" class.open={tutor.lesson is not none} aria-label="Hint">
     <div class="row">
       <button class="primary" on.click={tutor.advance()}>
         <Icon name={icons.lightbulb}/>

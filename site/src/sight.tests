@@ -121,7 +121,8 @@ test "wherever the panel is, it shows whatever a move brings up, and otherwise s
   (screen, seed) = each(((360, 640), 1), ((640, 360), 2), ((932, 430), 3))
   player = visit_by_phone(screen)
   var rng = random.new(seed), warning = "", met = Set<Text>()
-  for _ in 0..100 {
+  for count in 0..300 {
+    if count >= 100 and met.size == 5 { break }
     player.tab.scroll_by(css("aside"), 0.0, F64(rng.below(900) - 300))
     (offset, was_hinting, said) = (panel_offset(player), is_hinting(player), player.trouble())
     move = if rng.chance(0.5) { Move.tap } else { Move.all[rng.below(5)] }
@@ -168,6 +169,17 @@ test "a refusal comes into sight each time, and the warning that it hid isn't ne
   player.tap(0.5, 4.0)
   expect player.trouble() == "The branches beyond a 1 already make rank 2."
   expect panel_offset(player) == before
+}
+
+test "a warning that a refusal has hidden from the start comes into sight at the next mark" {
+  player = visit_by_phone((360, 640))
+  player.drag([(3.0, 2.0), (5.0, 2.0)])
+  player.drag([(4.0, 1.0), (5.0, 1.0), (5.0, 2.0)])
+  player.drag([(4.0, 1.0), (4.0, 2.0), (4.0, 3.0)])
+  expect player.trouble().starts_with("That would close a loop")
+  scroll_to_end_of_rules(player)
+  player.tap(0.5, 4.0)
+  expect player.trouble() == "The branches beyond a 1 already make rank 2." and player.sees(trouble)
 }
 
 test "a lung that's opened shows its finish or its warning, even if the last had the same" {
