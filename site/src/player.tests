@@ -154,6 +154,25 @@ pub fn level_shown(player: Player) -> Text {
   player.tab.texts(css("#level")).join("")
 }
 
+// Clicks or touches a point of the window, whatever is there.
+pub fn Player.press_at(self, point: Point, by_touch: Bool) {
+  if by_touch {
+    @tab.finger_down(css("html"), point.x, point.y)
+    @tab.finger_up()
+  } else {
+    @tab.point_at(css("html"), point.x, point.y)
+    @tab.pointer_down()
+    @tab.pointer_up()
+  }
+}
+
+// Giving a control the focus scrolls to it.
+pub fn Player.middle_of(self, target: Str) -> Point {
+  @tab.focus(target)
+  box = @tab.bounding_box(target)
+  Point { x: box.x + box.width / 2.0, y: box.y + box.height / 2.0 }
+}
+
 pub fn switch_to(player: Player, label: Str) {
   player.tab.click(css("#chooser"))
   player.tab.click(label)
