@@ -156,11 +156,13 @@ pub fn level_shown(player: Player) -> Text {
 
 // Clicks or touches a point of the window, whatever is there.
 pub fn Player.press_at(self, point: Point, by_touch: Bool) {
+  top = css(if @tab.count(css("dialog")) == 1 { "dialog" } else { "html" })
+  box = @tab.bounding_box(top)
   if by_touch {
-    @tab.finger_down(css("html"), point.x, point.y)
+    @tab.finger_down(top, point.x - box.x, point.y - box.y)
     @tab.finger_up()
   } else {
-    @tab.point_at(css("html"), point.x, point.y)
+    @tab.point_at(top, point.x - box.x, point.y - box.y)
     @tab.pointer_down()
     @tab.pointer_up()
   }

@@ -1,6 +1,9 @@
 // What becomes of a click that was aimed at a dialog, and arrives after the dialog has gone.
-import test_tabs { css, wait }
-import ./player { Player, first_visit, saved_work, title_of, visit_by_phone }
+import test_tabs { becomes_true, css, wait }
+import ./geometry { Point }
+import ./helpers { board }
+import ./lung { column_of, row_of }
+import ./player { Player, first_visit, saved_text, saved_work, title_of, visit_by_phone }
 import ./species { Species }
 
 with test_tabs
@@ -40,4 +43,49 @@ test "a double click on Keep drawing adds nothing, and a tap a second later draw
   wait(1s)
   player.tap(3.5, 2.0)
   expect player.aired() == "3 of 23 cells have air"
+}
+
+type Closing = lung | cross | outside | escape | sprout | keep_drawing | clear
+
+fn close_dialog(player: Player, closing: Closing, by_touch: Bool) {
+  player.tab.click(if closing is :keep_drawing | :clear { "Start over" } else { css("#chooser") })
+  match closing {
+    :lung => player.press_at(player.middle_of("Mouse 1, started"), by_touch)
+    :cross => player.press_at(player.middle_of(css("dialog [aria-label=Close]")), by_touch)
+    :outside => player.press_at(Point { x: 3.0, y: 3.0 }, by_touch)
+    :escape => player.tab.press("escape")
+    :sprout => player.press_at(player.middle_of("Grow a fresh mouse"), by_touch)
+    :keep_drawing => player.press_at(player.middle_of("Keep drawing"), by_touch)
+    :clear => player.press_at(player.middle_of("Clear this lung"), by_touch)
+  }
+
+  expect becomes_true(5s, () => player.tab.count(css("dialog")) == 0)
+}
+
+// Undo, Redo, the notes and "Draw the passage" can all change the drawing, as the lung can.
+test "however a dialog closes, a press anywhere does nothing for half a second, and works after one" {
+  set_time_limit(3m)
+  (closing, by_touch) = (Closing.all[each(0..7)], each(false, true))
+  player = if by_touch { visit_by_phone((390, 844)) } else { first_visit() }
+  player.tab.set_frame_rate(60)
+  for key in ["shift+left", "shift+left", "shift+left", "ctrl+z", "right", "h"] {
+    player.tab.press(key)
+  }
+
+  close_dialog(player, closing, by_touch)
+  before = (saved_text(player), player.tab.screen())
+  targets = player.tab.bounding_boxes(css("#lung, #chooser, aside button"))
+  page = player.tab.bounding_box(css("main"))
+  for delay in [0ms, 500ms] {
+    wait(delay)
+    for box in targets.filter(box => box.y + box.height <= page.height) {
+      player.press_at(Point { x: box.x + box.width / 2.0, y: box.y + box.height / 2.0 }, by_touch)
+      expect (saved_text(player), player.tab.screen()) == before
+    }
+  }
+
+  wait(500ms)
+  lung = if closing == :sprout { board(saved_work(player).current).lung } else { player.lung }
+  Player { ..player, lung }.tap(F64(column_of(lung.windpipe)) - 0.5, F64(row_of(lung.windpipe) - 1))
+  expect saved_text(player) != before.0
 }
