@@ -31,6 +31,8 @@ such a lung stays, and only finished and blank ones leave.
 - The arrows move a cursor, and draw with Shift. The page lists the other keys.
 - Start over asks first. Escape means "Keep drawing", and no key draws, undoes or asks for a hint while
   the question is open. Clearing is one step of Undo, and a finished lung stays counted.
+- For 0.6 seconds after a dialog closes, however it closed, a click or a touch that begins anywhere on
+  the page does nothing. So a double click does just what one click does. The keys work at once.
 
 ## On a small screen
 

@@ -47,6 +47,8 @@ h1 em { font-weight: 400; color: #f2a3b6 }
 
 .stage canvas { position: absolute; inset: 0; width: 100%; height: 100%; touch-action: none; cursor: pointer }
 
+.shield { position: fixed; inset: 0; z-index: 1 }
+
 aside {
   grid-area: panel;
   display: flex;

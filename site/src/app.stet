@@ -8,6 +8,7 @@ import ./guide { Guide }
 import ./hint_card { HintCard }
 import ./keys
 import ./library { Chooser }
+import ./shield { Shield }
 import ./stage { Stage }
 
 const config = site.Config { base: "./", wasm: ["site/src/nursery"] }
@@ -36,6 +37,7 @@ view Page() {
       }
       <Guide/>
     </aside>
+    <Shield/>
     <dialog.ConfirmDialog/>
     <tooltips.Tooltips/>
   </main>

@@ -34,7 +34,7 @@ test "a finished lung that's cleared stays counted, and one Undo brings it back"
   expect player.aired() == "1 of 23 cells have air"
   player.tab.click(css("#chooser"))
   expect player.tab.texts(css(".shelf small"))[0] == "23 cells, 1 of 8 breathing"
-  player.tab.click("Close")
+  player.pick("Close")
   player.tab.click("Undo")
   expect player.aired() == "23 of 23 cells have air" and player.tab.count(css(".finish")) == 1
 }
@@ -50,7 +50,7 @@ test "no key does anything to the lung while the question is open, wherever the 
     player.tab.press(key)
     player.tab.click(css("dialog h2"))
     player.tab.press(key)
-    player.tab.click("Keep drawing")
+    player.pick("Keep drawing")
     expect (saved_text(player), player.tab.screen()) == before
   }
 }

@@ -131,7 +131,7 @@ test "all that an older page saved carries over, with no word of damage" {
     == ["Row 3, column 3. A passage right. A wall left. Rank 1 so far. Noted 2."]
   player.tab.click(css("#chooser"))
   expect player.tab.texts(css(".shelf small"))[0] == "23 cells, 1 of 8 breathing"
-  player.tab.click("Fresh mouse, started")
+  player.pick("Fresh mouse, started")
   expect player.aired() == "2 of 23 cells have air"
 }
 
@@ -183,7 +183,7 @@ test "a saved lung that breaks a rule of shape is damage, which costs only its o
   expect player.aired() == "2 of 34 cells have air"
   player.tab.click(css("#chooser"))
   expect player.tab.count(css(".choice")) == 33
-  player.tab.click("Earlier mouse 1, started")
+  player.pick("Earlier mouse 1, started")
   expect player.aired() == "2 of 23 cells have air" and level_shown(player) == "Tough"
 }
 

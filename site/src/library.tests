@@ -12,7 +12,7 @@ with test_tabs
 
 fn grow_fox(player: Player) {
   switch_to(player, "Grow a fresh fox")
-  expect becomes_true(5s, () => player.tab.count(css("dialog")) == 0)
+  expect becomes_true(5s, () => player.wait_out_dialog())
 }
 
 test "each lung keeps its own sketch, and the one that's open is remembered" {
@@ -148,7 +148,7 @@ test "nothing changes when the setter gives up" with Random = SameSeed {} {
   expect player.tab.texts(css("dialog [role=status]"))
     == ["The setter found no steady mouse. Try again."]
   expect grown >= 2 and choices(player) == 32 + grown and saved_text(player) == before
-  player.tab.click("Close")
+  player.pick("Close")
   expect title_of(player) == "Fresh mouse" and player.aired() == "2 of 23 cells have air"
   expect player.tab.is_enabled("Undo")
 }
@@ -225,7 +225,7 @@ test "an older page's fresh mouse is listed as Gentle, and keeps its passage whe
   expect player.tab.is_visible("Fresh mouse, started")
   expect becomes_true(5s, () => player.tab.texts(css("#level-of-fresh-mouse")) == ["Gentle"])
   player.tab.click("Tough")
-  player.tab.click("Close")
+  player.pick("Close")
   expect try_to_grow(player, "mouse") and level_shown(player) == "Tough"
   switch_to(player, "Earlier mouse 1, started")
   expect player.aired() == "2 of 23 cells have air" and level_shown(player) == "Gentle"

@@ -137,9 +137,22 @@ pub fn Player.follow_hint(self) -> Text {
   beginning
 }
 
+// Clicks in a dialog. If that closes it, this waits until the page takes clicks again.
+pub fn Player.pick(self, label: Str) {
+  @tab.click(label)
+  _ = @wait_out_dialog()
+}
+
+// Returns false at once if a dialog is still open.
+pub fn Player.wait_out_dialog(self) -> Bool {
+  is_closed = @tab.count(css("dialog")) == 0
+  if is_closed { wait(1s) }
+  is_closed
+}
+
 pub fn Player.start_over(self) {
   @tab.click("Start over")
-  @tab.click("Clear this lung")
+  @pick("Clear this lung")
 }
 
 pub fn Player.aired(self) -> Text { @tab.texts(css("#aired")).join("") }
@@ -168,21 +181,21 @@ pub fn Player.press_at(self, point: Point, by_touch: Bool) {
   }
 }
 
-// Giving a control the focus scrolls to it.
+// Hovering scrolls to a control, if need be.
 pub fn Player.middle_of(self, target: Str) -> Point {
-  @tab.focus(target)
+  @tab.hover(target)
   box = @tab.bounding_box(target)
   Point { x: box.x + box.width / 2.0, y: box.y + box.height / 2.0 }
 }
 
 pub fn switch_to(player: Player, label: Str) {
   player.tab.click(css("#chooser"))
-  player.tab.click(label)
+  player.pick(label)
 }
 
 pub fn Player.choose_level(self, label: Str) {
   switch_to(self, label)
-  @tab.click("Close")
+  @pick("Close")
 }
 
 pub fn saved_work(player: Player) -> Progress { json.decode<Progress>(saved_text(player)) }
@@ -191,7 +204,7 @@ pub fn saved_work(player: Player) -> Progress { json.decode<Progress>(saved_text
 pub fn try_to_grow(player: Player, size: Str) -> Bool {
   switch_to(player, "Grow a fresh {size}")
   expect becomes_true(60s, () => player.tab.count(css(".grow[aria-busy=true]")) == 0)
-  player.tab.count(css("dialog")) == 0
+  player.wait_out_dialog()
 }
 
 // The column and row of each cell in a listed lung's picture.

@@ -42,7 +42,7 @@ fn expect_listed(player: Player, wanted: [Text], boards: [Text]) {
   player.tab.click(css("#chooser"))
   expect labels(player) == wanted
   expect wanted.map(label => pictured(player, label)) == boards.map(name => places(name))
-  player.tab.click("Close")
+  player.pick("Close")
 }
 
 fn five(size: Str) -> List<Text> {
@@ -53,7 +53,7 @@ fn levels(player: Player) -> List<Text> {
   player.tab.click(css("#chooser"))
   expect becomes_true(5s, () => player.tab.count(css(".level.unknown")) == 0)
   words = player.tab.texts(css(".tile:has(.outline) .level"))
-  player.tab.click("Close")
+  player.pick("Close")
   words
 }
 
@@ -67,7 +67,7 @@ test "a finished mouse stays when the next is grown, and isn't counted among the
   player.tab.reload()
   player.tab.click(css("#chooser"))
   expect player.tab.texts(css(".shelf small"))[0] == "23 cells, 0 of 8 breathing"
-  player.tab.click("Earlier mouse 1, finished")
+  player.pick("Earlier mouse 1, finished")
   expect player.aired() == "23 of 23 cells have air" and player.tab.is_visible("It breathes.")
   player.tab.click("Next lung")
   expect title_of(player) == "Mouse 1"
@@ -157,7 +157,7 @@ test "closing the dialog while the setter is at work leaves five whales as they 
   player = visit_with(json.encode(work))
   switch_to(player, "Grow a fresh whale")
   expect player.tab.count(css(".grow[aria-busy=true]")) == 1
-  player.tab.click("Close")
+  player.pick("Close")
   wait(30s)
   expect_listed(player, five("whale"), whales)
   expect saved_work(player) == work
