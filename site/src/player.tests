@@ -53,6 +53,8 @@ pub fn encloses(outer: BoundingBox, inner: BoundingBox) -> Bool {
     and inner.y + inner.height <= outer.y + outer.height
 }
 
+pub fn Player.cell_width(self) -> F64 { @pixel(1.0, 0.0).x - @pixel(0.0, 0.0).x }
+
 pub fn Player.sees_lung(self) -> Bool {
   picture = @tab.bounding_box(canvas)
   (first, last) = (@pixel(-0.5, -0.5), @pixel(F64(@lung.width()) - 0.5, F64(@lung.height()) - 0.5))
