@@ -1,7 +1,11 @@
 // The room that the page gives the lung and the buttons, in windows of every size.
+import json
+import random
 import test_tabs { css }
 import ./atlas
-import ./player { visit_by_phone }
+import ./helpers { board, grown_mice, largest_whale }
+import ./player { Player, encloses, first_visit, visit_by_phone }
+import ./progress { Progress }
 
 with test_tabs
 
@@ -19,4 +23,71 @@ test "with touch, all of Start over can be reached without scrolling sideways" {
   (panel, button) = (player.tab.bounding_box(css("aside")), player.tab.bounding_box("Start over"))
   expect panel.x <= button.x and button.x + button.width <= panel.x + panel.width
   expect not player.tab.overflows_horizontally(css("html, aside"))
+}
+
+fn visit(has_touch: Bool) -> Player {
+  if has_touch { visit_by_phone((1200, 800)) } else { first_visit() }
+}
+
+// The sizes on each side of the ticket's limits and the style sheet's, and others at random.
+fn windows() -> List<(Int, Int)> {
+  var rng = random.new(1)
+  [320, 399, 400, 479, 480, 539, 540, 900, 901].flat_map(width => {
+    [256, 339, 340, 399, 400, width - 1, width, 1000].map(height => (width, height))
+  }) + List.filled_by(40, _ => (320 + rng.below(700), 256 + rng.below(500)))
+}
+
+test "any window from 320 by 256 up shows the whole lung, with cells that are wide enough" {
+  set_time_limit(3m)
+  player = visit(each(false, true))
+  for (width, height) in windows() {
+    player.tab.resize(width, height)
+    least = if width >= 400 and height >= 400 { 25.0 } else { 16.0 }
+    expect player.tab.bounding_box(css("main")).height == F64(height)
+    expect (width, height, player.sees_lung() and player.cell_width() >= least)
+      == (width, height, true)
+    expect not player.tab.overflows_horizontally(css("html, main, aside"))
+  }
+}
+
+// Hovering scrolls to a button, and fails if it's covered even then.
+fn expect_in_reach(player: Player, place: Str, buttons: [Text]) {
+  expect not player.tab.overflows_horizontally(css("html, main, {place}"))
+  for button in buttons {
+    player.tab.hover(button)
+    expect encloses(player.tab.bounding_box(css(place)), player.tab.bounding_box(button))
+  }
+}
+
+test "in a small window, the buttons of every screen can be reached without scrolling sideways" {
+  set_time_limit(5m)
+  player = Player { ..visit(each(false, true)), lung: board(largest_whale).lung }
+  var work = Progress { current: largest_whale, has_lost_work: true }
+  for mouse in grown_mice[..5] { expect work.add_fresh(:mouse, mouse) }
+  expect work.add_fresh(:whale, largest_whale)
+  player.tab.store(:local, "airways", json.encode(work))
+  player.tab.reload()
+  player.tab.set_frame_rate(4)
+  player.tab.press("shift+left")
+  player.tab.click(css("summary"))
+  while not player.tab.is_visible("Draw the passage") { player.tab.press("h") }
+  for (width, height) in [(320, 256), (320, 568), (412, 400), (480, 256), (640, 360), (901, 256)] {
+    player.tab.resize(width, height)
+    expect player.sees_lung()
+    expect_in_reach(player, "main > header", [css("#chooser")])
+    expect_in_reach(player, "aside", ["Dismiss", "Wall", "Start over", "Draw the passage", "Close"])
+    player.tab.click(css("#chooser"))
+    expect_in_reach(player, "dialog", [
+      css("dialog header button"),
+      "Mouse 8",
+      "Grow a fresh mouse",
+      "Whale 8",
+      "Tough",
+    ])
+
+    player.pick(css("dialog header button"))
+    player.tab.click("Start over")
+    expect_in_reach(player, "dialog", ["Clear this lung", "Keep drawing"])
+    player.pick("Keep drawing")
+  }
 }
