@@ -43,6 +43,9 @@ A phone is any screen from 360 by 640 up, held either way. The lung stays put, a
   So does Hint, when a hint ends on an unfinished lung. No other mark scrolls the panel.
 - One warning shows at a time. It's new if its words differ from those of the last that showed, so one
   that comes back from behind a refusal isn't.
+- The whole lung shows in any window from 320 by 256 up. Mouse 1's cells are at least 16 pixels wide,
+  and at least 25 from 400 by 400 up. No button has to be scrolled to sideways. In a window that's
+  smaller than a phone, you may have to scroll down through a hint's line.
 
 ## Levels
 

@@ -74,7 +74,7 @@ aside {
 #trouble:not(:empty) + .advice { display: none }
 .advice { color: #b9c4da }
 
-.tools { display: flex; align-items: center; gap: 0.25rem }
+.tools { display: flex; flex-wrap: wrap; align-items: center; gap: 0.25rem }
 
 .note-pad { display: flex; align-items: center; gap: 0.3rem }
 .note-pad span { flex: 1 }
@@ -140,12 +140,20 @@ aside {
   .note-pad span { line-height: 1.1 }
 
   /* A button that has words does without its icon. */
-  .hint.open > .row svg { display: none }
-  .hint.open > .row button { padding-inline: 0.6rem }
+  :is(.hint.open > .row, .tools .segmented) svg { display: none }
+  :is(.hint.open > .row, .tools .segmented) button { padding-inline: 0.6rem }
 }
 
-/* On a phone the lung stays in sight, and only the panel below it scrolls. */
-@media (orientation: portrait) {
+@media (orientation: landscape) and (max-width: 900px) {
+  main { grid-template-columns: minmax(0, 1fr) 21rem }
+  main > header { padding: 0.6rem 1rem 0 }
+  aside { gap: 0.6rem; padding: 0.6rem 1rem 1rem }
+  .hint.open, .finish { order: -1 }
+}
+
+/* On a phone the lung stays in sight, and only the panel below it scrolls. The same goes for any
+   window where a panel at the side would leave too little room for the lung. */
+@media (orientation: portrait), (width < 480px), (width < 540px) and (height >= 340px) {
   main {
     grid-template: "header" auto "stage" minmax(0, 3fr) "panel" minmax(0, 2fr) / minmax(0, 1fr);
     background: radial-gradient(ellipse at 50% 32%, #1c2b4d, var(--night) 70%);
@@ -155,15 +163,9 @@ aside {
   h1 { font-size: clamp(1rem, 5vw, 1.7rem) }
   aside { gap: 0.6rem; padding: 0 max(1rem, 50% - 16rem) 1rem }
 
-  /* A hint needs the room, so it comes first. */
+  /* A hint needs the room, so it comes first. Below a phone's height, its words come before its border. */
   .hint.open, .finish { order: -1 }
-}
-
-@media (orientation: landscape) and (max-width: 900px) {
-  main { grid-template-columns: minmax(0, 1fr) 21rem }
-  main > header { padding: 0.6rem 1rem 0 }
-  aside { gap: 0.6rem; padding: 0.6rem 1rem 1rem }
-  .hint.open, .finish { order: -1 }
+  @media (height < 640px) { .hint li { scroll-margin-top: 3.25rem } }
 }
 
 /* The lung's name and level leave no room for the title on one line. */

@@ -49,4 +49,7 @@ h2 { margin: 0; font-family: var(--font-heading); font-size: 1.4rem }
   background: var(--popover);
 }
 
+/* In a window this short, they'd cover the list. */
+@media (height < 360px) { .sprouting { position: static } }
+
 p { min-height: 3em; margin: 0.6rem 0 0 }
