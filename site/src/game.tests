@@ -120,6 +120,54 @@ test "a tab that saves over damage that it hasn't heard of keeps the other lungs
   expect player.aired() == "2 of 23 cells have air"
 }
 
+fn finish_mice(player: Player, count: Int) {
+  player.tab.set_frame_rate(4)
+  for name in atlas.boards(:mouse)[..count] {
+    player.draw_answer(name)
+    player.tab.click("Next lung")
+  }
+}
+
+// Opens the list, and leaves it open.
+fn mice_counted(player: Player) -> Text {
+  player.tab.click(css("#chooser"))
+  player.tab.texts(css(".shelf small"))[0]
+}
+
+test "lungs that breathe still count when the record of them is damaged, even after Start over" {
+  set_time_limit(120s)
+  player = first_visit()
+  finish_mice(player, 3)
+  damaged = saved_text(player).replace(`"finished"`, `"finishel"`)
+  player.tab.store(:local, "airways", damaged, is_heard: false)
+  player.tab.reload()
+  expect is_told_of_damage(player) and player.tab.stored(:local, "airways.unread") == damaged
+  expect mice_counted(player) == "23 cells, 3 of 8 breathing"
+  expect [1, 2, 3].all(number => player.tab.is_visible("Mouse {number}, finished"))
+  player.pick("Mouse 1, finished")
+  player.tab.click("Next lung")
+  expect title_of(player) == "Mouse 4"
+  switch_to(player, "Mouse 2, finished")
+  player.start_over()
+  player.tab.reload()
+  expect player.aired() == "1 of 23 cells have air"
+  expect mice_counted(player) == "23 cells, 3 of 8 breathing"
+}
+
+test "when the text is cut short before the record, a whole drawing counts and a part doesn't" {
+  set_time_limit(120s)
+  player = first_visit()
+  finish_mice(player, 1)
+  player.tap(2.5, 2.0)
+  player.tab.store(:local, "airways", saved_text(player).cut_text(`"finished"`).0, is_heard: false)
+  player.tab.reload()
+  expect mice_counted(player) == "23 cells, 1 of 8 breathing"
+  expect player.tab.is_visible("Mouse 2, started")
+  player.pick("Mouse 1, finished")
+  player.tab.click("Next lung")
+  expect title_of(player) == "Mouse 2" and player.aired() == "2 of 23 cells have air"
+}
+
 // The page wrote this before it could tell of damage. Its fresh mouse has Mouse 1's answer.
 const older_save: [u8] = embed "older_save.json"
 
