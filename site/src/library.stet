@@ -35,13 +35,7 @@ live title = if atlas.boards(@species).find(@name) is some(index) {
   "Fresh {@species.name}"
 }
 
-// The next puzzle that isn't finished, going round to the start if need be.
-live next_board: Text? = {
-  all = Species.all.flat_map(it => atlas.boards(it))
-  start = if atlas.has(@name) { @name } else { atlas.boards(@species)[0] }
-  here = all.find(start) else panic("it's in the atlas")
-  (all[here..] + all[..here]).first_where(board => not game.progress.finished.has(board))
-}
+live next_board = game.progress.next_after(@name, @species)
 
 fn choose(board: Str) {
   game.open(board)

@@ -80,10 +80,26 @@ pub fn Progress.keep(edit self, board: Board, sketch: Sketch, is_complete: Bool)
   }
 }
 
+// Whether this puzzle would open breathing.
+pub fn Progress.has_answer(self, board: Str) -> Bool {
+  Puzzle.parse(board) is some(puzzle) and @sketch_of(puzzle.board).completes(puzzle)
+}
+
 // Whether something is drawn on this puzzle, and it isn't the answer yet.
 fn Progress.is_under_way(self, board: Str) -> Bool {
-  @sketches.has(board)
-    and not (Puzzle.parse(board) is some(puzzle) and @sketch_of(puzzle.board).completes(puzzle))
+  @sketches.has(board) and not @has_answer(board)
+}
+
+// The next of the 32 that isn't finished, going round to the start if need be. After a fresh
+// puzzle, it looks from the first of that size.
+pub fn Progress.next_after(self, open: Str, species: Species) -> Text? {
+  // Next lung never stays where it is, whatever has been recorded.
+  claim if result is some(next) { next != open and not @finished.has(next) }
+
+  all = Species.all.flat_map(it => atlas.boards(it))
+  start = if atlas.has(open) { open } else { atlas.boards(species)[0] }
+  here = all.find(start) else panic("it's in the atlas")
+  (all[here..] + all[..here]).first_where(board => not @finished.has(board))
 }
 
 // The fresh puzzles of every size, oldest first. Those that have marks but no recorded place come

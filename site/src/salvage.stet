@@ -7,7 +7,14 @@ import ./puzzle { Puzzle }
 import ./species { Species }
 
 // It's never none, since the slot would then give up on every lung.
-pub fn read(text: Str) -> Progress? { recover(text).0 }
+pub fn read(text: Str) -> Progress? {
+  // Whatever the text, a lung whose drawing is its answer is loaded as finished.
+  claim result is some(loaded) and every name, _ in loaded.sketches {
+    if loaded.has_answer(name) { loaded.finished.has(name) }
+  }
+
+  recover(text).0
+}
 
 pub fn is_damaged(text: Str) -> Bool { recover(text).1 }
 

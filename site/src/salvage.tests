@@ -1,5 +1,5 @@
 import ./atlas
-import ./helpers { fresh_puzzle, part_of_answer, puzzle_from, steady_fox, tough_mouse }
+import ./helpers { fresh_puzzle, part_of_answer, puzzle_from, solved, steady_fox, tough_mouse }
 import ./progress { SavedCell }
 import ./species { Species }
 
@@ -156,6 +156,17 @@ test "a damaged heading never makes a lung count as finished" {
   expect found.has_lost_work and found.finished.is_empty()
   expect found.sketches == saved.sketches and found.fresh == saved.fresh
   expect found.grown == saved.grown
+}
+
+// An older page could save over the damage, which left a sound text with the record missing.
+test "a whole drawing counts without its record, fresh or not, and that alone isn't damage" {
+  var saved = sample()
+  for puzzle in [atlas.boards(:fox)[1], tough_mouse].map(name => puzzle_from(name)) {
+    saved.keep(puzzle.board, solved(puzzle), true)
+  }
+
+  text = json.encode(Progress { ..saved, finished: sample().finished })
+  expect opened(text) == saved and not is_damaged(text)
 }
 
 test "a name that couldn't have been grown is dropped and told, and the rest keep their order" {
