@@ -101,6 +101,7 @@ in ten were within, and the longest, of 40. The setter never gave up.
 - Damage to one lung's saved work costs that lung's work at most. Where it can't be pinned to one lung,
   the page keeps the lungs that it can still find, and otherwise starts afresh. A fresh lung that
   loses its place in the list but keeps its marks is listed as the oldest.
+- A lung whose saved drawing is its answer counts as finished, even if the record of that is lost.
 - A saved lung whose outline breaks any of the first three rules of shape counts as damage.
 - After any damage, every tab says that some saved work couldn't be read, through reloads, until that's
   dismissed in one. It isn't said again for the same damage.

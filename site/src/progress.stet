@@ -85,6 +85,18 @@ pub fn Progress.has_answer(self, board: Str) -> Bool {
   Puzzle.parse(board) is some(puzzle) and @sketch_of(puzzle.board).completes(puzzle)
 }
 
+// Damage can lose the record that a lung was finished, and spare the drawing that shows it.
+pub fn Progress.count_answers(edit self) {
+  claim identical(self, Progress { ..old self, finished: @finished })
+  claim every board: Text {
+    @finished.has(board)
+      == ((old @finished).has(board) or (@sketches.has(board) and @has_answer(board)))
+  }
+
+  uncounted = @sketches.keys().filter(board => not @finished.has(board) and @has_answer(board))
+  @finished.extend(uncounted)
+}
+
 // Whether something is drawn on this puzzle, and it isn't the answer yet.
 fn Progress.is_under_way(self, board: Str) -> Bool {
   @sketches.has(board) and not @has_answer(board)
@@ -99,7 +111,7 @@ pub fn Progress.next_after(self, open: Str, species: Species) -> Text? {
   all = Species.all.flat_map(it => atlas.boards(it))
   start = if atlas.has(open) { open } else { atlas.boards(species)[0] }
   here = all.find(start) else panic("it's in the atlas")
-  (all[here..] + all[..here]).first_where(board => not @finished.has(board))
+  (all[here..] + all[..here]).first_where(board => board != open and not @finished.has(board))
 }
 
 // The fresh puzzles of every size, oldest first. Those that have marks but no recorded place come

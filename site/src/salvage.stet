@@ -13,7 +13,9 @@ pub fn read(text: Str) -> Progress? {
     if loaded.has_answer(name) { loaded.finished.has(name) }
   }
 
-  recover(text).0
+  var loaded = recover(text).0
+  loaded.count_answers()
+  loaded
 }
 
 pub fn is_damaged(text: Str) -> Bool { recover(text).1 }

@@ -118,7 +118,8 @@ test "whatever the page saves is read back whole, with no word of damage" (seed:
   saved.fresh["mouse"] = grown.board.to_text()
   if seed % 5 > 0 { expect saved.add_fresh(:fox, steady_fox) }
   for puzzle in [grown, puzzle_from(saved.current)] {
-    saved.keep(puzzle.board, part_of_answer(puzzle, seed), seed % 3 == 0)
+    sketch = part_of_answer(puzzle, seed)
+    saved.keep(puzzle.board, sketch, seed % 3 == 0 or sketch.completes(puzzle))
   }
 
   expect opened(json.encode(saved)) == saved
@@ -181,7 +182,8 @@ test "work on an outline of its own is read back whole, in cells that the usual 
   var saved = Progress { current: tough_mouse }
   saved.fresh["fox"] = steady_fox
   for puzzle in [puzzle_from(tough_mouse), puzzle_from(steady_fox)] {
-    saved.keep(puzzle.board, part_of_answer(puzzle, seed), seed % 3 == 0)
+    sketch = part_of_answer(puzzle, seed)
+    saved.keep(puzzle.board, sketch, seed % 3 == 0 or sketch.completes(puzzle))
   }
 
   expect opened(json.encode(saved)) == saved
