@@ -93,8 +93,18 @@ pub fn Progress.count_answers(edit self) {
       == ((old @finished).has(board) or (@sketches.has(board) and @has_answer(board)))
   }
 
-  uncounted = @sketches.keys().filter(board => not @finished.has(board) and @has_answer(board))
+  uncounted = @sketches.keys()
+    .filter(board => not @finished.has(board) and @may_have_answer(board) and @has_answer(board))
   @finished.extend(uncounted)
+}
+
+// This saves solving most unfinished puzzles, since an answer has a passage to every cell.
+fn Progress.may_have_answer(self, name: Str) -> Bool {
+  claim if @has_answer(name) { result }
+
+  board = Board.parse(name) else return false
+  sketch = @sketch_of(board)
+  board.lung.cells.all(cell => sketch.passage_count(cell) > 0)
 }
 
 // Whether something is drawn on this puzzle, and it isn't the answer yet.
