@@ -132,6 +132,9 @@ aside {
   background: #e5738f1f;
 }
 
+/* The smallest phone has room for the notice too, if this card's foot is left below the edge. */
+.lost-work ~ .finish { scroll-margin-bottom: -1rem }
+
 .finish > * { margin: 0 }
 .finish h2 { font-family: var(--font-heading); font-size: 1.5rem; font-style: italic; color: #fff6e8 }
 

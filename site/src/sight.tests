@@ -2,7 +2,7 @@
 import random
 import test_tabs { css }
 import ./atlas
-import ./player { Player, switch_to, visit_by_phone }
+import ./player { Player, saved_text, switch_to, visit_by_phone }
 import ./sketch { Refusal }
 import ./wording { refusal_text }
 
@@ -202,4 +202,12 @@ test "a lung that's opened shows its finish or its warning, even if the last had
   } else {
     player.trouble() != "" and player.sees(trouble)
   }
+}
+
+test "the notice of damage and the finish can both be read on the smallest phone" {
+  player = visit_by_phone((360, 640))
+  player.solve_first()
+  player.tab.store(:local, "airways", saved_text(player).replace("finished", "finishel"))
+  player.tab.reload()
+  expect sees_finish(player) and player.sees(css(".lost-work span")) and player.sees("Dismiss")
 }
