@@ -11,13 +11,6 @@ It's written in Stet, whose pages are experimental. It has only been tried in Ch
     stet prove
     stet release        # writes the site to site/dist
 
-## A question for the owner
-
-Should a fresh lung that you're partway through leave the list once five newer ones have been grown?
-"Keep my last five fresh lungs" has the oldest leave, and doesn't mention half-drawn ones. The ticket
-before it says that growing a lung must never cost you work that you're partway through. So for now
-such a lung stays, and only finished and blank ones leave.
-
 ## Playing
 
 - Drag from cell to cell to draw a passage, and along a passage to rub it out. A tap on a border does
@@ -130,6 +123,9 @@ The work is all one value in local storage, "airways", which has these limits:
    opens as you left it.
 6. Growing a lung never changes the 32 or a lung of another size, and never costs you work that you're
    partway through.
+7. On a phone, you can read a hint's newest line, a new warning and the finish without scrolling.
+8. A click that you aimed at a dialog never changes your drawing.
+9. A lung that breathes is counted as finished, and Next lung never stays on it.
 
 Where the brief is silent: a cell has at most one clue, and a cell with no fork mark may still fork.
 The page refuses a passage that would close a loop or split three ways, and says why.
@@ -165,8 +161,10 @@ The page refuses a passage that would close a loop or split three ways, and says
   note changes no other note and no border.
 - Nothing calls Start over but the function that asks. That it waits for a yes is only tested.
 - **A lung breathes exactly when its passages are the answer's.** The list, its counts and Next lung go
-  by a saved record that it was finished, which outlasts Start over. Damage can lose that record, even
-  for a lung that still breathes (see REVIEWS.md).
+  by a saved record that it was finished, which outlasts Start over. That the page records it as you
+  finish is only tested.
+- **Next lung never picks the lung that's open,** or one that's recorded as finished. That it picks the
+  first of the others is only tested.
 
 **Air and warnings**
 
@@ -199,6 +197,8 @@ The page refuses a passage that would close a loop or split three ways, and says
 - Once the saved text has been split into lungs, what one lung's part says never affects which marks
   another is loaded with, or whether it's loaded as finished.
 - Any saved marks that can be read make a legal sketch.
+- **Whatever the saved text is, a lung that's loaded with its answer drawn is loaded as finished.**
+  Mending the record adds just those lungs to it, and changes nothing else.
 
 These parts of saving are only tested:
 
@@ -240,8 +240,11 @@ things, and shows what they return, is only tested.
 - The shelf of fresh lungs, against a model that numbers each lung as it's grown.
 - That damage to one lung leaves the others' work and order exactly as they were. Each character of each
   lung's part of a saved text is dropped or changed in turn, and random stretches are replaced.
-- Everything on the page: the pointer, touch, keys, undo, saving, two tabs, the phone's layout, and the
-  picture, from which tests read pixels back.
+- What's in sight on a phone, through whole games of hints, and in random play with the panel scrolled
+  before each move. The lung's size is measured in 112 windows, and the buttons' reach in six small ones.
+- That a press does nothing just after a dialog closes, for each way of closing one.
+- Everything else on the page: the pointer, touch, keys, undo, saving, two tabs, and the picture, from
+  which tests read pixels back.
 
 ## The code
 
@@ -258,6 +261,7 @@ It's all in site/src.
 | hint, relay, explanation, reasons | Finding a hint, and putting it in words |
 | game, input, cursor, keys, tutor | The page's state |
 | app, controls, hint_card, library, grades, guide | The panel |
+| shield | Catching a click that comes just after a dialog has gone |
 | stage, geometry, motion, paint/ | The canvas |
 
 The page uses Stet's look, icons, dialog, shortcuts, tooltips and undo. It leaves out toasts, since a

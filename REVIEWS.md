@@ -1,5 +1,8 @@
 # Reviews
 
+Mended since: the first review's bug 1, and the second's four bugs and its point 1. On the first
+review's point 1, the owner has decided that a half-drawn lung stays. The rest needs no change.
+
 ## 2027-01-09, at 78bc3ee
 
 Two small bugs, both of which need damaged saved work. None turned up in ordinary play.
