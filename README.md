@@ -71,7 +71,8 @@ A phone is any screen from 360 by 640 up, held either way. The lung stays put, a
 - A lung leaves only when another of its size arrives. Then any that's older than the five goes, with
   all that's saved of it, even if another tab is showing it, **unless you're partway through it.** That
   one keeps its place, so the row can have more than five. Once it's finished or blank, it goes when the
-  next arrives.
+  next arrives. Damage that turns the latest fresh lung's name into another puzzle's isn't noticed, and
+  the next growing can then clear one of the five newest.
 - If you draw on a lung that has left, in a tab that's still showing it, it's listed again as the oldest.
 - The earlier lungs that an older page saved count as grown in the order in which it listed them.
 
@@ -88,8 +89,8 @@ in ten were within, and the longest, of 40. The setter never gave up.
 
 ## Saved work
 
-- Your work is kept in the browser, and the tabs keep up with each other. Undo lasts until you reload
-  or open another lung.
+- Your work is kept in the browser, and the tabs keep up with each other. Undo goes back 1,000 steps
+  at most, and lasts until you reload or open another lung.
 - A reload opens the lung that was last chosen in any tab.
 - Damage to one lung's saved work costs that lung's work at most. Where it can't be pinned to one lung,
   the page keeps the lungs that it can still find, and otherwise starts afresh. A fresh lung that
@@ -207,7 +208,7 @@ These parts of saving are only tested:
 - Telling a saved puzzle's size, and whether it's partway done.
 - The order of the lungs that an older page saved.
 - Splitting up damaged text, the order after damage, the notice and the copy. Growing goes by the list
-  as it was loaded, so after damage it can clear one of the five newest (see REVIEWS.md).
+  as it was loaded.
 
 The proofs are about the functions in the rules' files. That the page calls them with the right
 things, and shows what they return, is only tested.
