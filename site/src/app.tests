@@ -1,8 +1,10 @@
 import test_tabs { role, wait }
+import ./helpers { at }
 import ./player {
   bare_border, canvas, first_visit, hollow_clue, loose_passage, rank_one, rank_three, rank_two,
-  wall,
+  saved_work, switch_to, troubled_cell, wall,
 }
+import ./progress { SavedCell }
 
 with test_tabs
 
@@ -143,4 +145,30 @@ test "a refusal gives way to the standing warning at the next step, even a note"
   player.tab.press("left")
   player.tab.press("2")
   expect player.trouble() == "The branches beyond a 1 already make rank 2."
+}
+
+test "a drag along the lines makes walls, which mark the cells that they cut off, and is one step" {
+  player = first_visit()
+  player.tab.click("Wall")
+  player.drag([(-0.5, 3.5), (1.5, 3.5)])
+  expect saved_work(player).sketches.values()
+    == [[SavedCell { cell: at(0, 3), down: :wall }, SavedCell { cell: at(1, 3), down: :wall }]]
+  for column in [0.0, 1.0] {
+    expect player.color(column, 3.5) == wall and player.color(column, 4.0) == troubled_cell
+  }
+
+  player.tab.click("Undo")
+  for column in [0.0, 1.0] {
+    expect player.color(column, 3.5) == bare_border and player.color(column, 4.0) != troubled_cell
+  }
+
+  expect player.tab.is_disabled("Undo")
+}
+
+test "a wall that leaves a fork no way to split is pointed out" {
+  player = first_visit()
+  switch_to(player, "Mouse 2")
+  player.tab.click("Wall")
+  player.tap(1.5, 1.0)
+  expect player.trouble() == "A fork has no way left to split in two."
 }

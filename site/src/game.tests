@@ -30,6 +30,17 @@ test "an undo is saved too" {
   expect player.aired() == "1 of 23 cells have air"
 }
 
+test "a passage, a wall and a note are saved as just this text" {
+  player = first_visit()
+  player.tap(2.5, 2.0)
+  player.tab.click("Wall")
+  player.tap(1.5, 2.0)
+  player.tap(1.0, 1.0)
+  player.tab.click("Note rank 2")
+  expect saved_text(player)
+    == `{"current":"","sketches":{"--.-.--/-..-1.-/1.3.11./.1.-..1/..---..":[{"cell":34,"right":"blank","down":"blank","notes":[2]},{"cell":50,"right":"wall","down":"blank","notes":[]},{"cell":51,"right":"passage","down":"blank","notes":[]}]},"grown":[],"finished":[],"fresh":{},"has_lost_work":false}`
+}
+
 test "two tabs share a lung, and neither can undo the other's work" {
   (first, second) = (first_visit(), first_visit())
   first.drag([(3.0, 2.0), (1.0, 2.0)])

@@ -288,3 +288,14 @@ test "on a phone, the levels and every listed lung are in reach without scrollin
   player.tab.click("Fresh whale")
   expect player.aired() == "1 of 76 cells have air"
 }
+
+test "Next lung opens the list once all of the 32 are finished" {
+  names = Species.all.flat_map(species => atlas.boards(species))
+  player = visit_with(json.encode(Progress { finished: names[1..].list() }))
+  player.solve_first()
+  player.tab.click("Next lung")
+  expect player.tab.texts(css("dialog h2")) == ["Choose a lung"]
+  expect player.tab.texts(css(".shelf small"))
+    == [23, 34, 49, 76].map(cells => "{cells} cells, 8 of 8 breathing")
+  expect title_of(player) == "Mouse 1"
+}

@@ -236,4 +236,5 @@ pub const rank_three = (104, 196, 255)
 pub const loose_passage = (168, 150, 182)
 pub const bare_border = (48, 30, 58)
 pub const hollow_clue = (13, 20, 38)
+pub const troubled_cell = (122, 45, 70)
 pub const wall = (13, 20, 38)
