@@ -1,24 +1,36 @@
-// The puzzles that come with the page. The setter made each with far more effort than a visitor
-// would wait for, so they have fewer clues than a fresh one. They're in order of how long their
-// hints run.
+// The 32 puzzles that come with the page. The setter made each with far more effort than a visitor
+// would wait for, so they have fewer clues than a fresh one. Each size runs from easier to harder
+// only roughly, as `levels` shows.
 import ./level { Level }
 import ./species { Species }
 
-pub fn boards(species: Species) -> [Text] {
+// The number counts from 1 within the size.
+pub data Entry { key name: Text, species: Species, number: Int, level: Level }
+
+pub fn Entry.title(self) -> Text { "{@species.label} {@number}" }
+
+// These two have all 32, from Mouse 1 to Whale 8.
+pub const all_names: List<Text> = Species.all.flat_map(species => names(species))
+
+pub const entries: List<Entry> = Species.all.flat_map(species => {
+  List.filled_by(names(species).size, index => Entry {
+    name: names(species)[index],
+    species,
+    number: index + 1,
+    level: levels(species)[index],
+  })
+})
+
+pub fn has(name: Str) -> Bool { all_names.has(name) }
+pub fn find(name: Str) -> Entry? { entries.first_where(entry => entry.name == name) }
+
+pub fn names(species: Species) -> [Text] {
   match species {
     :mouse => mice
     :fox => foxes
     :human => humans
     :whale => whales
   }
-}
-
-pub fn has(board: Str) -> Bool { Species.all.any(species => boards(species).has(board)) }
-
-// It's none unless this is one of the 32.
-pub fn level_of(board: Str) -> Level? {
-  species = try Species.all.first_where(it => boards(it).has(board))
-  levels(species)[try boards(species).find(board)]
 }
 
 // Following all their hints takes too long for a constant, so atlas.tests checks these.

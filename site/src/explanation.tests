@@ -24,7 +24,7 @@ test "a hint says which rank a branch needs, and shades the room that it has" {
 }
 
 test "a hint shows that a cell is rank 3 or more before it leans on that" {
-  puzzle = puzzle_from(atlas.boards(:fox)[5])
+  puzzle = puzzle_from(atlas.names(:fox)[5])
   var sketch = Sketch(puzzle.board.lung), uses = 0
   while hint.find(puzzle, sketch) is some(found) {
     lines = Explanation(puzzle.board, sketch, found).lines
@@ -93,7 +93,7 @@ const human = "---.-.---/--..-3.--/-..2-...-/..3.....3/....-.Y../..1.-.Y.1/.2..-
 test "every line of every hint is true in all 32 puzzles" {
   set_time_limit(120s)
   var shapes = Set<Text>()
-  for index, text in Species.all.flat_map(species => atlas.boards(species)) + [human] {
+  for index, text in atlas.all_names + [human] {
     puzzle = puzzle_from(text)
     for start in [Sketch(puzzle.board.lung), part_of_answer(puzzle, index)] {
       for shape in read_every_hint(puzzle, start) { shapes.add(shape) }

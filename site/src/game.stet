@@ -5,9 +5,9 @@ import extra/undo
 import ./atlas
 import ./clues { ClueRank }
 import ./hint { Hint }
+import ./lookup { playable }
 import ./lung { Cell }
 import ./progress { Progress }
-import ./puzzle { Puzzle }
 import ./salvage
 import ./sketch { Mark, Refusal, Sketch }
 import ./species { Species }
@@ -19,8 +19,9 @@ const saved_key = "airways"
 live saved =
   storage.slot(saved_key, Progress {}, from_text: salvage.read, on.outside_change: catch_up())
 
-pub var puzzle =
-  playable(@saved.value.current) else playable(atlas.boards(:mouse)[0]) else panic("it's a puzzle")
+pub var puzzle = playable(@saved.value.current)?.puzzle
+  else playable(atlas.all_names[0])?.puzzle
+  else panic("Mouse 1 is a puzzle")
 
 pub var sketch = @saved.value.sketch_of(@puzzle.board)
 
@@ -42,20 +43,20 @@ pub live is_blank = @sketch == Sketch(@lung)
 pub live can_undo = @history.can_undo()
 pub live can_redo = @history.can_redo()
 
-pub fn open(text: Str) {
+pub fn open(name: Str) {
   settle()
-  chosen = playable(text) else return
-  change_saved(it => it.current = text)
+  chosen = playable(name)?.puzzle else return
+  change_saved(it => it.current = name)
   if chosen.board == @puzzle.board { return }
   @puzzle = chosen
   begin_at(@saved.value.sketch_of(@puzzle.board))
 }
 
 // Returns false, and changes nothing, if a lung that's listed has nearly the same outline.
-pub fn open_fresh(species: Species, text: Str) -> Bool {
+pub fn open_fresh(species: Species, name: Str) -> Bool {
   settle()
-  is_added = change_saved(it => it.add_fresh(species, text))
-  if is_added { open(text) }
+  is_added = change_saved(it => it.add_fresh(species, name))
+  if is_added { open(name) }
   is_added
 }
 
@@ -126,11 +127,6 @@ pub fn dismiss_lost_work() { change_saved(it => it.has_lost_work = false) }
 fn show(take shown: Sketch) {
   @sketch = shown
   @refusal = none
-}
-
-fn playable(text: Str) -> Puzzle? {
-  found = try Puzzle.parse(text)
-  if Species.of(found.board.lung) is none { none } else { found }
 }
 
 fn save() {

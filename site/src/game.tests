@@ -2,6 +2,7 @@ import json
 import test_tabs { css }
 import ./helpers { at, board, gentle_mouse, steady_fox, tough_mouse }
 import ./progress { SavedCell }
+import ./puzzle { Puzzle }
 import ./player {
   level_shown, Player, first_visit, loose_passage, saved_text, switch_to, title_of, visit_with,
   wall,
@@ -73,7 +74,7 @@ test "a damaged mark costs only its own lung's drawing, and the page says so onc
   }
 
   text = saved_text(player)
-  (others, some(whale)) = text.cut_text("\"{atlas.boards(:whale)[0]}\":") else panic("it's saved")
+  (others, some(whale)) = text.cut_text("\"{atlas.names(:whale)[0]}\":") else panic("it's saved")
   damaged = text.replace(whale, whale.replace("passage", "pasage"))
   expect damaged.starts_with(others) and damaged.size == text.size - 1
   player.tab.store(:local, "airways", damaged, is_heard: false)
@@ -133,7 +134,7 @@ test "a tab that saves over damage that it hasn't heard of keeps the other lungs
 
 fn finish_mice(player: Player, count: Int) {
   player.tab.set_frame_rate(4)
-  for name in atlas.boards(:mouse)[..count] {
+  for name in atlas.names(:mouse)[..count] {
     player.draw_answer(name)
     player.tab.click("Next lung")
   }
@@ -232,7 +233,7 @@ test "a saved lung that breaks a rule of shape is damage, which costs only its o
   too_small = "--.-.--/-2Y-..-/..Y.3../2Y.-2.1/..----."
   expect Puzzle.parse(too_small) is not none
   var work = Progress {}
-  for name in [atlas.boards(:fox)[0], tough_mouse, too_small] {
+  for name in [atlas.names(:fox)[0], tough_mouse, too_small] {
     work.sketches[name] = [SavedCell { cell: at(2, 2), right: :passage }]
   }
 

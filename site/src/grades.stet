@@ -12,7 +12,7 @@ var known = Map<Text, Level>()
 pub fn remember(board: Str, level: Level) { @known[board] = level }
 
 pub view Grade(board: Str, ...span) {
-  live shown = atlas.level_of(board) else @known.get(board)
+  live shown = atlas.find(board)?.level else @known.get(board)
 
   // Following a whale's hints would hold up the page, so that's done here only if there's no
   // worker.

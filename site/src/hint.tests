@@ -69,7 +69,7 @@ test "an argument has no step that it could do without" {
 }
 
 test "a hint never pencils rank one into a fork" {
-  puzzle = puzzle_from(atlas.boards(:human)[4])
+  puzzle = puzzle_from(atlas.names(:human)[4])
   var sketch = Sketch(puzzle.board.lung)
   while find(puzzle, sketch) is some(hint) { follow(hint, puzzle.board, edit sketch) }
   forks = puzzle.board.lung.cells.filter(cell => puzzle.board.clues[cell] == :fork)
@@ -118,7 +118,6 @@ test "hints alone finish a puzzle that's grown just as the page grows it" {
 
 test "hints finish any of the 32 from the player's own marks and notes" (seed: u32) {
   set_time_limit(120s)
-  boards = Species.all.flat_map(species => atlas.boards(species))
-  puzzle = puzzle_from(boards[Int(seed) % boards.size])
+  puzzle = puzzle_from(atlas.all_names[Int(seed) % atlas.all_names.size])
   expect_hints_finish(puzzle, part_of_answer(puzzle, seed))
 }

@@ -14,7 +14,7 @@ test "after any drag, the page gives its last refusal, or else the first warning
   set_time_limit(120s)
   player = first_visit()
   player.tab.set_frame_rate(4)
-  mouse = board(atlas.boards(:mouse)[0])
+  mouse = board(atlas.names(:mouse)[0])
   var sketch = Sketch(mouse.lung), rng = random.new(each(0..3)), refused_drags = 0
   for _ in 0..10 {
     var cell = mouse.lung.cells[rng.below(mouse.lung.cells.size)]

@@ -14,7 +14,7 @@ test "in a small window, all of Mouse 1 shows, and it can be finished by tapping
   (screen, least) = each(((412, 400), 25.0), ((320, 256), 16.0))
   player = visit_by_phone(screen)
   expect player.sees_lung() and player.cell_width() >= least
-  player.draw_answer(atlas.boards(:mouse)[0])
+  player.draw_answer(atlas.names(:mouse)[0])
   expect player.tab.is_visible("It breathes.")
 }
 

@@ -8,6 +8,7 @@ import ./clues { Board }
 import ./game
 import ./grades { Grade }
 import ./level { Level }
+import ./lookup
 import ./lung { Lung, column_of, row_of }
 import ./nursery
 import ./species { Species }
@@ -28,12 +29,6 @@ var setback: Setback? = none
 
 live species = Species.of(game.lung) else panic("only a species' lung is played")
 live name = game.puzzle.board.to_text()
-
-live title = if atlas.boards(@species).find(@name) is some(index) {
-  "{@species.label} {index + 1}"
-} else {
-  "Fresh {@species.name}"
-}
 
 live next_board = game.progress.next_after(@name, @species)
 
@@ -97,7 +92,7 @@ pub view NextButton() {
 pub view Chooser() {
   <div class="open-lung">
     <button id="chooser" aria-haspopup="dialog" on.click={@is_choosing = true}>
-      {@title}
+      {lookup.title(@name, @species)}
       <Icon name={icons.chevron_down}/>
     </button>
     <Grade id="level" board={@name}/>
@@ -143,18 +138,18 @@ view Sprouting() {
 }
 
 view Shelf(shelved: Species) {
-  live boards = atlas.boards(shelved).list()
-  live done = @boards.count(board => game.progress.finished.has(board))
+  live eight = atlas.entries.filter(entry => entry.species == shelved)
+  live done = @eight.count(entry => game.progress.finished.has(entry.name))
 
   <section class="shelf">
     <h3>
       {shelved.label} <small>
-        "{shelved.lung().cells.size} cells, {@done} of {@boards.size} breathing"
+        "{shelved.lung().cells.size} cells, {@done} of {@eight.size} breathing"
       </small>
     </h3>
     <div>
-      for index, board in @boards key index {
-        <Choice board={board} label="{shelved.label} {index + 1}">"{index + 1}"</Choice>
+      for entry in @eight {
+        <Choice board={entry.name} label={entry.title()}>"{entry.number}"</Choice>
       }
     </div>
     <div class="fresh">

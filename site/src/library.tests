@@ -110,7 +110,7 @@ test "twelve steady mice are all listed as started, and each has a legal outline
     mouse = saved_work(player).current
     expect 5 <= longest_hint(puzzle_from(mouse)) <= 7 and level_shown(player) == "Steady"
     expect faults(mouse, :mouse).is_empty() and player.aired() == "2 of 23 cells have air"
-    expect (atlas.boards(:mouse) + grown).all(other => cells_apart(mouse, other) >= 2)
+    expect (atlas.names(:mouse) + grown).all(other => cells_apart(mouse, other) >= 2)
     grown.push(mouse)
   }
 
@@ -290,8 +290,7 @@ test "on a phone, the levels and every listed lung are in reach without scrollin
 }
 
 test "Next lung opens the list once all of the 32 are finished" {
-  names = Species.all.flat_map(species => atlas.boards(species))
-  player = visit_with(json.encode(Progress { finished: names[1..].list() }))
+  player = visit_with(json.encode(Progress { finished: atlas.all_names[1..].list() }))
   player.solve_first()
   player.tab.click("Next lung")
   expect player.tab.texts(css("dialog h2")) == ["Choose a lung"]

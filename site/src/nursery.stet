@@ -29,7 +29,7 @@ export fn fresh_board(
     Puzzle.parse(board) is some(fresh)
       and shape.fits(fresh.board.lung, species.lung())
       and every other: Text {
-        if (atlas.boards(species).has(other) or earlier.has(other))
+        if (atlas.names(species).has(other) or earlier.has(other))
             and Board.parse(other) is some(known) {
           shape.moved_cells(fresh.board.lung, known.lung) >= 2
         }
@@ -43,7 +43,7 @@ export fn fresh_board(
       and tuner.needs_every_clue(fresh.board, level)
   }
 
-  known = atlas.boards(species).list() + earlier
+  known = atlas.names(species).list() + earlier
   for attempt in 0..tries {
     lung = sculptor.carve(species.lung(), seed +% attempt)
     if not shape.fits(lung, species.lung()) or not shape.is_apart_from(lung, known) { continue }

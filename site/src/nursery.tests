@@ -19,7 +19,7 @@ test "lungs that are grown one after another keep the rules of shape, and all di
   for run in 0..count {
     board = grown(species, run * tries, listed)
     expect faults(board, species).is_empty() and puzzle_from(board).board.to_text() == board
-    expect (atlas.boards(species) + listed).all(other => cells_apart(board, other) >= 2)
+    expect (atlas.names(species) + listed).all(other => cells_apart(board, other) >= 2)
     listed.push(board)
   }
 }

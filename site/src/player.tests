@@ -36,7 +36,7 @@ pub fn visit_with(saved: Str) -> Player {
 }
 
 // Opens a lung on a touch screen of this size.
-pub fn visit_by_phone(screen: (Int, Int), name: Str = atlas.boards(:mouse)[0]) -> Player {
+pub fn visit_by_phone(screen: (Int, Int), name: Str = atlas.names(:mouse)[0]) -> Player {
   tab = open_blank_tab()
   tab.add_touch_screen()
   tab.store(:local, "airways", json.encode(Progress { current: name }))

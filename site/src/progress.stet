@@ -2,6 +2,7 @@
 import json { Json }
 import ./atlas
 import ./clues { Board, ClueRank }
+import ./lookup { fresh_lung }
 import ./lung { Cell, Lung }
 import ./puzzle { Puzzle }
 import ./shape
@@ -118,8 +119,8 @@ pub fn Progress.next_after(self, open: Str, species: Species) -> Text? {
   // Next lung never stays where it is, whatever has been recorded.
   claim if result is some(next) { next != open and not @finished.has(next) }
 
-  all = Species.all.flat_map(it => atlas.boards(it))
-  start = if atlas.has(open) { open } else { atlas.boards(species)[0] }
+  all = atlas.all_names
+  start = if atlas.has(open) { open } else { atlas.names(species)[0] }
   here = all.find(start) else panic("it's in the atlas")
   (all[here..] + all[..here]).first_where(board => board != open and not @finished.has(board))
 }
@@ -163,15 +164,8 @@ fn is_fresh(board: Str, species: Species) -> Bool {
   fresh_lung(board, species) is not none
 }
 
-// This gives an optional, since a proof can call such a function without showing that it returns.
-fn fresh_lung(board: Str, species: Species) -> Lung? {
-  if atlas.has(board) { return none }
-  lung = try Board.parse(board)?.lung
-  if shape.fits(lung, species.lung()) { lung } else { none }
-}
-
 spec fn Progress.lists(self, species: Species, board: Text) -> Bool {
-  atlas.boards(species).has(board)
+  atlas.names(species).has(board)
     or @fresh.get(species.name) == board
     or @earlier(species).has(board)
 }
@@ -240,7 +234,7 @@ pub fn Progress.add_fresh(edit self, species: Species, board: Str) -> Bool {
   }
 
   lung = Puzzle.parse(board)?.board.lung else return false
-  listed = atlas.boards(species).list() + @listed_fresh(species)
+  listed = atlas.names(species).list() + @listed_fresh(species)
   prove every other: Text { listed.has(other) == @lists(species, other) }
   if not shape.fits(lung, species.lung()) or not shape.is_apart_from(lung, listed) { return false }
 

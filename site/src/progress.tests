@@ -27,7 +27,7 @@ test "any saved cells make a legal sketch, which is then kept exactly" (
 }
 
 test "the work on all 32 puzzles is kept side by side, and reads back exactly" {
-  puzzles = Species.all.flat_map(species => atlas.boards(species)).map(text => puzzle_from(text))
+  puzzles = atlas.all_names.map(text => puzzle_from(text))
   var progress = Progress {}
   for seed, puzzle in puzzles {
     progress.keep(puzzle.board, part_of_answer(puzzle, seed), false)
@@ -41,7 +41,7 @@ test "the work on all 32 puzzles is kept side by side, and reads back exactly" {
 
 test "a finished puzzle goes with the fifth after it, unless it's one of the 32 or is being drawn again" {
   own = each(fresh_puzzle(:mouse, 1).board.to_text(), gentle_mouse)
-  first = each(own, atlas.boards(:mouse)[0])
+  first = each(own, atlas.names(:mouse)[0])
   is_drawn_again = each(false, true)
   puzzle = puzzle_from(first)
   var progress = Progress {}
@@ -113,12 +113,12 @@ test "a puzzle isn't added if its outline is illegal, or within one cell of a li
 }
 
 test "the next lung is the first unfinished one after this, and there's none if this is the last" {
-  (mice, whales) = (atlas.boards(:mouse), atlas.boards(:whale))
+  (mice, whales) = (atlas.names(:mouse), atlas.names(:whale))
   var progress = Progress { finished: [mice[0], mice[2]] }
   expect progress.next_after(mice[1], :mouse) == mice[3]
   expect progress.next_after(whales[7], :whale) == mice[1]
-  expect progress.next_after(steady_fox, :fox) == atlas.boards(:fox)[0]
-  progress.finished = Species.all.flat_map(it => atlas.boards(it)).filter(name => name != mice[1])
+  expect progress.next_after(steady_fox, :fox) == atlas.names(:fox)[0]
+  progress.finished = atlas.all_names.filter(name => name != mice[1])
   expect progress.next_after(mice[2], :mouse) == mice[1]
   expect progress.next_after(mice[1], :mouse) is none
 }
@@ -175,7 +175,7 @@ data Grown {
 test "the shelf matches a model, whatever is drawn between one growing and the next" (seed: u8) {
   set_time_limit(120s)
   var progress = Progress {}, lungs = List<Grown>(), rng = random.new(seed)
-  first_mouse = atlas.boards(:mouse)[0]
+  first_mouse = atlas.names(:mouse)[0]
   draw(edit progress, first_mouse, :whole)
   for now in 1..=30 {
     species = if rng.chance(0.6) { Species.mouse } else { Species.fox }

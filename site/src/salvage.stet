@@ -2,9 +2,8 @@
 import json
 import ./atlas
 import ./clues { Board }
+import ./lookup { species_of }
 import ./progress { Progress, SavedCell }
-import ./puzzle { Puzzle }
-import ./species { Species }
 
 // It's never none, since the slot would then give up on every lung.
 pub fn read(text: Str) -> Progress? {
@@ -116,11 +115,4 @@ fn sound_cells(name: Str, cells: [SavedCell]) -> List<SavedCell> {
       and drawn.mark(saved.cell, :right) == saved.right
       and drawn.mark(saved.cell, :down) == saved.down
   })
-}
-
-// It's none unless this is the name of a puzzle that can be played.
-fn species_of(name: Str) -> Species? {
-  if Species.all.first_where(it => atlas.boards(it).has(name)) is some(species) { return species }
-  named = try Puzzle.parse(name)
-  if named.board.to_text() == name { Species.of(named.board.lung) } else { none }
 }

@@ -1,17 +1,13 @@
 import ./atlas
 import ./helpers { fresh_puzzle, part_of_answer, puzzle_from, solved, steady_fox, tough_mouse }
 import ./progress { SavedCell }
+import ./puzzle { Puzzle }
 import ./species { Species }
 
 const earlier_mouse = "--.-.--/-..-.1-/1.3.11./.1.-..1/..---.."
 const fresh_fox = "--.-.--/-.3-Y2-/3....../..1-Y../1..-.../2Y1--YY/..---.."
 
-const lungs: List<Text> = [
-  atlas.boards(:mouse)[0],
-  earlier_mouse,
-  fresh_fox,
-  atlas.boards(:whale)[0],
-]
+const lungs: List<Text> = [atlas.names(:mouse)[0], earlier_mouse, fresh_fox, atlas.names(:whale)[0]]
 
 // Each lung has a passage, a wall and notes. All but one have been finished before. There's also a
 // blank mouse, which only its place in the list keeps.
@@ -113,7 +109,7 @@ test "a word that strays among the finished lungs isn't taken for a heading" {
 
 test "whatever the page saves is read back whole, with no word of damage" (seed: u8) {
   species = Species.all[seed % 4]
-  var saved = Progress { current: atlas.boards(species)[seed % 8] }
+  var saved = Progress { current: atlas.names(species)[seed % 8] }
   grown = fresh_puzzle(:mouse, seed)
   saved.fresh["mouse"] = grown.board.to_text()
   if seed % 5 > 0 { expect saved.add_fresh(:fox, steady_fox) }
@@ -162,7 +158,7 @@ test "a damaged heading never makes a lung count as finished" {
 // An older page could save over the damage, which left a sound text with the record missing.
 test "a whole drawing counts without its record, fresh or not, and that alone isn't damage" {
   var saved = sample()
-  for puzzle in [atlas.boards(:fox)[1], tough_mouse].map(name => puzzle_from(name)) {
+  for puzzle in [atlas.names(:fox)[1], tough_mouse].map(name => puzzle_from(name)) {
     saved.keep(puzzle.board, solved(puzzle), true)
   }
 
@@ -172,7 +168,7 @@ test "a whole drawing counts without its record, fresh or not, and that alone is
 
 test "a name that couldn't have been grown is dropped and told, and the rest keep their order" {
   var damaged = sample()
-  damaged.grown.push(each(tough_mouse, atlas.boards(:fox)[0], "oops"))
+  damaged.grown.push(each(tough_mouse, atlas.names(:fox)[0], "oops"))
   expect opened(json.encode(damaged)) == Progress { ..sample(), has_lost_work: true }
 }
 

@@ -43,7 +43,7 @@ test "an outline may be right at each limit, and have empty rows and columns rou
 test "a walk of moved cells is legal just where the ticket's words say so" {
   set_time_limit(120s)
   species = Species.all[each(0..4)]
-  rows = atlas.boards(species)[0].split('/').list().map(row => "-{row}-")
+  rows = atlas.names(species)[0].split('/').list().map(row => "-{row}-")
   margin = "-".repeat(rows[0].size)
   var text = ([margin] + rows + [margin, margin]).join("/").into_bytes()
   var rng = random.new(each(0..2)), legal = 0
@@ -62,7 +62,7 @@ test "a walk of moved cells is legal just where the ticket's words say so" {
 }
 
 test "moved cells are counted with the windpipes lined up, wherever those are in the grid" {
-  usual = atlas.boards(:mouse)[0]
+  usual = atlas.names(:mouse)[0]
   (text, moved) = each(
     ("---------/---.-.---/--..-..--/-.......-/-...-...-/-..---..-", 0),
     ("---.-.---/--..-..--/........-/-...-...-/--.---..-", 1),

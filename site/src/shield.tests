@@ -1,10 +1,10 @@
 // What becomes of a click that was aimed at a dialog, and arrives after the dialog has gone.
 import test_tabs { becomes_true, css, wait }
+import ./atlas
 import ./geometry { Point }
 import ./helpers { board }
 import ./lung { column_of, row_of }
 import ./player { Player, first_visit, saved_text, saved_work, title_of, visit_by_phone }
-import ./species { Species }
 
 with test_tabs
 
@@ -19,7 +19,7 @@ test "each of the 32 opens blank from a double click or a double tap" {
   by_touch = each(false, true)
   player = if by_touch { visit_by_phone((390, 844)) } else { first_visit() }
   player.tab.set_frame_rate(4)
-  for label in Species.all.flat_map(size => List.filled_by(8, at => "{size.label} {at + 1}")) {
+  for label in atlas.entries.map(entry => entry.title()) {
     player.tab.click(css("#chooser"))
     press_twice(player, css(".choice[aria-label=\"{label}\"]"), by_touch)
     wait(1s)

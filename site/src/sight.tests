@@ -38,7 +38,7 @@ fn scroll_to_end_of_rules(player: Player) {
 test "at every step of every hint, its newest line, its button and the lung are in sight" {
   set_time_limit(5m)
   (screen, mouse) = each(((390, 844), 1), ((360, 640), 7), ((844, 390), 7), ((640, 360), 8))
-  player = visit_by_phone(screen, atlas.boards(:mouse)[mouse - 1])
+  player = visit_by_phone(screen, atlas.names(:mouse)[mouse - 1])
   while not is_finished(player) {
     player.tab.tap(hint_button)
     if is_hinting(player) { expect can_read_hint(player) and player.sees_lung() }
@@ -49,7 +49,7 @@ test "at every step of every hint, its newest line, its button and the lung are 
 test "a hint's next line comes into sight from wherever the panel was, on any phone" {
   set_time_limit(5m)
   (width, height) = each((360, 640), (640, 360), (932, 430))
-  player = visit_by_phone((width, height), atlas.boards(:whale)[7])
+  player = visit_by_phone((width, height), atlas.names(:whale)[7])
   for step in 0..120 {
     if step % 5 == 0 { scroll_to_end_of_rules(player) }
     player.tab.press("h")
@@ -78,7 +78,7 @@ fn panel_offset(player: Player) -> F64 { player.tab.bounding_box(css(".status-ar
 
 test "after Mouse 7's long hints, Hint is in sight, and so are a refusal and the finish" {
   set_time_limit(120s)
-  player = visit_by_phone((390, 844), atlas.boards(:mouse)[6])
+  player = visit_by_phone((390, 844), atlas.names(:mouse)[6])
   for _ in 0..5 { _ = player.follow_hint() }
   expect player.sees(css(".hint .primary", text: "Hint"))
   player.drag([(0.0, 3.0), (1.0, 3.0), (1.0, 4.0), (0.0, 4.0), (0.0, 3.0)])
@@ -186,7 +186,7 @@ test "a lung that's opened shows its finish or its warning, even if the last had
   set_time_limit(120s)
   player = visit_by_phone((360, 640))
   is_solved = each(true, false)
-  for (name, next) in [(atlas.boards(:mouse)[0], "Mouse 2"), (atlas.boards(:mouse)[1], "Mouse 1")] {
+  for (name, next) in [(atlas.names(:mouse)[0], "Mouse 2"), (atlas.names(:mouse)[1], "Mouse 1")] {
     if is_solved {
       player.draw_answer(name)
     } else {

@@ -63,7 +63,7 @@ test "a tree that fills the lung has a problem exactly if the model says that it
 }
 
 test "a sketch with only right passages and walls has no problem, in any of the 32" {
-  puzzle = puzzle_from(atlas.boards(Species.all[each(0..4)])[each(0..8)])
+  puzzle = puzzle_from(atlas.names(Species.all[each(0..4)])[each(0..8)])
   for seed in 0..20 {
     expect Survey(puzzle.board, part_of_answer(puzzle, seed)).problems.is_empty()
   }
