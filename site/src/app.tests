@@ -4,7 +4,7 @@ import ./player {
   bare_border, canvas, first_visit, hollow_clue, loose_passage, rank_one, rank_three, rank_two,
   saved_work, switch_to, troubled_cell, wall,
 }
-import ./progress { SavedCell }
+import ./saved_sketch { SavedCell }
 
 with test_tabs
 

@@ -1,12 +1,12 @@
 import json
 import test_tabs { css }
 import ./helpers { at, board, gentle_mouse, steady_fox, tough_mouse }
-import ./progress { SavedCell }
-import ./puzzle { Puzzle }
 import ./player {
-  level_shown, Player, first_visit, loose_passage, saved_text, switch_to, title_of, visit_with,
+  Player, first_visit, level_shown, loose_passage, saved_text, switch_to, title_of, visit_with,
   wall,
 }
+import ./puzzle { Puzzle }
+import ./saved_sketch { SavedCell }
 
 with test_tabs
 

@@ -10,6 +10,7 @@ import ./grades { Grade }
 import ./level { Level }
 import ./lookup
 import ./lung { Lung, column_of, row_of }
+import ./next_lung
 import ./nursery
 import ./species { Species }
 
@@ -30,7 +31,7 @@ var setback: Setback? = none
 live species = Species.of(game.lung) else panic("only a species' lung is played")
 live name = game.puzzle.board.to_text()
 
-live next_board = game.progress.next_after(@name, @species)
+live next_name = next_lung.after(@name, @species, game.progress.finished)
 
 fn choose(board: Str) {
   game.open(board)
@@ -82,7 +83,7 @@ action grow(wanted: Species) {
 pub view NextButton() {
   <button
     class="primary"
-    on.click={if @next_board is some(board) { choose(board) } else { @is_choosing = true }}
+    on.click={if @next_name is some(next) { choose(next) } else { @is_choosing = true }}
   >
     "Next lung"
     <Icon name={icons.arrow_right}/>

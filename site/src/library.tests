@@ -6,7 +6,8 @@ import ./player {
   Player, first_visit, level_shown, pictured, places, saved_text, saved_work, switch_to, title_of,
   try_to_grow, visit_with,
 }
-import ./progress { Progress, SavedCell }
+import ./progress { Progress }
+import ./saved_sketch { SavedCell }
 
 with test_tabs
 

@@ -1,26 +1,18 @@
 // What's kept in the browser between visits. Puzzles go by their boards' text.
 import json { Json }
 import ./atlas
-import ./clues { Board, ClueRank }
+import ./clues { Board }
 import ./lookup { fresh_lung }
-import ./lung { Cell, Lung }
 import ./puzzle { Puzzle }
+import ./saved_sketch { SavedCell, marked_cells, redraw }
 import ./shape
-import ./sketch { Mark, Sketch }
+import ./sketch { Sketch }
 import ./species { Species }
 
 part proofs/progress
 
 // How many of its newest fresh puzzles each size keeps, counting the latest.
 const shelf_size = 5
-
-// One cell's share of a sketch.
-pub data SavedCell {
-  cell: Cell,
-  right: Mark = :blank,
-  down: Mark = :blank,
-  notes: List<ClueRank> = [],
-}
 
 pub data Progress {
   current: Text = "",
@@ -35,7 +27,6 @@ pub data Progress {
   has_lost_work: Bool = false,
 }
 
-pub SavedCell is Json
 pub Progress is Json
 
 pub fn Progress.keep(edit self, board: Board, sketch: Sketch, is_complete: Bool) {
@@ -62,14 +53,7 @@ pub fn Progress.keep(edit self, board: Board, sketch: Sketch, is_complete: Bool)
   @grown = @by_age()
 
   name = board.to_text()
-  cells = board.lung.cells.map(cell => SavedCell {
-    cell,
-    right: sketch.mark(cell, :right),
-    down: sketch.mark(cell, :down),
-    notes: sketch.noted_ranks(cell),
-  })
-
-  marked = cells.filter(saved => saved != SavedCell { cell: saved.cell })
+  marked = marked_cells(board.lung, sketch)
   if marked.is_empty() { _ = @sketches.swap_remove(name) } else { @sketches[name] = marked }
   if is_complete and not @finished.has(name) { @finished.push(name) }
   prove every species: Species {
@@ -111,18 +95,6 @@ fn Progress.may_have_answer(self, name: Str) -> Bool {
 // Whether something is drawn on this puzzle, and it isn't the answer yet.
 fn Progress.is_under_way(self, board: Str) -> Bool {
   @sketches.has(board) and not @has_answer(board)
-}
-
-// The next of the 32 that isn't finished, going round to the start if need be. After a fresh
-// puzzle, it looks from the first of that size.
-pub fn Progress.next_after(self, open: Str, species: Species) -> Text? {
-  // Next lung never stays where it is, whatever has been recorded.
-  claim if result is some(next) { next != open and not @finished.has(next) }
-
-  all = atlas.all_names
-  start = if atlas.has(open) { open } else { atlas.names(species)[0] }
-  here = all.find(start) else panic("it's in the atlas")
-  (all[here..] + all[..here]).first_where(board => board != open and not @finished.has(board))
 }
 
 // The fresh puzzles of every size, oldest first. Those that have marks but no recorded place come
@@ -335,18 +307,4 @@ pub fn Progress.sketch_of(self, board: Board) -> Sketch {
   claim result.is_for(board.lung)
 
   redraw(board.lung, @sketches.get(board.to_text()) else [])
-}
-
-// Each mark is drawn again, so that damaged data can't make a sketch that breaks the rules.
-pub fn redraw(lung: Lung, cells: [SavedCell]) -> Sketch {
-  claim result.is_for(lung)
-
-  var sketch = Sketch(lung)
-  for saved in cells {
-    _ = sketch.draw(lung, saved.cell, :right, saved.right)
-    _ = sketch.draw(lung, saved.cell, :down, saved.down)
-    sketch.set_notes(saved.cell, saved.notes)
-  }
-
-  sketch
 }

@@ -112,17 +112,6 @@ test "a puzzle isn't added if its outline is illegal, or within one cell of a li
   expect not progress.add_fresh(:mouse, refused.board.to_text()) and progress == before
 }
 
-test "the next lung is the first unfinished one after this, and there's none if this is the last" {
-  (mice, whales) = (atlas.names(:mouse), atlas.names(:whale))
-  var progress = Progress { finished: [mice[0], mice[2]] }
-  expect progress.next_after(mice[1], :mouse) == mice[3]
-  expect progress.next_after(whales[7], :whale) == mice[1]
-  expect progress.next_after(steady_fox, :fox) == atlas.names(:fox)[0]
-  progress.finished = atlas.all_names.filter(name => name != mice[1])
-  expect progress.next_after(mice[2], :mouse) == mice[1]
-  expect progress.next_after(mice[1], :mouse) is none
-}
-
 type Drawing = blank | partway | whole
 
 fn drawn(name: Str, drawing: Drawing) -> Sketch {

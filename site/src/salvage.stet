@@ -3,7 +3,8 @@ import json
 import ./atlas
 import ./clues { Board }
 import ./lookup { species_of }
-import ./progress { Progress, SavedCell }
+import ./progress { Progress }
+import ./saved_sketch { SavedCell, redraw }
 
 // It's never none, since the slot would then give up on every lung.
 pub fn read(text: Str) -> Progress? {
@@ -109,7 +110,7 @@ fn sound_part(found: Progress) -> Progress {
 fn sound_cells(name: Str, cells: [SavedCell]) -> List<SavedCell> {
   if species_of(name) is none { return [] }
   lung = Board.parse(name)?.lung else return []
-  drawn = progress.redraw(lung, cells)
+  drawn = redraw(lung, cells)
   cells.filter(saved => {
     lung.has(saved.cell)
       and drawn.mark(saved.cell, :right) == saved.right

@@ -1,6 +1,5 @@
 import ./atlas
 import ./helpers { fresh_puzzle, part_of_answer, puzzle_from, solved, steady_fox, tough_mouse }
-import ./progress { SavedCell }
 import ./puzzle { Puzzle }
 import ./species { Species }
 
