@@ -9,6 +9,7 @@ import ./lookup { playable }
 import ./lung { Cell }
 import ./progress { Progress }
 import ./salvage
+import ./shelf
 import ./sketch { Mark, Refusal, Sketch }
 import ./species { Species }
 import ./stroke { Border }
@@ -55,7 +56,7 @@ pub fn open(name: Str) {
 // Returns false, and changes nothing, if a lung that's listed has nearly the same outline.
 pub fn open_fresh(species: Species, name: Str) -> Bool {
   settle()
-  is_added = change_saved(it => it.add_fresh(species, name))
+  is_added = change_saved(it => shelf.add(edit it, species, name))
   if is_added { open(name) }
   is_added
 }

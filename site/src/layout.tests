@@ -6,6 +6,7 @@ import ./atlas
 import ./helpers { board, grown_mice, largest_whale }
 import ./player { Player, encloses, first_visit, visit_by_phone }
 import ./progress { Progress }
+import ./shelf
 
 with test_tabs
 
@@ -63,8 +64,8 @@ test "in a small window, the buttons of every screen can be reached without scro
   set_time_limit(5m)
   player = Player { ..visit(each(false, true)), lung: board(largest_whale).lung }
   var work = Progress { current: largest_whale, has_lost_work: true }
-  for mouse in grown_mice[..5] { expect work.add_fresh(:mouse, mouse) }
-  expect work.add_fresh(:whale, largest_whale)
+  for mouse in grown_mice[..5] { expect shelf.add(edit work, :mouse, mouse) }
+  expect shelf.add(edit work, :whale, largest_whale)
   player.tab.store(:local, "airways", json.encode(work))
   player.tab.reload()
   player.tab.set_frame_rate(4)

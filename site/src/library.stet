@@ -12,6 +12,7 @@ import ./lookup
 import ./lung { Lung, column_of, row_of }
 import ./next_lung
 import ./nursery
+import ./shelf
 import ./species { Species }
 
 // Another tab may list an outline while the setter is at work on one like it. Then it starts again.
@@ -63,7 +64,7 @@ action grow(wanted: Species) {
   level = @chosen.value
   for _ in 0..rounds {
     seed = Random.below(1_000_000_000)
-    earlier = game.progress.listed_fresh(wanted)
+    earlier = shelf.listed(game.progress, wanted)
     found = await worker.run(() => nursery.fresh_board(wanted, level, seed, earlier)) else {
       @setback = :unfinished
       return
@@ -106,7 +107,7 @@ pub view Chooser() {
           <Icon name={icons.x}/>
         </button>
       </header>
-      for shelf in Species.all { <Shelf shelved={shelf}/> }
+      for size in Species.all { <Shelf shelved={size}/> }
       <Sprouting/>
     </dialog.Dialog>
   }
@@ -141,6 +142,11 @@ view Sprouting() {
 view Shelf(shelved: Species) {
   live eight = atlas.entries.filter(entry => entry.species == shelved)
   live done = @eight.count(entry => game.progress.finished.has(entry.name))
+  live latest = shelf.latest(game.progress, shelved)
+
+  fn label_of(index: Int, fresh: Str) -> Text {
+    if fresh == @latest { "Fresh {shelved.name}" } else { "Earlier {shelved.name} {index + 1}" }
+  }
 
   <section class="shelf">
     <h3>
@@ -154,15 +160,10 @@ view Shelf(shelved: Species) {
       }
     </div>
     <div class="fresh">
-      for index, board in game.progress.earlier_fresh(shelved) key index {
-        <Choice board={board} label="Earlier {shelved.name} {index + 1}">
-          <Outline board={board} usual={shelved.lung()}/>
-        </Choice>
-      }
-      if game.progress.fresh.get(shelved.name) is some(board) {
-        <Choice board={board} label="Fresh {shelved.name}">
-          <Outline board={board} usual={shelved.lung()}/>
-          <Icon name={icons.leaf}/>
+      for index, fresh in shelf.listed(game.progress, shelved) key label_of(index, fresh) {
+        <Choice board={fresh} label={label_of(index, fresh)}>
+          <Outline board={fresh} usual={shelved.lung()}/>
+          if fresh == @latest { <Icon name={icons.leaf}/> }
         </Choice>
       }
       <button

@@ -1,6 +1,7 @@
 import ./atlas
 import ./helpers { fresh_puzzle, part_of_answer, puzzle_from, solved, steady_fox, tough_mouse }
 import ./puzzle { Puzzle }
+import ./shelf
 import ./species { Species }
 
 const earlier_mouse = "--.-.--/-..-.1-/1.3.11./.1.-..1/..---.."
@@ -111,7 +112,7 @@ test "whatever the page saves is read back whole, with no word of damage" (seed:
   var saved = Progress { current: atlas.names(species)[seed % 8] }
   grown = fresh_puzzle(:mouse, seed)
   saved.fresh["mouse"] = grown.board.to_text()
-  if seed % 5 > 0 { expect saved.add_fresh(:fox, steady_fox) }
+  if seed % 5 > 0 { expect shelf.add(edit saved, :fox, steady_fox) }
   for puzzle in [grown, puzzle_from(saved.current)] {
     sketch = part_of_answer(puzzle, seed)
     saved.keep(puzzle.board, sketch, seed % 3 == 0 or sketch.completes(puzzle))
@@ -135,7 +136,7 @@ test "work that's well formed but makes no sense is dropped and told, and the re
   )
 
   expect damaged != text and opened(damaged).has_lost_work
-  expect opened(damaged).listed_fresh(:fox).all(name => Puzzle.parse(name) is not none)
+  expect shelf.listed(opened(damaged), :fox).all(name => Puzzle.parse(name) is not none)
   expect_only_loss(saved, lung, damaged)
 }
 
