@@ -21,12 +21,10 @@ h2 { margin: 0; font-family: var(--font-heading); font-size: 1.4rem }
 .choice.finished { background: #ffbec4; color: var(--night) }
 .choice[aria-current="true"] { box-shadow: 0 0 0 2px var(--night), 0 0 0 4px #ffd166 }
 
-.choice:has(.outline) { position: relative; width: var(--picture); height: var(--picture); border-radius: var(--radius) }
-.choice .outline { width: 88%; height: 88%; fill: currentColor; shape-rendering: crispEdges }
-.outline line { stroke: #3d8fd6; stroke-width: 0.4 }
+.fresh .choice { position: relative; width: var(--picture); height: var(--picture); border-radius: var(--radius) }
 
 /* The latest of each size has a leaf on its corner. */
-.outline + :global(svg) {
+.choice :global(.outline + svg) {
   position: absolute;
   inset: -0.35rem -0.3rem auto auto;
   padding: 2px;

@@ -1,33 +1,20 @@
-// Which puzzle is which, and the dialog for choosing one.
+// The open lung's title, and the dialog that lists the lungs to choose from.
 import icons { Icon }
-import storage
-import worker
 import widgets/dialog
 import ./atlas
-import ./clues { Board }
 import ./game
 import ./grades { Grade }
 import ./level { Level }
 import ./lookup
-import ./lung { Lung, column_of, row_of }
 import ./next_lung
-import ./nursery
+import ./outline_picture { OutlinePicture }
 import ./shelf
 import ./species { Species }
-
-// Another tab may list an outline while the setter is at work on one like it. Then it starts again.
-const rounds = 3
-
-type Setback = gave_up(Level, Species) | unfinished
+import ./sprouting { sprouting }
 
 var is_choosing = false
 
-// The level that the sprouts grow. It's kept apart from the work, which choosing one never touches.
-live chosen = storage.slot("airways.level", Level.steady, on.outside_change: call_off())
-
-// The species that the setter was last asked for, and why it came back with nothing, if it did.
-var ordered: Species? = none
-var setback: Setback? = none
+live sprouts = sprouting(on.grown: @is_choosing = false)
 
 live species = Species.of(game.lung) else panic("only a species' lung is played")
 live name = game.puzzle.board.to_text()
@@ -41,44 +28,8 @@ fn choose(board: Str) {
 
 // A lung that arrived later would take the place of the one that's being played.
 fn close() {
-  call_off()
+  @sprouts.call_off()
   @is_choosing = false
-}
-
-fn choose_level(level: Level) {
-  if level == @chosen.value { return }
-  call_off()
-  @chosen.set(level)
-}
-
-fn call_off() {
-  grow.stop()
-  @setback = none
-}
-
-action grow(wanted: Species) {
-  restart if running
-
-  @ordered = wanted
-  @setback = none
-  level = @chosen.value
-  for _ in 0..rounds {
-    seed = Random.below(1_000_000_000)
-    earlier = shelf.listed(game.progress, wanted)
-    found = await worker.run(() => nursery.fresh_board(wanted, level, seed, earlier)) else {
-      @setback = :unfinished
-      return
-    }
-
-    board = found else break
-    grades.remember(board, level)
-    if game.open_fresh(wanted, board) {
-      @is_choosing = false
-      return
-    }
-  }
-
-  @setback = :gave_up(level, wanted)
 }
 
 pub view NextButton() {
@@ -119,18 +70,18 @@ view Sprouting() {
       <span id="sprouts-grow">"Sprouts grow"</span>
       <div class="segmented" role="group" aria-labelledby="sprouts-grow">
         for level in Level.all {
-          <button aria-pressed={@chosen.value == level} on.click={choose_level(level)}>
+          <button aria-pressed={@sprouts.chosen == level} on.click={@sprouts.choose_level(level)}>
             {level.label}
           </button>
         }
       </div>
     </div>
     <p class="muted" role="status">
-      if grow.running {
+      if @sprouts.growing is not none {
         "The setter is shaping a lung, and taking away the clues that it can spare…"
-      } else if @setback is some(:gave_up(level, asked)) {
+      } else if @sprouts.setback is some(:gave_up(level, asked)) {
         "The setter found no {level.name} {asked.name}. Try again."
-      } else if @setback is some(:unfinished) {
+      } else if @sprouts.setback is some(:unfinished) {
         "The setter couldn't finish that one. Try again."
       } else {
         "The sprout grows a fresh puzzle. Each size keeps its last five, and any that you're partway through."
@@ -162,7 +113,7 @@ view Shelf(shelved: Species) {
     <div class="fresh">
       for index, fresh in shelf.listed(game.progress, shelved) key label_of(index, fresh) {
         <Choice board={fresh} label={label_of(index, fresh)}>
-          <Outline board={fresh} usual={shelved.lung()}/>
+          <OutlinePicture name={fresh} usual={shelved.lung()}/>
           if fresh == @latest { <Icon name={icons.leaf}/> }
         </Choice>
       }
@@ -170,8 +121,8 @@ view Shelf(shelved: Species) {
         class="grow"
         aria-label="Grow a fresh {shelved.name}"
         data-tip="Grow a fresh {shelved.name}"
-        aria-busy={grow.running and @ordered == shelved}
-        on.click={grow(shelved)}
+        aria-busy={@sprouts.growing == shelved}
+        on.click={@sprouts.grow(shelved)}
       >
         <Icon name={icons.sprout}/>
       </button>
@@ -207,24 +158,4 @@ view Choice(board: Str, label: Str, children: view()) {
     </button>
     <Grade id="level-of-{@slug}" board={board}/>
   </div>
-}
-
-// A small picture of a lung's cells. All those of a size have one scale, so they can be compared.
-view Outline(board: Str, usual: Lung) {
-  live lung = (Board.parse(board) else panic("only a board is listed")).lung
-  live top = @lung.cells.map(row_of).min() else 0
-  live side = usual.width() + 2
-  live x = F64(column_of(@lung.windpipe)) + 0.5
-  live y = F64(@top + @lung.height() + 1) / 2.0
-
-  <svg
-    class="outline"
-    aria-hidden="true"
-    viewBox="{@x - F64(@side) / 2.0} {@y - F64(@side) / 2.0} {@side} {@side}"
-  >
-    <line x1={@x} y1={F64(@top) - 0.3} x2={@x} y2={row_of(@lung.windpipe)}/>
-    for cell in @lung.cells {
-      <rect x={column_of(cell)} y={row_of(cell)} width="1" height="1"/>
-    }
-  </svg>
 }
