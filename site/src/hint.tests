@@ -110,8 +110,9 @@ test "hints finish a fresh puzzle, from nothing or from the player's marks and n
 test "hints alone finish a puzzle that's grown just as the page grows it" {
   set_time_limit(120s)
   species = each(Species.mouse, Species.fox, Species.human, Species.whale)
-  puzzle =
-    puzzle_from(nursery.fresh_board(species, :steady, 2027, []) else panic("the setter gave up"))
+  puzzle = puzzle_from(
+    nursery.fresh_puzzle_name(species, :steady, 2027, []) else panic("the setter gave up")
+  )
   expect Species.of(puzzle.board.lung) == species
   expect_hints_finish(puzzle, Sketch(puzzle.board.lung))
 }

@@ -3,8 +3,8 @@ import icons { Icon }
 import widgets/dialog
 import ./atlas
 import ./game
-import ./grades { Grade }
 import ./level { Level }
+import ./level_label { LevelLabel }
 import ./lookup
 import ./next_lung
 import ./outline_picture { OutlinePicture }
@@ -17,12 +17,12 @@ var is_choosing = false
 live sprouts = sprouting(on.grown: @is_choosing = false)
 
 live species = Species.of(game.lung) else panic("only a species' lung is played")
-live name = game.puzzle.board.to_text()
+live open_name = game.puzzle.board.to_text()
 
-live next_name = next_lung.after(@name, @species, game.progress.finished)
+live next_name = next_lung.after(@open_name, @species, game.progress.finished)
 
-fn choose(board: Str) {
-  game.open(board)
+fn choose(name: Str) {
+  game.open(name)
   close()
 }
 
@@ -45,10 +45,10 @@ pub view NextButton() {
 pub view Chooser() {
   <div class="open-lung">
     <button id="chooser" aria-haspopup="dialog" on.click={@is_choosing = true}>
-      {lookup.title(@name, @species)}
+      {lookup.title(@open_name, @species)}
       <Icon name={icons.chevron_down}/>
     </button>
-    <Grade id="level" board={@name}/>
+    <LevelLabel id="level" name={@open_name}/>
   </div>
   if @is_choosing {
     <dialog.Dialog class="library" aria-label="Choose a lung" on.close={close()}>
@@ -107,12 +107,12 @@ view Shelf(shelved: Species) {
     </h3>
     <div>
       for entry in @eight {
-        <Choice board={entry.name} label={entry.title()}>"{entry.number}"</Choice>
+        <Choice name={entry.name} label={entry.title()}>"{entry.number}"</Choice>
       }
     </div>
     <div class="fresh">
       for index, fresh in shelf.listed(game.progress, shelved) key label_of(index, fresh) {
-        <Choice board={fresh} label={label_of(index, fresh)}>
+        <Choice name={fresh} label={label_of(index, fresh)}>
           <OutlinePicture name={fresh} usual={shelved.lung()}/>
           if fresh == @latest { <Icon name={icons.leaf}/> }
         </Choice>
@@ -130,9 +130,9 @@ view Shelf(shelved: Species) {
   </section>
 }
 
-view Choice(board: Str, label: Str, children: view()) {
-  live is_finished = game.progress.finished.has(board)
-  live is_started = game.progress.sketches.has(board) and not @is_finished
+view Choice(name: Str, label: Str, children: view()) {
+  live is_finished = game.progress.finished.has(name)
+  live is_started = game.progress.sketches.has(name) and not @is_finished
   live slug = label.lower_ascii().replace(" ", "-")
 
   <div class="tile">
@@ -150,12 +150,12 @@ view Choice(board: Str, label: Str, children: view()) {
         }
       }
       aria-describedby="level-of-{@slug}"
-      aria-current={board == @name}
-      autofocus={board == @name}
-      on.click={choose(board)}
+      aria-current={name == @open_name}
+      autofocus={name == @open_name}
+      on.click={choose(name)}
     >
       children()
     </button>
-    <Grade id="level-of-{@slug}" board={board}/>
+    <LevelLabel id="level-of-{@slug}" name={name}/>
   </div>
 }

@@ -16,7 +16,7 @@ const usual_effort = 1000
 const tries = 20
 
 // `earlier` is the fresh puzzles that the player still has. It's none if the setter gives up.
-export fn fresh_board(
+export fn fresh_puzzle_name(
   species: Species,
   level: Level,
   seed: Int,
@@ -25,8 +25,8 @@ export fn fresh_board(
 ) -> Text? {
   // A fresh puzzle can be played, and has a legal outline that's two cells from any that the player
   // can already choose.
-  claim if result is some(board) {
-    Puzzle.parse(board) is some(fresh)
+  claim if result is some(name) {
+    Puzzle.parse(name) is some(fresh)
       and shape.fits(fresh.board.lung, species.lung())
       and every other: Text {
         if (atlas.names(species).has(other) or earlier.has(other))
@@ -37,8 +37,8 @@ export fn fresh_board(
   }
 
   // It has just the level that was asked for, and no clue to spare.
-  claim if result is some(board) {
-    Puzzle.parse(board) is some(fresh)
+  claim if result is some(name) {
+    Puzzle.parse(name) is some(fresh)
       and Level.of(fresh) == level
       and tuner.needs_every_clue(fresh.board, level)
   }
@@ -49,11 +49,11 @@ export fn fresh_board(
     if not shape.fits(lung, species.lung()) or not shape.is_apart_from(lung, known) { continue }
     made = setter.set(lung, seed +% attempt, effort, starts: 1) else continue
     tuned = tuner.tune(made, level, seed +% attempt) else continue
-    board = tuned.to_text()
-    if tuned.lung == lung and Board.parse(board) == tuned { return board }
+    name = tuned.to_text()
+    if tuned.lung == lung and Board.parse(name) == tuned { return name }
   }
 
   none
 }
 
-export fn level_of(board: Str) -> Level? { Level.of(try Puzzle.parse(board)) }
+export fn level_of(name: Str) -> Level? { Level.of(try Puzzle.parse(name)) }

@@ -2,8 +2,8 @@
 import ./species { Species }
 
 // Each cell as the columns to the right of the windpipe's cell, and the rows below it.
-fn places(board: Str) -> List<(Int, Int)> {
-  rows = board.split('/').list()
+fn places(text: Str) -> List<(Int, Int)> {
+  rows = text.split('/').list()
   middle = rows[0].size / 2
   windpipe = rows.find_where(row => row[middle] != '-') else return []
   var found = List<(Int, Int)>()
@@ -25,8 +25,8 @@ table limits(species: Species) -> (Int, Int, Int) {
 }
 
 // Which of the rules the board breaks.
-pub fn faults(board: Str, species: Species) -> List<Text> {
-  cells = places(board)
+pub fn faults(text: Str, species: Species) -> List<Text> {
+  cells = places(text)
   (size, furthest, tallest) = limits(species)
   halves = [cells.filter(((x, _)) => x < 0), cells.filter(((x, _)) => x > 0)]
   checks = [

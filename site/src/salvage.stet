@@ -13,19 +13,21 @@ pub fn read(text: Str) -> Progress? {
     if loaded.has_answer(name) { loaded.finished.has(name) }
   }
 
-  var loaded = recover(text).0
+  var loaded = recover(text).kept
   loaded.count_answers()
   loaded
 }
 
-pub fn is_damaged(text: Str) -> Bool { recover(text).1 }
+pub fn is_damaged(text: Str) -> Bool { recover(text).has_damage }
 
-fn recover(text: Str) -> (Progress, Bool) {
+data Recovery { kept: Progress, has_damage: Bool }
+
+fn recover(text: Str) -> Recovery {
   whole = decode<Progress>(text)
   var kept = sound_part(whole else pick_through(text))
   has_damage = whole != kept
   if has_damage { kept.has_lost_work = true }
-  (kept, has_damage)
+  Recovery { kept, has_damage }
 }
 
 // It's strict, or a misspelled field would be skipped without a word.

@@ -12,19 +12,23 @@ import ./solver
 const first_heat = 1.2
 const last_heat = 0.2
 
-const fresh_starts = 100
+// How many random trees `set` starts from before it gives up, unless it's told otherwise.
+const usual_starts = 100
+
+// How many times `random_tree` tries to reach every cell.
+const tree_tries = 100
 
 // A tree, and clues that are true of it.
 pub data Draft { board: Board, airway: Airway }
 
 // The same seed and effort give the same puzzle. Effort is how many changes the thinning tries.
 // It's none if no forced tree turns up, since some outlines don't have one.
-pub fn set(lung: Lung, seed: Int, effort: Int, starts: Int = fresh_starts) -> Puzzle? {
+pub fn set(lung: Lung, seed: Int, effort: Int, starts: Int = usual_starts) -> Puzzle? {
   var rng = random.new(seed)
   for _ in 0..starts {
     forced = forced_draft(lung, edit rng) else continue
     var draft = thin(forced, effort, edit rng)
-    draft.drop_spare_clues()
+    draft.drop_clues_the_solver_can_spare()
     return Puzzle.of(draft.board)
   }
 
@@ -33,7 +37,7 @@ pub fn set(lung: Lung, seed: Int, effort: Int, starts: Int = fresh_starts) -> Pu
 
 // Most trees aren't forced even with a clue in every cell, so this moves branches until one is.
 fn forced_draft(lung: Lung, edit rng: Rng) -> Draft? {
-  var draft = Draft { board: Board { lung }, airway: try sprout(lung, edit rng) }
+  var draft = Draft { board: Board { lung }, airway: try random_tree(lung, edit rng) }
   draft.show_everything()
   var doubt = draft.doubt()
   for _ in 0..lung.cells.size * lung.cells.size {
@@ -48,9 +52,9 @@ fn forced_draft(lung: Lung, edit rng: Rng) -> Draft? {
   none
 }
 
-// A random tree. Growing one can box a cell in, and then it starts again.
-fn sprout(lung: Lung, edit rng: Rng) -> Airway? {
-  for _ in 0..fresh_starts {
+// Growing a tree can box a cell in, and then it starts again.
+fn random_tree(lung: Lung, edit rng: Rng) -> Airway? {
+  for _ in 0..tree_tries {
     var sources = [Side.up; grid_size], branches = [0; grid_size]
     var grown: List<Cell> = [lung.windpipe]
     for _ in 0..lung.cells.size * 100 {
@@ -108,7 +112,7 @@ pub fn Draft.add_clue(edit self, cell: Cell, edit rng: Rng) {
   @board.clues[cell] = if @is_fork(cell) and rng.chance(0.5) { :fork } else { @rank_clue(cell) }
 }
 
-pub fn Draft.drop_spare_clues(edit self) {
+pub fn Draft.drop_clues_the_solver_can_spare(edit self) {
   for cell in copy @board.lung.cells {
     clue = replace(edit @board.clues[cell], :blank)
     if clue != :blank and @doubt() > 0 { @board.clues[cell] = clue }

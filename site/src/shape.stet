@@ -56,7 +56,7 @@ pub fn moved_cells(lung: Lung, other: Lung) -> Int {
   })
 }
 
-// Whether the lung is at least two moved cells away from each of these boards.
-pub fn is_apart_from(lung: Lung, boards: [Text]) -> Bool {
-  not boards.any(other => Board.parse(other) is some(it) and moved_cells(lung, it.lung) < 2)
+// Whether the lung is at least two moved cells away from each of the puzzles with these names.
+pub fn is_apart_from(lung: Lung, names: [Text]) -> Bool {
+  not names.any(other => Board.parse(other) is some(it) and moved_cells(lung, it.lung) < 2)
 }

@@ -11,7 +11,7 @@ import ./shelf
 
 with test_tabs
 
-// Returns the new lung's board.
+// Returns the new lung's name.
 fn grow(player: Player, size: Str) -> Text {
   expect try_to_grow(player, size)
   saved_work(player).current
@@ -39,10 +39,10 @@ fn labels(player: Player) -> List<Text> {
 }
 
 // The list has just these fresh lungs, each with its own picture.
-fn expect_listed(player: Player, wanted: [Text], boards: [Text]) {
+fn expect_listed(player: Player, wanted: [Text], names: [Text]) {
   player.tab.click(css("#chooser"))
   expect labels(player) == wanted
-  expect wanted.map(label => pictured(player, label)) == boards.map(name => places(name))
+  expect wanted.map(label => pictured(player, label)) == names.map(name => places(name))
   player.pick("Close")
 }
 

@@ -2,8 +2,8 @@
 import storage
 import worker
 import ./game
-import ./grades
 import ./level { Level }
+import ./level_label
 import ./nursery
 import ./shelf
 import ./species { Species }
@@ -44,13 +44,15 @@ pub helper sprouting(on.grown) {
     for _ in 0..rounds {
       seed = Random.below(1_000_000_000)
       earlier = shelf.listed(game.progress, species)
-      found = await worker.run(() => nursery.fresh_board(species, level, seed, earlier)) else {
+      found = await worker.run(
+        () => nursery.fresh_puzzle_name(species, level, seed, earlier)
+      ) else {
         @setback = :unfinished
         return
       }
 
       name = found else break
-      grades.remember(name, level)
+      level_label.remember(name, level)
       if game.open_fresh(species, name) { return on.grown() }
     }
 

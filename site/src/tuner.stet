@@ -66,7 +66,7 @@ fn search(puzzle: Puzzle, level: Level, edit rng: Rng) -> Board? {
   }
 
   if miss.lines > 0 or not has_level(draft.board, level) { return none }
-  drop_spare_clues(draft.board, level)
+  drop_clues_the_level_can_spare(draft.board, level)
 }
 
 // It stops counting once the miss is worse than `limit`.
@@ -102,16 +102,17 @@ fn nudged(draft: Draft, hard_cells: [Cell], edit rng: Rng) -> Draft? {
     }
 
     if not next.force(spot, draft.board.clue_count() + slack, edit rng) { continue }
-    if hard_cells.is_empty() { next.drop_spare_clues() }
+    if hard_cells.is_empty() { next.drop_clues_the_solver_can_spare() }
     if next.board != draft.board { return next }
   }
 
   none
 }
 
-// Taking a clue away can shorten a hint, and so free a clue that was needed before. So this goes
-// round until it has tried every clue that's left.
-fn drop_spare_clues(take first: Board, level: Level) -> Board {
+// A clue goes only if the solver can still finish the board, and at the same level. Taking one away
+// can shorten a hint, and so free a clue that was needed before. So this goes round until it has
+// tried every clue that's left.
+fn drop_clues_the_level_can_spare(take first: Board, level: Level) -> Board {
   proved require has_level(first, level)
   claim has_level(result, level) and needs_every_clue(result, level)
 

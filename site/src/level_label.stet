@@ -9,20 +9,20 @@ import ./puzzle { Puzzle }
 var known = Map<Text, Level>()
 
 // The setter has just followed this lung's hints, so there's no need to again.
-pub fn remember(board: Str, level: Level) { @known[board] = level }
+pub fn remember(name: Str, level: Level) { @known[name] = level }
 
-pub view Grade(board: Str, ...span) {
-  live shown = atlas.find(board)?.level else @known.get(board)
+pub view LevelLabel(name: Str, ...span) {
+  live shown = atlas.find(name)?.level else @known.get(name)
 
   // Following a whale's hints would hold up the page, so that's done here only if there's no
   // worker.
   task measure {
-    restart on board
+    restart on name
 
     if @shown is not none { return }
-    name: Text = board
-    found = await worker.run(() => nursery.level_of(name)) else Puzzle.parse(name).map(Level.of)
-    @known[name] = found else panic("only a puzzle is listed")
+    text: Text = name
+    found = await worker.run(() => nursery.level_of(text)) else Puzzle.parse(text).map(Level.of)
+    @known[text] = found else panic("only a puzzle is listed")
   }
 
   <span class="level {@shown?.name else "unknown"}" ...>{@shown?.label else "…"}</span>
