@@ -1,13 +1,12 @@
 // The panel's status line and buttons.
 import icons { Icon }
 import widgets/dialog
-import ./clues { Board, all_ranks }
+import ./clues { all_ranks }
 import ./cursor
 import ./game
 import ./input
 import ./library { NextButton }
 import ./stroke { Tool }
-import ./survey { Problem }
 import ./wording { cell_text, problem_text, refusal_text, tool_text }
 
 pub view LostWork() {
@@ -22,22 +21,6 @@ pub view LostWork() {
 pub view Status() {
   live aired = game.survey.aired.cells.size
   live total = game.lung.cells.size
-  live warning = game.survey.problems.values().first()
-
-  // A warning isn't new if it's only coming back from behind a refusal.
-  var last_shown: (Board, Problem)? = none
-
-  task show_new_trouble {
-    restart on game.puzzle, game.refusal, game.refusal_count, @warning
-
-    if game.refusal is none {
-      shown = @warning.map(problem => (game.puzzle.board, problem))
-      if replace(edit @last_shown, shown) == shown or shown is none { return }
-    }
-
-    await next_draw()
-    Window.scroll_into_view("trouble")
-  }
 
   <section id="status" class="status-area">
     <div class="breath-meter">
@@ -47,7 +30,7 @@ pub view Status() {
     <p id="trouble" role="status">
       if game.refusal is some(refusal) {
         {refusal_text(refusal)}
-      } else if @warning is some(problem) {
+      } else if game.warning is some(problem) {
         {problem_text(problem)}
       }
     </p>
@@ -138,13 +121,6 @@ pub view NotePad() {
 pub view Finish() {
   live tips = game.survey.tips().size.with_noun("tip", "tips")
   live rank = game.survey.tree.ranks[game.lung.windpipe]
-
-  task show_finish {
-    restart on game.puzzle
-
-    await next_draw()
-    Window.scroll_into_view("finish")
-  }
 
   <section id="finish" class="finish" role="status">
     <h2>"It breathes."</h2>

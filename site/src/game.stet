@@ -10,6 +10,7 @@ import ./lung { Cell }
 import ./progress { Progress }
 import ./salvage
 import ./shelf
+import ./sight
 import ./sketch { Mark, Refusal, Sketch }
 import ./species { Species }
 import ./stroke { Border }
@@ -29,9 +30,6 @@ pub var sketch = @saved.value.sketch_of(@puzzle.board)
 // Why a mark of the latest step wasn't made.
 pub var refusal: Refusal? = none
 
-// This goes up with every refusal, even one that has the same reason as the last.
-pub var refusal_count = 0
-
 // The sketch as it was after the last whole step. The two differ only during a drag.
 var settled = @sketch
 var history = undo.History<Sketch>.new()
@@ -39,6 +37,9 @@ var history = undo.History<Sketch>.new()
 pub live progress = @saved.value
 pub live lung = @puzzle.board.lung
 pub live survey = Survey(@puzzle.board, @sketch)
+
+// Only the first of the problems is put in words.
+pub live warning = @survey.problems.values().first()
 pub live is_complete = @sketch.completes(@puzzle)
 pub live is_blank = @sketch == Sketch(@lung)
 pub live can_undo = @history.can_undo()
@@ -73,7 +74,7 @@ pub fn mark(border: Border, wanted: Mark) {
 
   // A drag goes on past a refusal, and the reason has to outlast it, unless it finishes the lung.
   if refused is not none or @is_complete { @refusal = refused }
-  if refused is not none { @refusal_count += 1 }
+  if refused is not none { sight.notice_refusal() }
 }
 
 // Makes a mark, or rubs it out if it's there already.

@@ -2,28 +2,6 @@ import icons { Icon }
 import ./tutor { Lesson }
 
 pub view HintCard() {
-  task show_newest_line {
-    restart on tutor.lesson?.lines_shown
-
-    count = tutor.lesson?.lines_shown else return
-    await next_draw()
-    loop {
-      Window.scroll_into_view("line-{count - 1}")
-      await Window.wait_for(["resize"])
-    }
-  }
-
-  // Once a hint ends, the panel goes back up to its controls, as far as it can with Hint in sight.
-  task show_button_again {
-    loop {
-      await until tutor.lesson is not none
-      await until tutor.lesson is none
-      await next_draw()
-      Window.scroll_into_view("status")
-      Window.scroll_into_view("hint")
-    }
-  }
-
   <section id="hint" class="hint" class.open={tutor.lesson is not none} aria-label="Hint">
     <div class="row">
       <button class="primary" on.click={tutor.advance()}>

@@ -182,6 +182,16 @@ test "a warning that a refusal has hidden from the start comes into sight at the
   expect player.trouble() == "The branches beyond a 1 already make rank 2." and player.sees(trouble)
 }
 
+test "when one mark ends a hint and brings a warning, both show if they can, and otherwise Hint" {
+  (screen, has_room) = each(((360, 640), true), ((412, 400), false))
+  player = visit_by_phone(screen)
+  for key in ["w", "h"] { player.tab.press(key) }
+  scroll_to_end_of_rules(player)
+  player.tab.press("shift+left")
+  expect player.trouble() == "Walls have cut a cell off from the windpipe."
+  expect player.sees(hint_button) and player.sees(trouble) == has_room
+}
+
 test "a lung that's opened shows its finish or its warning, even if the last had the same" {
   set_time_limit(120s)
   player = visit_by_phone((360, 640))
