@@ -109,10 +109,14 @@ aside {
   background: var(--hint);
 }
 
-/* The buttons stay on one row above the lines, and a line that's scrolled to stops short of them. */
-.hint.open > .row { position: sticky; top: -1px; flex-wrap: nowrap; padding-block: 0.25rem; background: var(--hint) }
+/* The buttons stay on one row above the lines, and a line that's scrolled to stops short of them.
+   The row is at its tallest on a touch screen, where the look makes a button 2.75rem high. The
+   headroom is for what can be above the row: the panel's top padding, which it sticks below and
+   which is 1.25rem at most, or else the card's own border and padding. */
+.hint { --row-padding: 0.25rem; --row-height: calc(2.75rem + 2 * var(--row-padding)); --headroom: 1.25rem }
+.hint.open > .row { position: sticky; top: -1px; flex-wrap: nowrap; padding-block: var(--row-padding); background: var(--hint) }
 .hint.open > .row button { flex: none }
-.hint li { scroll-margin-top: 4.5rem }
+.hint li { scroll-margin-top: calc(var(--row-height) + var(--headroom)) }
 
 .hint ol { display: grid; gap: 0.5rem; margin: 0; padding: 0; list-style: none }
 .hint:not(.open) { gap: 0 }
@@ -147,32 +151,42 @@ aside {
   :is(.hint.open > .row, .tools .segmented) button { padding-inline: 0.6rem }
 }
 
-@media (orientation: landscape) and (max-width: 900px) {
-  main { grid-template-columns: minmax(0, 1fr) 21rem }
+/* The rules above are for a wide window. Any other is compact, and has the panel either beside the
+   lung or below it. No two of the blocks below set the same thing in the same window, so their
+   order doesn't matter. */
+
+/* Compact. A hint or the finish needs the room, so it comes first. */
+@media (orientation: portrait), (width <= 900px) {
   main > header { padding: 0.6rem 1rem 0 }
-  aside { gap: 0.6rem; padding: 0.6rem 1rem 1rem }
+  aside { gap: 0.6rem }
   .hint.open, .finish { order: -1 }
+
+  /* The lung's name and level leave no room for the title on one line. */
+  @media (orientation: landscape), (width <= 500px) {
+    h1 { flex-basis: auto; font-size: 1rem; line-height: 1.05 }
+    h1 em { display: block }
+  }
+
+  @media (orientation: portrait) and (width > 500px) { h1 { font-size: min(5vw, 1.7rem) } }
 }
 
-/* On a phone the lung stays in sight, and only the panel below it scrolls. The same goes for any
-   window where a panel at the side would leave too little room for the lung. */
+/* Compact, with the panel beside the lung. That takes 540px, or 480px if the window is too short
+   to have it below. */
+@media (orientation: landscape) and (540px <= width <= 900px), (480px <= width < 540px) and (height < 340px) {
+  main { grid-template-columns: minmax(0, 1fr) 21rem }
+  aside { padding: 0.6rem 1rem 1rem }
+}
+
+/* Compact, with the panel below the lung, in just the windows that the last block leaves out. */
 @media (orientation: portrait), (width < 480px), (width < 540px) and (height >= 340px) {
   main {
     grid-template: "header" auto "stage" minmax(0, 3fr) "panel" minmax(0, 2fr) / minmax(0, 1fr);
     background: radial-gradient(ellipse at 50% 32%, #1c2b4d, var(--night) 70%);
   }
 
-  main > header { flex-wrap: nowrap; padding: 0.6rem 1rem 0 }
-  h1 { font-size: clamp(1rem, 5vw, 1.7rem) }
-  aside { gap: 0.6rem; padding: 0 max(1rem, 50% - 16rem) 1rem }
+  main > header { flex-wrap: nowrap }
+  aside { padding: 0 max(1rem, 50% - 16rem) 1rem }
 
-  /* A hint needs the room, so it comes first. Below a phone's height, its words come before its border. */
-  .hint.open, .finish { order: -1 }
-  @media (height < 640px) { .hint li { scroll-margin-top: 3.25rem } }
-}
-
-/* The lung's name and level leave no room for the title on one line. */
-@media (max-width: 500px), (orientation: landscape) and (max-width: 900px) {
-  h1 { flex-basis: auto; font-size: 1rem; line-height: 1.05 }
-  h1 em { display: block }
+  /* This panel has no top padding. Below a phone's height, a hint's words come before its border. */
+  @media (height < 640px) { .hint { --headroom: 0rem } }
 }
