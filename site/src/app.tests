@@ -1,22 +1,22 @@
 import test_tabs { role, wait }
 import ./helpers { at }
 import ./player {
-  bare_border, canvas, first_visit, hollow_clue, loose_passage, rank_one, rank_three, rank_two,
-  saved_work, switch_to, troubled_cell, wall,
+  bare_border, canvas, hollow_clue, loose_passage, rank_one, rank_three, rank_two, troubled_cell,
+  visit, wall,
 }
 import ./saved_sketch { SavedCell }
 
 with test_tabs
 
 test "dragging from the windpipe draws a passage, and air follows it" {
-  player = first_visit()
+  player = visit()
   expect player.aired() == "1 of 23 cells have air" and player.color(1.5, 2.0) == bare_border
   player.drag([(3.0, 2.0), (1.0, 2.0)])
   expect player.aired() == "3 of 23 cells have air" and player.color(1.5, 2.0) == rank_one
 }
 
 test "a passage takes the color of its rank, and a loose one has no air" {
-  player = first_visit()
+  player = visit()
   player.drag([(2.0, 1.0), (2.0, 3.0)])
   expect player.aired() == "1 of 23 cells have air" and player.color(2.0, 1.5) == loose_passage
   player.drag([(3.0, 2.0), (2.0, 2.0)])
@@ -24,14 +24,14 @@ test "a passage takes the color of its rank, and a loose one has no air" {
 }
 
 test "a drag that starts along a passage rubs out, and draws nothing" {
-  player = first_visit()
+  player = visit()
   player.drag([(3.0, 2.0), (1.0, 2.0)])
   player.drag([(2.0, 2.0), (0.0, 2.0)])
   expect player.aired() == "2 of 23 cells have air" and player.color(0.5, 2.0) == bare_border
 }
 
 test "a tap on a border makes the tool's mark, and another takes it away" {
-  player = first_visit()
+  player = visit()
   player.tap(2.5, 2.0)
   expect player.aired() == "2 of 23 cells have air"
   player.tab.click("Wall")
@@ -42,7 +42,7 @@ test "a tap on a border makes the tool's mark, and another takes it away" {
 }
 
 test "the right button makes a wall without changing the tool" {
-  player = first_visit()
+  player = visit()
   player.point_at(1.5, 2.0)
   player.tab.right_click(canvas)
   expect player.color(1.5, 2.2) == wall
@@ -50,7 +50,7 @@ test "the right button makes a wall without changing the tool" {
 }
 
 test "a loop and a three-way split are refused, with the reason" {
-  player = first_visit()
+  player = visit()
   player.drag([(1.0, 1.0), (2.0, 1.0), (2.0, 2.0), (1.0, 2.0), (1.0, 1.0)])
   expect player.trouble().starts_with("That would close a loop")
   expect player.color(1.0, 1.5) == bare_border
@@ -61,7 +61,7 @@ test "a loop and a three-way split are refused, with the reason" {
 }
 
 test "a clue that's been broken is pointed out until it's mended" {
-  player = first_visit()
+  player = visit()
   player.drag([(3.0, 2.0), (5.0, 2.0)])
   player.tap(4.0, 2.5)
   expect player.trouble() == "The branches beyond a 1 already make rank 2."
@@ -71,7 +71,7 @@ test "a clue that's been broken is pointed out until it's mended" {
 }
 
 test "a whole drag is one step to undo, and so is starting over" {
-  player = first_visit()
+  player = visit()
   expect player.tab.is_disabled("Undo") and player.tab.is_disabled("Start over")
   player.drag([(3.0, 2.0), (0.0, 2.0)])
   player.start_over()
@@ -85,7 +85,7 @@ test "a whole drag is one step to undo, and so is starting over" {
 }
 
 test "a touch that's interrupted leaves nothing, and a second finger draws nothing" {
-  player = first_visit()
+  player = visit()
   (start, left, right) = (player.pixel(3.0, 2.0), player.pixel(1.0, 2.0), player.pixel(6.0, 2.0))
   player.tab.finger_down(canvas, start.x, start.y)
   player.tab.finger_move(canvas, left.x, left.y)
@@ -98,13 +98,13 @@ test "a touch that's interrupted leaves nothing, and a second finger draws nothi
 
 test "clicking and typing at random breaks nothing" {
   set_time_limit(120s)
-  player = first_visit()
+  player = visit()
   player.tab.set_frame_rate(4)
   player.tab.run_random_steps(60)
 }
 
 test "a clue is hollow until the passages make it true" {
-  player = first_visit()
+  player = visit()
   player.drag([(3.0, 2.0), (0.0, 2.0)])
   expect player.color(0.19, 2.0) == rank_one and player.color(2.19, 2.0) == hollow_clue
   player.drag([(2.0, 2.0), (2.0, 0.0)])
@@ -114,7 +114,7 @@ test "a clue is hollow until the passages make it true" {
 }
 
 test "a button that's only an icon says what it does" {
-  player = first_visit()
+  player = visit()
   player.tap(2.5, 2.0)
   player.tab.hover("Start over")
   wait(1s)
@@ -122,7 +122,7 @@ test "a button that's only an icon says what it does" {
 }
 
 test "a shaky tap on a cell chooses it, and doesn't wall off its passage" {
-  player = first_visit()
+  player = visit()
   player.drag([(3.0, 2.0), (1.0, 2.0)])
   player.tab.click("Wall")
   player.drag([(1.1, 1.99), (1.1, 2.1)])
@@ -130,14 +130,14 @@ test "a shaky tap on a cell chooses it, and doesn't wall off its passage" {
 }
 
 test "a drag that goes on past a refused passage still says why it left a gap" {
-  player = first_visit()
+  player = visit()
   player.drag([(1.0, 2.0), (1.0, 3.0), (2.0, 3.0), (2.0, 2.0), (1.0, 2.0), (0.0, 2.0)])
   expect player.color(1.5, 2.0) == bare_border and player.color(0.5, 2.0) == loose_passage
   expect player.trouble().starts_with("That would close a loop")
 }
 
 test "a refusal gives way to the standing warning at the next step, even a note" {
-  player = first_visit()
+  player = visit()
   player.drag([(3.0, 2.0), (5.0, 2.0)])
   player.tap(4.0, 2.5)
   player.tap(4.0, 1.5)
@@ -148,10 +148,10 @@ test "a refusal gives way to the standing warning at the next step, even a note"
 }
 
 test "a drag along the lines makes walls, which mark the cells that they cut off, and is one step" {
-  player = first_visit()
+  player = visit()
   player.tab.click("Wall")
   player.drag([(-0.5, 3.5), (1.5, 3.5)])
-  expect saved_work(player).sketches.values()
+  expect player.saved_work().sketches.values()
     == [[SavedCell { cell: at(0, 3), down: :wall }, SavedCell { cell: at(1, 3), down: :wall }]]
   for column in [0.0, 1.0] {
     expect player.color(column, 3.5) == wall and player.color(column, 4.0) == troubled_cell
@@ -166,8 +166,8 @@ test "a drag along the lines makes walls, which mark the cells that they cut off
 }
 
 test "a wall that leaves a fork no way to split is pointed out" {
-  player = first_visit()
-  switch_to(player, "Mouse 2")
+  player = visit()
+  player.switch_to("Mouse 2")
   player.tab.click("Wall")
   player.tap(1.5, 1.0)
   expect player.trouble() == "A fork has no way left to split in two."

@@ -1,7 +1,7 @@
 import json
 import test_tabs { css, wait }
 import ./helpers { largest_whale, puzzle_from, solved }
-import ./player { Player, canvas, first_visit, visit_with }
+import ./player { Player, canvas, visit }
 import ./progress { Progress }
 
 with test_tabs
@@ -13,9 +13,9 @@ fn is_swollen(player: Player) -> Bool {
 }
 
 test "the last passage finishes the lung, which then breathes in and out" {
-  player = first_visit()
+  player = visit()
   player.draw_all_but_the_last()
-  expect player.aired() == "22 of 23 cells have air" and player.tab.count(css(".finish")) == 0
+  expect player.aired() == "22 of 23 cells have air" and not player.is_finished()
   player.tap(1.5, 3.0)
   expect player.tab.texts(css(".finish p"))
     == ["One tree fills all 23 cells, from 5 tips to a windpipe of rank 3."]
@@ -27,18 +27,18 @@ test "the last passage finishes the lung, which then breathes in and out" {
 }
 
 test "a finished lung takes no more marks, and keeps still if motion is unwelcome" {
-  player = first_visit()
+  player = visit()
   player.tab.set_reduced_motion(true)
   player.solve_first()
   player.tap(1.5, 3.0)
   wait(2500ms)
   expect player.aired() == "23 of 23 cells have air" and not is_swollen(player)
   player.tab.click("Undo")
-  expect player.aired() == "22 of 23 cells have air" and player.tab.count(css(".finish")) == 0
+  expect player.aired() == "22 of 23 cells have air" and not player.is_finished()
 }
 
 test "a tree that reaches every cell but breaks a clue doesn't finish" {
-  player = first_visit()
+  player = visit()
   player.draw_all_but_the_last()
   player.tap(2.0, 2.5)
   expect player.trouble() == "A passage can't split more than two ways."
@@ -49,18 +49,18 @@ test "a tree that reaches every cell but breaks a clue doesn't finish" {
   player.tap(1.0, 2.5)
   player.tap(0.5, 3.0)
   player.tap(1.0, 1.5)
-  expect player.aired() == "23 of 23 cells have air" and player.tab.count(css(".finish")) == 0
+  expect player.aired() == "23 of 23 cells have air" and not player.is_finished()
   expect player.trouble() != ""
 }
 
 test "a drag that's refused on its way to finishing the lung leaves no complaint" {
-  player = first_visit()
+  player = visit()
   player.draw_all_but_the_last()
   player.hold_through([(2.0, 2.0), (2.0, 3.0)])
   expect player.trouble() == "A passage can't split more than two ways."
   player.point_at(1.0, 3.0)
   player.tab.pointer_up()
-  expect player.tab.count(css(".finish")) == 1 and player.trouble() == ""
+  expect player.is_finished() and player.trouble() == ""
 }
 
 test "on a phone, the largest whale stays within the picture at the height of its breath" {
@@ -68,7 +68,7 @@ test "on a phone, the largest whale stays within the picture at the height of it
   whale = puzzle_from(largest_whale)
   var work = Progress { current: largest_whale }
   work.keep(whale.board, solved(whale), true)
-  player = Player { ..visit_with(json.encode(work)), lung: whale.board.lung }
+  player = visit(json.encode(work))
 
   // The picture's width is the limit on a tall screen, and its height on a short one.
   player.tab.resize(390, each(844, 600))

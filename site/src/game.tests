@@ -1,17 +1,14 @@
 import json
 import test_tabs { css }
-import ./helpers { at, board, gentle_mouse, steady_fox, tough_mouse }
-import ./player {
-  Player, first_visit, level_shown, loose_passage, saved_text, switch_to, title_of, visit_with,
-  wall,
-}
+import ./helpers { at, gentle_mouse, steady_fox, tough_mouse }
+import ./player { loose_passage, opened_at, visit, wall }
 import ./puzzle { Puzzle }
 import ./saved_sketch { SavedCell }
 
 with test_tabs
 
 test "passages, walls and notes are still there after a reload" {
-  player = first_visit()
+  player = visit()
   player.drag([(3.0, 2.0), (1.0, 2.0)])
   player.tab.click("Wall")
   player.tap(0.5, 3.0)
@@ -24,7 +21,7 @@ test "passages, walls and notes are still there after a reload" {
 }
 
 test "an undo is saved too" {
-  player = first_visit()
+  player = visit()
   player.drag([(3.0, 2.0), (1.0, 2.0)])
   player.tab.click("Undo")
   player.tab.reload()
@@ -32,18 +29,18 @@ test "an undo is saved too" {
 }
 
 test "a passage, a wall and a note are saved as just this text" {
-  player = first_visit()
+  player = visit()
   player.tap(2.5, 2.0)
   player.tab.click("Wall")
   player.tap(1.5, 2.0)
   player.tap(1.0, 1.0)
   player.tab.click("Note rank 2")
-  expect saved_text(player)
+  expect player.saved_text()
     == `{"current":"","sketches":{"--.-.--/-..-1.-/1.3.11./.1.-..1/..---..":[{"cell":34,"right":"blank","down":"blank","notes":[2]},{"cell":50,"right":"wall","down":"blank","notes":[]},{"cell":51,"right":"passage","down":"blank","notes":[]}]},"grown":[],"finished":[],"fresh":{},"has_lost_work":false}`
 }
 
 test "two tabs share a lung, and neither can undo the other's work" {
-  (first, second) = (first_visit(), first_visit())
+  (first, second) = (visit(), visit())
   first.drag([(3.0, 2.0), (1.0, 2.0)])
   second.drag([(3.0, 2.0), (4.0, 2.0)])
   expect first.aired() == "4 of 23 cells have air" and second.aired() == "4 of 23 cells have air"
@@ -51,7 +48,7 @@ test "two tabs share a lung, and neither can undo the other's work" {
 }
 
 test "saved data that makes no sense is a fresh start" {
-  player = first_visit()
+  player = visit()
   player.tab.store(
     :local,
     "airways",
@@ -61,146 +58,136 @@ test "saved data that makes no sense is a fresh start" {
   expect player.aired() == "1 of 23 cells have air"
 }
 
-fn is_told_of_damage(player: Player) -> Bool {
-  player.tab.count(css("[role=alert]"), showing: "Some saved work couldn't be read.") == 1
-}
-
 test "a damaged mark costs only its own lung's drawing, and the page says so once" {
-  player = first_visit()
+  player = visit()
   player.solve_first()
   for label in ["Fox 1", "Whale 1"] {
-    switch_to(player, label)
+    player.switch_to(label)
     player.tab.press("shift+left")
   }
 
-  text = saved_text(player)
+  text = player.saved_text()
   (others, some(whale)) = text.cut_text("\"{atlas.names(:whale)[0]}\":") else panic("it's saved")
   damaged = text.replace(whale, whale.replace("passage", "pasage"))
   expect damaged.starts_with(others) and damaged.size == text.size - 1
   player.tab.store(:local, "airways", damaged, is_heard: false)
   player.tab.reload()
-  expect title_of(player) == "Whale 1" and player.aired() == "1 of 76 cells have air"
-  expect is_told_of_damage(player) and player.tab.stored(:local, "airways.unread") == damaged
-  switch_to(player, "Mouse 1, finished")
+  expect player.title() == "Whale 1" and player.aired() == "1 of 76 cells have air"
+  expect player.is_told_of_damage() and player.tab.stored(:local, "airways.unread") == damaged
+  player.switch_to("Mouse 1, finished")
   expect player.aired() == "23 of 23 cells have air"
-  switch_to(player, "Fox 1, started")
+  player.switch_to("Fox 1, started")
   expect player.aired() == "2 of 34 cells have air"
 
   player.tab.click("Dismiss")
-  switch_to(player, "Whale 1")
+  player.switch_to("Whale 1")
   player.tab.press("escape")
   player.tab.press("shift+right")
   player.tab.reload()
-  expect player.aired() == "2 of 76 cells have air" and not is_told_of_damage(player)
+  expect player.aired() == "2 of 76 cells have air" and not player.is_told_of_damage()
   expect player.tab.stored(:local, "airways.unread") == damaged
 }
 
 test "text that can't be read at all is a fresh start, which is told until it's dismissed" {
-  player = visit_with("oops")
-  expect title_of(player) == "Mouse 1" and player.aired() == "1 of 23 cells have air"
-  expect is_told_of_damage(player) and player.tab.stored(:local, "airways.unread") == "oops"
+  player = visit("oops")
+  expect player.title() == "Mouse 1" and player.aired() == "1 of 23 cells have air"
+  expect player.is_told_of_damage() and player.tab.stored(:local, "airways.unread") == "oops"
   player.tap(2.5, 2.0)
   player.tab.reload()
-  expect player.aired() == "2 of 23 cells have air" and is_told_of_damage(player)
+  expect player.aired() == "2 of 23 cells have air" and player.is_told_of_damage()
   player.tab.click("Dismiss")
-  expect not is_told_of_damage(player)
+  expect not player.is_told_of_damage()
 }
 
-test "a first visit has no word of damage" { expect not is_told_of_damage(first_visit()) }
+test "a first visit has no word of damage" { expect not visit().is_told_of_damage() }
 
 test "damage that's dismissed in one tab isn't told again, but new damage is, and both are kept" {
-  (first, second) = (visit_with("oops"), first_visit())
-  expect is_told_of_damage(second)
+  (first, second) = (visit("oops"), visit())
+  expect second.is_told_of_damage()
   first.tab.click("Dismiss")
   first.tab.reload()
-  expect not is_told_of_damage(first) and not is_told_of_damage(second)
+  expect not first.is_told_of_damage() and not second.is_told_of_damage()
   first.tab.store(:local, "airways", "again")
-  expect is_told_of_damage(first) and first.tab.stored(:local, "airways.unread") == "oops"
+  expect first.is_told_of_damage() and first.tab.stored(:local, "airways.unread") == "oops"
   expect first.tab.stored(:local, "airways.unread.2") == "again"
   expect first.tab.stored(:local, "airways.unread.3") is none
 }
 
 test "a tab that saves over damage that it hasn't heard of keeps the other lungs, and a copy" {
-  player = first_visit()
+  player = visit()
   player.tap(2.5, 2.0)
-  switch_to(player, "Mouse 2")
-  damaged = saved_text(player).replace(`"finished"`, `finished`)
+  player.switch_to("Mouse 2")
+  damaged = player.saved_text().replace(`"finished"`, `finished`)
   player.tab.store(:local, "airways", damaged, is_heard: false)
   player.tap(2.5, 2.0)
-  expect is_told_of_damage(player) and player.tab.stored(:local, "airways.unread") == damaged
-  switch_to(player, "Mouse 1, started")
+  expect player.is_told_of_damage() and player.tab.stored(:local, "airways.unread") == damaged
+  player.switch_to("Mouse 1, started")
   expect player.aired() == "2 of 23 cells have air"
-}
-
-fn finish_mice(player: Player, count: Int) {
-  player.tab.set_frame_rate(4)
-  for name in atlas.names(:mouse)[..count] {
-    player.draw_answer(name)
-    player.tab.click("Next lung")
-  }
-}
-
-// Opens the list, and leaves it open.
-fn mice_counted(player: Player) -> Text {
-  player.tab.click(css("#chooser"))
-  player.tab.texts(css(".shelf small"))[0]
 }
 
 test "lungs that breathe still count when the record of them is damaged, even after Start over" {
   set_time_limit(120s)
-  player = first_visit()
-  finish_mice(player, 3)
-  damaged = saved_text(player).replace(`"finished"`, `"finishel"`)
+  player = visit()
+  for name in atlas.names(:mouse)[..3] {
+    player.finish(name)
+    player.tab.click("Next lung")
+  }
+
+  damaged = player.saved_text().replace(`"finished"`, `"finishel"`)
   player.tab.store(:local, "airways", damaged, is_heard: false)
   player.tab.reload()
-  expect is_told_of_damage(player) and player.tab.stored(:local, "airways.unread") == damaged
-  expect mice_counted(player) == "23 cells, 3 of 8 breathing"
+  expect player.is_told_of_damage() and player.tab.stored(:local, "airways.unread") == damaged
+  player.open_list()
+  expect player.tallies()[0] == "23 cells, 3 of 8 breathing"
   expect [1, 2, 3].all(number => player.tab.is_visible("Mouse {number}, finished"))
   player.pick("Mouse 1, finished")
   player.tab.click("Next lung")
-  expect title_of(player) == "Mouse 4"
-  switch_to(player, "Mouse 2, finished")
+  expect player.title() == "Mouse 4"
+  player.switch_to("Mouse 2, finished")
   player.start_over()
   player.tab.reload()
   expect player.aired() == "1 of 23 cells have air"
-  expect mice_counted(player) == "23 cells, 3 of 8 breathing"
+  player.open_list()
+  expect player.tallies()[0] == "23 cells, 3 of 8 breathing"
 }
 
 test "when the text is cut short before the record, a whole drawing counts and a part doesn't" {
   set_time_limit(120s)
-  player = first_visit()
-  finish_mice(player, 1)
+  player = visit()
+  player.finish(atlas.names(:mouse)[0])
+  player.tab.click("Next lung")
   player.tap(2.5, 2.0)
-  player.tab.store(:local, "airways", saved_text(player).cut_text(`"finished"`).0, is_heard: false)
+  player.tab.store(:local, "airways", player.saved_text().cut_text(`"finished"`).0, is_heard: false)
   player.tab.reload()
-  expect mice_counted(player) == "23 cells, 1 of 8 breathing"
+  player.open_list()
+  expect player.tallies()[0] == "23 cells, 1 of 8 breathing"
   expect player.tab.is_visible("Mouse 2, started")
   player.pick("Mouse 1, finished")
   player.tab.click("Next lung")
-  expect title_of(player) == "Mouse 2" and player.aired() == "2 of 23 cells have air"
+  expect player.title() == "Mouse 2" and player.aired() == "2 of 23 cells have air"
 }
 
 // The page wrote this before it could tell of damage. Its fresh mouse has Mouse 1's answer.
 const older_save: [u8] = embed "older_save.json"
 
 test "all that an older page saved carries over, with no word of damage" {
-  player = Player { ..visit_with(older_save.utf8_lossy()), lung: Species.fox.lung() }
-  expect title_of(player) == "Fox 1" and not is_told_of_damage(player)
+  player = visit(older_save.utf8_lossy())
+  expect player.title() == "Fox 1" and not player.is_told_of_damage()
   player.tap(2.0, 2.0)
-  expect player.tab.texts(css("#cursor"))
-    == ["Row 3, column 3. A passage right. A wall left. Rank 1 so far. Noted 2."]
-  player.tab.click(css("#chooser"))
-  expect player.tab.texts(css(".shelf small"))[0] == "23 cells, 1 of 8 breathing"
+  expect player.described()
+    == "Row 3, column 3. A passage right. A wall left. Rank 1 so far. Noted 2."
+  player.open_list()
+  expect player.tallies()[0] == "23 cells, 1 of 8 breathing"
   player.pick("Fresh mouse, started")
   expect player.aired() == "2 of 23 cells have air"
 }
 
 test "a step that's saved just after a write that the tab hadn't heard of stays on the screen" {
-  player = first_visit()
+  player = visit()
   player.tab.press("shift+left")
   player.tab.press("shift+left")
   player.tab.press("ctrl+z")
-  unheard = each(saved_text(player) + " ", "oops")
+  unheard = each(player.saved_text() + " ", "oops")
   (key, aired) = each(("shift+up", 2), ("ctrl+z", 1), ("ctrl+shift+z", 3))
   player.tab.store(:local, "airways", unheard, is_heard: false)
   player.tab.press(key)
@@ -220,13 +207,12 @@ test "a saved lung with an outline of its own opens at its level, and can be dra
   )
 
   text = `{"current":"NAME","fresh":{"SIZE":"NAME"}}`.replace("NAME", name).replace("SIZE", size)
-  player = Player { ..visit_with(text), lung: board(name).lung }
-  expect title_of(player) == "Fresh {size}" and level_shown(player) == level
-  player.tab.set_frame_rate(4)
-  player.draw_answer(name)
+  player = visit(text)
+  expect player.title() == "Fresh {size}" and player.level_shown() == level
+  player.finish(name)
   player.tab.reload()
   expect player.tab.texts(css(".finish p")) == ["One tree fills all {ending}"]
-  expect level_shown(player) == level and not is_told_of_damage(player)
+  expect player.level_shown() == level and not player.is_told_of_damage()
 }
 
 test "a saved lung that breaks a rule of shape is damage, which costs only its own work" {
@@ -237,26 +223,22 @@ test "a saved lung that breaks a rule of shape is damage, which costs only its o
     work.sketches[name] = [SavedCell { cell: at(2, 2), right: :passage }]
   }
 
-  player = visit_with(json.encode(work))
-  expect is_told_of_damage(player)
-  switch_to(player, "Fox 1, started")
+  player = visit(json.encode(work))
+  expect player.is_told_of_damage()
+  player.switch_to("Fox 1, started")
   expect player.aired() == "2 of 34 cells have air"
-  player.tab.click(css("#chooser"))
-  expect player.tab.count(css(".choice")) == 33
+  player.open_list()
+  expect player.choice_count() == 33
   player.pick("Earlier mouse 1, started")
-  expect player.aired() == "2 of 23 cells have air" and level_shown(player) == "Tough"
+  expect player.aired() == "2 of 23 cells have air" and player.level_shown() == "Tough"
 }
 
 test "two tabs share a lung that has cells outside the usual outline" {
-  first = Player {
-    ..visit_with(json.encode(Progress { current: tough_mouse })),
-    lung: board(tough_mouse).lung,
-  }
-
-  second = first_visit()
+  first = visit(opened_at(tough_mouse))
+  second = visit()
   first.drag([(3.0, 2.0), (0.0, 2.0), (0.0, 1.0)])
   for key in ["shift+right", "shift+right", "shift+up", "shift+up"] { second.tab.press(key) }
   first.tab.reload()
   expect first.aired() == "9 of 23 cells have air" and second.aired() == first.aired()
-  expect not is_told_of_damage(first)
+  expect not first.is_told_of_damage()
 }

@@ -1,17 +1,17 @@
 import test_tabs { css }
 import ./airway { rank_from }
-import ./player { canvas, first_visit }
+import ./player { canvas, visit }
 
 with test_tabs
 
 test "the figures follow the rule that they explain" {
-  player = first_visit()
+  player = visit()
   expect player.tab.texts(css("figure text")) == ["2", "1", "1", "2", "2", "1"]
   expect rank_from(1, 1, 0, 0) == 2 and rank_from(2, 1, 0, 0) == 2
 }
 
 test "on a phone, the lung and a hint's newest line are in sight together" {
-  player = first_visit()
+  player = visit()
   player.tab.resize(360, 640)
   for _ in 0..23 { player.tab.press("h") }
   player.tab.press("escape")
@@ -26,14 +26,14 @@ test "on a phone, the lung and a hint's newest line are in sight together" {
 }
 
 test "the page fills a square window" {
-  player = first_visit()
+  player = visit()
   player.tab.resize(800, 800)
   expect player.tab.bounding_box(canvas).width == 800.0
 }
 
 test "the lung and the panel span the window without overlapping, on each side of every breakpoint" {
   set_time_limit(120s)
-  player = first_visit()
+  player = visit()
   for width in [360, 900, 901] {
     for height in [width - 1, width, width + 1] {
       player.tab.resize(width, height)

@@ -1,7 +1,7 @@
 import test_tabs { css }
 import ./helpers { at }
 import ./lung { Cell, column_of, row_of }
-import ./player { Player, first_visit }
+import ./player { Player, visit }
 
 with test_tabs
 
@@ -10,7 +10,7 @@ fn lines(player: Player) -> List<Text> { player.tab.texts(css(".hint li")) }
 const gold = (255, 209, 102)
 
 test "a hint points at a border, and draws it when it's asked to" {
-  player = first_visit()
+  player = visit()
   player.tab.click("Hint")
   expect lines(player) == [
     "A needs a route to the windpipe that's rank 3 or more all the way. Its other sides lead only to the shaded cells, so its air comes from B.",
@@ -23,7 +23,7 @@ test "a hint points at a border, and draws it when it's asked to" {
 }
 
 test "a long hint comes a line at a time, and goes when the player draws" {
-  player = first_visit()
+  player = visit()
   for _ in 0..40 {
     if not player.tab.is_visible("Go on") { player.tab.press("h") }
   }
@@ -36,7 +36,7 @@ test "a long hint comes a line at a time, and goes when the player draws" {
 }
 
 test "a hint finds a mistake first, and offers to rub it out" {
-  player = first_visit()
+  player = visit()
   player.drag([(3.0, 2.0), (2.0, 2.0), (2.0, 3.0)])
   player.tab.click("Hint")
   expect lines(player) == ["The passage between A and B is a mistake."]
@@ -48,7 +48,7 @@ test "a hint finds a mistake first, and offers to rub it out" {
 }
 
 test "the cells that a hint calls shaded are striped, and no others" {
-  player = first_visit()
+  player = visit()
   plain = player.color(5.0, 4.0)
   player.tab.click("Hint")
 
@@ -58,7 +58,7 @@ test "the cells that a hint calls shaded are striped, and no others" {
 }
 
 test "notes that leave out a cell's real rank are a mistake, and are rubbed out" {
-  player = first_visit()
+  player = visit()
   player.tap(3.0, 2.0)
   for rank in [1, 2] { player.tab.click("Note rank {rank}") }
   expect player.tab.texts(css(".note-pad [aria-pressed=true]")) == ["1", "2"]
@@ -66,12 +66,12 @@ test "notes that leave out a cell's real rank are a mistake, and are rubbed out"
   expect lines(player) == ["The notes in A leave out its real rank."]
   expect player.tab.is_visible("1 of 1")
   player.tab.click("Rub it out")
-  expect player.tab.texts(css("#cursor")) == ["Row 3, column 4. A passage up. Rank 1 so far."]
+  expect player.described() == "Row 3, column 4. A passage up. Rank 1 so far."
   expect player.tab.count(css(".note-pad [aria-pressed=true]")) == 0
 }
 
 test "a wall where a passage goes is a mistake, and its warning goes when it's rubbed out" {
-  player = first_visit()
+  player = visit()
   player.tab.click("Wall")
   expect player.tab.texts(css(".advice"))
     == ["Tap a border, or drag along the lines, to mark where no passage goes."]
@@ -94,7 +94,7 @@ fn is_framed(player: Player, cell: Cell) -> Bool {
 
 test "clicking an earlier line shows that line's cells, and the hint still goes on from its end" {
   set_time_limit(120s)
-  player = first_visit()
+  player = visit()
   cells = player.lung.cells
   for _ in 0..20 { player.tab.press("h") }
   unshaded = cells.map(cell => corner_color(player, cell))

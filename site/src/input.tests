@@ -3,7 +3,7 @@ import test_tabs
 import ./atlas
 import ./helpers { board }
 import ./lung { Side, column_of, neighbor, row_of }
-import ./player { first_visit }
+import ./player { visit }
 import ./sketch { Refusal, Sketch }
 import ./survey { Survey }
 import ./wording { problem_text, refusal_text }
@@ -12,7 +12,7 @@ with test_tabs
 
 test "after any drag, the page gives its last refusal, or else the first warning" {
   set_time_limit(120s)
-  player = first_visit()
+  player = visit()
   player.tab.set_frame_rate(4)
   mouse = board(atlas.names(:mouse)[0])
   var sketch = Sketch(mouse.lung), rng = random.new(each(0..3)), refused_drags = 0

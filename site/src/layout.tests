@@ -4,7 +4,7 @@ import random
 import test_tabs { css }
 import ./atlas
 import ./helpers { board, grown_mice, largest_whale }
-import ./player { Player, encloses, first_visit, visit_by_phone }
+import ./player { Player, encloses, visit }
 import ./progress { Progress }
 import ./shelf
 
@@ -13,21 +13,16 @@ with test_tabs
 test "in a small window, all of Mouse 1 shows, and it can be finished by tapping its borders" {
   set_time_limit(120s)
   (screen, least) = each(((412, 400), 25.0), ((320, 256), 16.0))
-  player = visit_by_phone(screen)
+  player = visit(screen: screen, has_touch: true)
   expect player.sees_lung() and player.cell_width() >= least
-  player.draw_answer(atlas.names(:mouse)[0])
-  expect player.tab.is_visible("It breathes.")
+  player.finish(atlas.names(:mouse)[0])
 }
 
 test "with touch, all of Start over can be reached without scrolling sideways" {
-  player = visit_by_phone(each((844, 390), (320, 568), (412, 400), (320, 256)))
+  player = visit(screen: each((844, 390), (320, 568), (412, 400), (320, 256)), has_touch: true)
   (panel, button) = (player.tab.bounding_box(css("aside")), player.tab.bounding_box("Start over"))
   expect panel.x <= button.x and button.x + button.width <= panel.x + panel.width
   expect not player.tab.overflows_horizontally(css("html, aside"))
-}
-
-fn visit(has_touch: Bool) -> Player {
-  if has_touch { visit_by_phone((1200, 800)) } else { first_visit() }
 }
 
 // The sizes on each side of the ticket's limits and the style sheet's, and others at random.
@@ -40,7 +35,7 @@ fn windows() -> List<(Int, Int)> {
 
 test "any window from 320 by 256 up shows the whole lung, with cells that are wide enough" {
   set_time_limit(3m)
-  player = visit(each(false, true))
+  player = visit(has_touch: each(false, true))
   for (width, height) in windows() {
     player.tab.resize(width, height)
     least = if width >= 400 and height >= 400 { 25.0 } else { 16.0 }
@@ -62,7 +57,7 @@ fn expect_in_reach(player: Player, place: Str, buttons: [Text]) {
 
 test "in a small window, the buttons of every screen can be reached without scrolling sideways" {
   set_time_limit(5m)
-  player = Player { ..visit(each(false, true)), lung: board(largest_whale).lung }
+  player = Player { ..visit(has_touch: each(false, true)), lung: board(largest_whale).lung }
   var work = Progress { current: largest_whale, has_lost_work: true }
   for mouse in grown_mice[..5] { expect shelf.add(edit work, :mouse, mouse) }
   expect shelf.add(edit work, :whale, largest_whale)
@@ -77,7 +72,7 @@ test "in a small window, the buttons of every screen can be reached without scro
     expect player.sees_lung()
     expect_in_reach(player, "main > header", [css("#chooser")])
     expect_in_reach(player, "aside", ["Dismiss", "Wall", "Start over", "Draw the passage", "Close"])
-    player.tab.click(css("#chooser"))
+    player.open_list()
     expect_in_reach(player, "dialog", [
       css("dialog header button"),
       "Mouse 8",

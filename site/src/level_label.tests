@@ -1,14 +1,14 @@
 import json
 import test_tabs { becomes_true, css }
 import ./helpers { label_by_hints, puzzle_from }
-import ./player { Player, first_visit, level_shown, switch_to, title_of, visit_with }
+import ./player { visit }
 import ./progress { Progress }
 
 with test_tabs
 
 test "the list gives the level of each of the 32 in a word, which describes its button" {
-  player = first_visit()
-  player.tab.click(css("#chooser"))
+  player = visit()
+  player.open_list()
   words = player.tab.texts(css(".shelf .level"))
   expect words.map(word => word.first_bytes(1)).join("") == "GGGSGGTTGSSGSSTTSSSTTTTSTSTTTTTT"
   expect words[2..4] == ["Gentle", "Steady"] and words[6] == "Tough"
@@ -18,18 +18,18 @@ test "the list gives the level of each of the 32 in a word, which describes its 
 
 test "Mouse 4 is Steady when it's blank, half drawn and finished, and its longest hint has 6 lines" {
   set_time_limit(120s)
-  player = first_visit()
-  expect level_shown(player) == "Gentle"
-  switch_to(player, "Mouse 4")
+  player = visit()
+  expect player.level_shown() == "Gentle"
+  player.switch_to("Mouse 4")
   var beginnings = List<Text>()
-  while player.tab.count(css(".finish")) == 0 {
-    expect level_shown(player) == "Steady"
+  while not player.is_finished() {
+    expect player.level_shown() == "Steady"
     beginnings.push(player.follow_hint())
   }
 
-  expect beginnings.max() == "1 of 6" and level_shown(player) == "Steady"
+  expect beginnings.max() == "1 of 6" and player.level_shown() == "Steady"
   player.tab.reload()
-  expect level_shown(player) == "Steady"
+  expect player.level_shown() == "Steady"
 }
 
 test "each saved fresh lung shows its own level, in the list and when it's opened" {
@@ -38,11 +38,11 @@ test "each saved fresh lung shows its own level, in the list and when it's opene
   expect [gentle, steady].map(it => label_by_hints(puzzle_from(it))) == ["Gentle", "Steady"]
   var saved = Progress { current: steady }
   (saved.fresh["mouse"], saved.fresh["fox"]) = (gentle, steady)
-  player = visit_with(json.encode(saved))
-  expect title_of(player) == "Fresh fox" and level_shown(player) == "Steady"
-  player.tab.click(css("#chooser"))
+  player = visit(json.encode(saved))
+  expect player.title() == "Fresh fox" and player.level_shown() == "Steady"
+  player.open_list()
   expect becomes_true(5s, () => player.tab.texts(css("#level-of-fresh-mouse")) == ["Gentle"])
   expect player.tab.texts(css("#level-of-fresh-fox")) == ["Steady"]
   player.tab.click("Fresh mouse")
-  expect level_shown(player) == "Gentle"
+  expect player.level_shown() == "Gentle"
 }

@@ -2,7 +2,7 @@
 import ./species { Species }
 
 // Each cell as the columns to the right of the windpipe's cell, and the rows below it.
-fn places(text: Str) -> List<(Int, Int)> {
+fn offsets(text: Str) -> List<(Int, Int)> {
   rows = text.split('/').list()
   middle = rows[0].size / 2
   windpipe = rows.find_where(row => row[middle] != '-') else return []
@@ -26,7 +26,7 @@ table limits(species: Species) -> (Int, Int, Int) {
 
 // Which of the rules the board breaks.
 pub fn faults(text: Str, species: Species) -> List<Text> {
-  cells = places(text)
+  cells = offsets(text)
   (size, furthest, tallest) = limits(species)
   halves = [cells.filter(((x, _)) => x < 0), cells.filter(((x, _)) => x > 0)]
   checks = [
@@ -66,6 +66,6 @@ fn is_tapered(half: [(Int, Int)]) -> Bool {
 
 // How many cells have to move to make one board's outline into the other's.
 pub fn cells_apart(first: Str, second: Str) -> Int {
-  others = places(second)
-  places(first).count(place => not others.has(place))
+  others = offsets(second)
+  offsets(first).count(offset => not others.has(offset))
 }

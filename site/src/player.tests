@@ -1,50 +1,45 @@
 // Plays the page as a person would. Cells are given as a column and a row, counted from zero.
 import json
-import test_tabs {
-  BoundingBox, BrowserTab, TestColor, becomes_true, css, open_blank_tab, open_tab, wait,
-}
-import ./atlas
+import test_tabs { BoundingBox, BrowserTab, TestColor, becomes_true, css, open_blank_tab, wait }
+import ./clues { Board }
 import ./geometry { Frame, Point }
 import ./helpers { board, puzzle_from }
 import ./lung { Lung, column_of, row_of }
 import ./progress { Progress }
+import ./salvage
 import ./species { Species }
 
 pub const canvas = css("#lung")
 
 pub data Player { tab: BrowserTab, lung: Lung }
 
-// A new player gets the first mouse:
+// Opens the page in a new tab, which shares its storage with the others. Unless the saved text has
+// another lung open, the player gets Mouse 1:
 //
 //     - - . - . - -
 //     - . . - 1 . -
 //     1 . 3 . 1 1 .
 //     . 1 . - . . 1
 //     . . - - - . .
-pub fn first_visit() -> Player {
-  tab = open_tab("/")
-  tab.resize(1200, 800)
-  Player { tab, lung: Species.mouse.lung() }
-}
-
-pub fn visit_with(saved: Str) -> Player {
+pub fn visit(
+  saved: Str? = none,
+  screen: (Int, Int) = (1200, 800),
+  has_touch: Bool = false,
+) -> Player {
   tab = open_blank_tab()
-  tab.store(:local, "airways", saved)
-  tab.resize(1200, 800)
-  tab.visit("/")
-  Player { tab, lung: Species.mouse.lung() }
-}
-
-// Opens a lung on a touch screen of this size.
-pub fn visit_by_phone(screen: (Int, Int), name: Str = atlas.names(:mouse)[0]) -> Player {
-  tab = open_blank_tab()
-  tab.add_touch_screen()
-  tab.store(:local, "airways", json.encode(Progress { current: name }))
+  if has_touch { tab.add_touch_screen() }
+  if saved is some(text) { tab.store(:local, "airways", text) }
   tab.resize(screen.0, screen.1)
   tab.visit("/")
-  tab.set_frame_rate(4)
-  Player { tab, lung: board(name).lung }
+
+  // The tests with touch play long games, and read no colors.
+  if has_touch { tab.set_frame_rate(4) }
+  open = Board.parse(salvage.read(saved else "")?.current else "")
+  Player { tab, lung: open?.lung else Species.mouse.lung() }
 }
+
+// The saved text of someone who has only opened this lung.
+pub fn opened_at(name: Str) -> Text { json.encode(Progress { current: name }) }
 
 pub fn encloses(outer: BoundingBox, inner: BoundingBox) -> Bool {
   inner.x >= outer.x
@@ -121,35 +116,56 @@ pub fn Player.solve_first(self) {
   @tap(1.5, 3.0)
 }
 
-// Taps each of the passages that finish this puzzle.
-pub fn Player.draw_answer(self, name: Str) {
-  answer = puzzle_from(name).answer
-  for cell in @lung.cells {
-    if cell == @lung.windpipe { continue }
-    side = answer.sources[cell]
-    @tap(F64(column_of(cell) - 1) + F64(side.dx) / 2.0, F64(row_of(cell) - 1) + F64(side.dy) / 2.0)
+// Taps each passage of the open lung's answer. A breath is slow to test at the full frame rate.
+pub fn Player.finish(self, name: Str) {
+  puzzle = puzzle_from(name)
+  lung = puzzle.board.lung
+  @tab.set_frame_rate(4)
+  for cell in lung.cells {
+    if cell == lung.windpipe { continue }
+    side = puzzle.answer.sources[cell]
+    (column, row) = (F64(column_of(cell) - 1), F64(row_of(cell) - 1))
+    Player { ..self, lung }.tap(column + F64(side.dx) / 2.0, row + F64(side.dy) / 2.0)
   }
+
+  expect @tab.is_visible("It breathes.")
 }
 
 // Reads a hint to its end and does what it says. Returns how it began, such as "1 of 6".
 pub fn Player.follow_hint(self) -> Text {
   @tab.click(css(".hint .primary"))
   beginning = @tab.texts(css(".hint .muted")).join("")
-  while @tab.count(css(".hint.open")) == 1 { @tab.press("h") }
+  while @is_hinting() { @tab.press("h") }
   beginning
 }
+
+pub fn Player.open_list(self) { @tab.click(css("#chooser")) }
 
 // Clicks in a dialog. If that closes it, this waits until the page takes clicks again.
 pub fn Player.pick(self, label: Str) {
   @tab.click(label)
-  _ = @wait_out_dialog()
+  if not @has_dialog() { wait(1s) }
 }
 
-// Returns false at once if a dialog is still open.
-pub fn Player.wait_out_dialog(self) -> Bool {
-  is_closed = @tab.count(css("dialog")) == 0
-  if is_closed { wait(1s) }
-  is_closed
+pub fn Player.switch_to(self, label: Str) {
+  @open_list()
+  @pick(label)
+}
+
+pub fn Player.choose_level(self, label: Str) {
+  @switch_to(label)
+  @pick("Close")
+}
+
+pub data NothingGrew {}
+
+// Presses a sprout, and returns the new lung's name. It fails if the dialog stays open.
+pub fn Player.grow(self, size: Str) -> Text {
+  @switch_to("Grow a fresh {size}")
+  expect becomes_true(5s, () => not @is_growing())
+  if @has_dialog() { fail NothingGrew {} }
+  wait(1s)
+  @saved_work().current
 }
 
 pub fn Player.start_over(self) {
@@ -159,19 +175,57 @@ pub fn Player.start_over(self) {
 
 pub fn Player.aired(self) -> Text { @tab.texts(css("#aired")).join("") }
 pub fn Player.trouble(self) -> Text { @tab.texts(css("#trouble")).join("") }
+pub fn Player.title(self) -> Text { @tab.texts(css("#chooser")).join("") }
 
-pub fn title_of(player: Player) -> Text { player.tab.texts(css("#chooser")).join("") }
-pub fn saved_text(player: Player) -> Text { player.tab.stored(:local, "airways") else "" }
+// What a screen reader is told of the chosen cell.
+pub fn Player.described(self) -> Text { @tab.texts(css("#cursor")).join("") }
+
+// It's for things of which the page never has two.
+fn Player.has_one(self, selector: Str) -> Bool {
+  count = @tab.count(css(selector))
+  expect count <= 1
+  count == 1
+}
+
+pub fn Player.is_finished(self) -> Bool { @has_one(".finish") }
+pub fn Player.is_hinting(self) -> Bool { @has_one(".hint.open") }
+pub fn Player.has_dialog(self) -> Bool { @has_one("dialog") }
+
+pub fn Player.is_told_of_damage(self) -> Bool {
+  @tab.count(css("[role=alert]"), showing: "Some saved work couldn't be read.") == 1
+}
 
 // The level beside the open lung's name, once it has been worked out.
-pub fn level_shown(player: Player) -> Text {
-  expect becomes_true(5s, () => player.tab.count(css("#level.unknown")) == 0)
-  player.tab.texts(css("#level")).join("")
+pub fn Player.level_shown(self) -> Text {
+  expect becomes_true(5s, () => @tab.count(css("#level.unknown")) == 0)
+  @tab.texts(css("#level")).join("")
+}
+
+pub fn Player.saved_text(self) -> Text { @tab.stored(:local, "airways") else "" }
+pub fn Player.saved_work(self) -> Progress { json.decode<Progress>(@saved_text()) }
+
+// These four read the list, which has to be open. The tallies are one for each size.
+pub fn Player.tallies(self) -> List<Text> { @tab.texts(css(".shelf small")) }
+pub fn Player.choice_count(self) -> Int { @tab.count(css(".choice")) }
+pub fn Player.is_growing(self) -> Bool { @has_one(".grow[aria-busy=true]") }
+
+// The column and row of each square in a listed lung's picture.
+pub fn Player.pictured(self, label: Str) -> List<Text> {
+  squares = `[aria-label="LABEL"] .outline rect`.replace("LABEL", label)
+  List.filled_by(@tab.count(css(squares)), index => {
+    square = css("{squares}:nth-of-type({index + 1})")
+    "{@tab.attribute(square, "x") else ""},{@tab.attribute(square, "y") else ""}"
+  })
+}
+
+// What `pictured` should give for this lung.
+pub fn picture_of(name: Str) -> List<Text> {
+  board(name).lung.cells.map(cell => "{column_of(cell)},{row_of(cell)}")
 }
 
 // Clicks or touches a point of the window, whatever is there.
 pub fn Player.press_at(self, point: Point, by_touch: Bool) {
-  top = css(if @tab.count(css("dialog")) == 1 { "dialog" } else { "html" })
+  top = css(if @has_dialog() { "dialog" } else { "html" })
   box = @tab.bounding_box(top)
   if by_touch {
     @tab.finger_down(top, point.x - box.x, point.y - box.y)
@@ -188,38 +242,6 @@ pub fn Player.middle_of(self, target: Str) -> Point {
   @tab.hover(target)
   box = @tab.bounding_box(target)
   Point { x: box.x + box.width / 2.0, y: box.y + box.height / 2.0 }
-}
-
-pub fn switch_to(player: Player, label: Str) {
-  player.tab.click(css("#chooser"))
-  player.pick(label)
-}
-
-pub fn Player.choose_level(self, label: Str) {
-  switch_to(self, label)
-  @pick("Close")
-}
-
-pub fn saved_work(player: Player) -> Progress { json.decode<Progress>(saved_text(player)) }
-
-// Returns false if the dialog stays open.
-pub fn try_to_grow(player: Player, size: Str) -> Bool {
-  switch_to(player, "Grow a fresh {size}")
-  expect becomes_true(60s, () => player.tab.count(css(".grow[aria-busy=true]")) == 0)
-  player.wait_out_dialog()
-}
-
-// The column and row of each cell in a listed lung's picture.
-pub fn pictured(player: Player, label: Str) -> List<Text> {
-  cells = `[aria-label="LABEL"] .outline rect`.replace("LABEL", label)
-  List.filled_by(player.tab.count(css(cells)), index => {
-    cell = css("{cells}:nth-of-type({index + 1})")
-    "{player.tab.attribute(cell, "x") else ""},{player.tab.attribute(cell, "y") else ""}"
-  })
-}
-
-pub fn places(text: Str) -> List<Text> {
-  board(text).lung.cells.map(cell => "{column_of(cell)},{row_of(cell)}")
 }
 
 // The color at a place, once the picture has stopped moving.

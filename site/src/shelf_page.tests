@@ -2,26 +2,11 @@
 import json
 import test_tabs { becomes_true, css, wait }
 import ./helpers { board, grown_mice, puzzle_from, shaped_puzzle, solved, tough_mouse }
-import ./player {
-  Player, first_visit, level_shown, pictured, places, saved_text, saved_work, switch_to, title_of,
-  try_to_grow, visit_with,
-}
+import ./player { Player, picture_of, visit }
 import ./progress { Progress }
 import ./shelf
 
 with test_tabs
-
-// Returns the new lung's name.
-fn grow(player: Player, size: Str) -> Text {
-  expect try_to_grow(player, size)
-  saved_work(player).current
-}
-
-fn finish(player: Player, name: Str) {
-  player.tab.set_frame_rate(4)
-  Player { ..player, lung: board(name).lung }.draw_answer(name)
-  expect player.tab.is_visible("It breathes.")
-}
 
 // The label of each fresh lung in the open dialog, from the top.
 fn labels(player: Player) -> List<Text> {
@@ -40,9 +25,9 @@ fn labels(player: Player) -> List<Text> {
 
 // The list has just these fresh lungs, each with its own picture.
 fn expect_listed(player: Player, wanted: [Text], names: [Text]) {
-  player.tab.click(css("#chooser"))
+  player.open_list()
   expect labels(player) == wanted
-  expect wanted.map(label => pictured(player, label)) == names.map(name => places(name))
+  expect wanted.map(label => player.pictured(label)) == names.map(name => picture_of(name))
   player.pick("Close")
 }
 
@@ -51,7 +36,7 @@ fn five(size: Str) -> List<Text> {
 }
 
 fn levels(player: Player) -> List<Text> {
-  player.tab.click(css("#chooser"))
+  player.open_list()
   expect becomes_true(5s, () => player.tab.count(css(".level.unknown")) == 0)
   words = player.tab.texts(css(".tile:has(.outline) .level"))
   player.pick("Close")
@@ -60,28 +45,28 @@ fn levels(player: Player) -> List<Text> {
 
 test "a finished mouse stays when the next is grown, and isn't counted among the eight" {
   set_time_limit(120s)
-  player = first_visit()
-  first = grow(player, "mouse")
-  finish(player, first)
-  second = grow(player, "mouse")
+  player = visit()
+  first = player.grow("mouse")
+  player.finish(first)
+  second = player.grow("mouse")
   expect_listed(player, ["Earlier mouse 1, finished", "Fresh mouse"], [first, second])
   player.tab.reload()
-  player.tab.click(css("#chooser"))
-  expect player.tab.texts(css(".shelf small"))[0] == "23 cells, 0 of 8 breathing"
+  player.open_list()
+  expect player.tallies()[0] == "23 cells, 0 of 8 breathing"
   player.pick("Earlier mouse 1, finished")
   expect player.aired() == "23 of 23 cells have air" and player.tab.is_visible("It breathes.")
   player.tab.click("Next lung")
-  expect title_of(player) == "Mouse 1"
+  expect player.title() == "Mouse 1"
 }
 
 test "five blank mice are listed in the order in which they were grown, and a sixth ends the first" {
   set_time_limit(3m)
-  player = first_visit()
+  player = visit()
   var mice = List<Text>()
-  for _ in 0..5 { mice.push(grow(player, "mouse")) }
+  for _ in 0..5 { mice.push(player.grow("mouse")) }
   expect_listed(player, five("mouse"), mice)
   expect levels(player).join(" ") == "Steady Steady Steady Steady Steady"
-  mice.push(grow(player, "mouse"))
+  mice.push(player.grow("mouse"))
   expect_listed(player, five("mouse"), mice[1..])
   player.tab.reload()
   expect_listed(player, five("mouse"), mice[1..])
@@ -89,44 +74,44 @@ test "five blank mice are listed in the order in which they were grown, and a si
 
 test "the oldest goes whatever its level, even if it was just opened, and nothing of it is saved" {
   set_time_limit(5m)
-  player = first_visit()
+  player = visit()
   player.choose_level("Gentle")
-  gentle = grow(player, "mouse")
-  finish(player, gentle)
+  gentle = player.grow("mouse")
+  player.finish(gentle)
   player.choose_level("Steady")
   var mice = List<Text>()
-  for _ in 0..4 { mice.push(grow(player, "mouse")) }
-  switch_to(player, "Earlier mouse 1, finished")
-  expect level_shown(player) == "Gentle" and saved_text(player).contains(gentle)
+  for _ in 0..4 { mice.push(player.grow("mouse")) }
+  player.switch_to("Earlier mouse 1, finished")
+  expect player.level_shown() == "Gentle" and player.saved_text().contains(gentle)
   player.choose_level("Tough")
-  mice.push(grow(player, "mouse"))
+  mice.push(player.grow("mouse"))
   expect_listed(player, five("mouse"), mice)
   expect levels(player).join(" ") == "Steady Steady Steady Steady Tough"
-  expect not saved_text(player).contains(gentle)
+  expect not player.saved_text().contains(gentle)
   expect player.tab.stored(:local, "airways.replaced") is none
 }
 
 test "growing six mice leaves five foxes as they were" {
   set_time_limit(5m)
-  player = first_visit()
+  player = visit()
   var foxes = List<Text>(), mice = List<Text>()
-  for _ in 0..5 { foxes.push(grow(player, "fox")) }
-  for _ in 0..6 { mice.push(grow(player, "mouse")) }
+  for _ in 0..5 { foxes.push(player.grow("fox")) }
+  for _ in 0..6 { mice.push(player.grow("mouse")) }
   expect_listed(player, five("mouse") + five("fox"), mice[1..].list() + foxes)
 }
 
 test "a finished mouse that's started over keeps its place, and opens blank" {
   set_time_limit(120s)
-  player = first_visit()
-  var mice = [grow(player, "mouse")].list()
-  finish(player, mice[0])
-  for _ in 0..2 { mice.push(grow(player, "mouse")) }
-  switch_to(player, "Earlier mouse 1, finished")
+  player = visit()
+  var mice = [player.grow("mouse")].list()
+  player.finish(mice[0])
+  for _ in 0..2 { mice.push(player.grow("mouse")) }
+  player.switch_to("Earlier mouse 1, finished")
   player.start_over()
   for _ in 0..2 {
     expect_listed(player, ["Earlier mouse 1, finished", "Earlier mouse 2", "Fresh mouse"], mice)
-    switch_to(player, "Fresh mouse")
-    switch_to(player, "Earlier mouse 1, finished")
+    player.switch_to("Fresh mouse")
+    player.switch_to("Earlier mouse 1, finished")
     expect player.aired() == "1 of 23 cells have air"
     player.tab.reload()
   }
@@ -136,16 +121,16 @@ test "a finished mouse that an older page saved stays when the next is grown" {
   set_time_limit(120s)
   var work = Progress {}
   work.keep(board(tough_mouse), solved(puzzle_from(tough_mouse)), true)
-  player = visit_with(
+  player = visit(
     `{"current":"NAME","sketches":DRAWN,"finished":["NAME"],"fresh":{"mouse":"NAME"},"has_lost_work":false}`
       .replace("NAME", tough_mouse)
       .replace("DRAWN", json.encode(work.sketches))
   )
 
-  next = grow(player, "mouse")
+  next = player.grow("mouse")
   expect_listed(player, ["Earlier mouse 1, finished", "Fresh mouse"], [tough_mouse, next])
-  switch_to(player, "Earlier mouse 1, finished")
-  expect level_shown(player) == "Tough" and player.tab.count(css("[role=alert]")) == 0
+  player.switch_to("Earlier mouse 1, finished")
+  expect player.level_shown() == "Tough" and player.tab.count(css("[role=alert]")) == 0
   expect player.tab.texts(css(".finish p"))
     == ["One tree fills all 23 cells, from 9 tips to a windpipe of rank 3."]
 }
@@ -155,43 +140,43 @@ test "closing the dialog while the setter is at work leaves five whales as they 
   whales = List.filled_by(5, seed => shaped_puzzle(:whale, seed).board.to_text())
   var work = Progress {}
   for whale in whales { expect shelf.add(edit work, :whale, whale) }
-  player = visit_with(json.encode(work))
-  switch_to(player, "Grow a fresh whale")
-  expect player.tab.count(css(".grow[aria-busy=true]")) == 1
+  player = visit(json.encode(work))
+  player.switch_to("Grow a fresh whale")
+  expect player.is_growing()
   player.pick("Close")
   wait(30s)
   expect_listed(player, five("whale"), whales)
-  expect saved_work(player) == work
+  expect player.saved_work() == work
 }
 
 test "a lung that's begun after another tab has cleared it away is listed again, as the oldest" {
   set_time_limit(120s)
   var work = Progress { current: grown_mice[0] }
   for mouse in grown_mice[..5] { expect shelf.add(edit work, :mouse, mouse) }
-  (first, second) = (visit_with(json.encode(work)), first_visit())
-  mice = grown_mice[..5].list() + [grow(second, "mouse")]
+  (first, second) = (visit(json.encode(work)), visit())
+  mice = grown_mice[..5].list() + [second.grow("mouse")]
   expect_listed(first, five("mouse"), mice[1..])
   first.tab.press("escape")
   first.tab.press("shift+left")
-  second.tab.click(css("#chooser"))
+  second.open_list()
   expect labels(second).size == 6
-  expect pictured(second, "Earlier mouse 1, started") == places(mice[0])
+  expect second.pictured("Earlier mouse 1, started") == picture_of(mice[0])
 }
 
 test "two tabs list foxes in the order in which either grew them, on a row below Fox 8" {
   set_time_limit(3m)
-  (first, second) = (first_visit(), first_visit())
-  foxes = [grow(first, "fox"), grow(second, "fox"), grow(first, "fox")]
+  (first, second) = (visit(), visit())
+  foxes = [first.grow("fox"), second.grow("fox"), first.grow("fox")]
   wanted: List<Text> = ["Earlier fox 1", "Earlier fox 2", "Fresh fox"]
   second.tab.resize(390, 700)
   for (player, width) in [(first, 1200.0), (second, 390.0)] {
     expect_listed(player, wanted, foxes)
-    player.tab.click(css("#chooser"))
+    player.open_list()
     expect_row(player, wanted, "Fox", width)
   }
 
   second.tab.click("Earlier fox 1")
-  expect saved_work(second).current == foxes[0]
+  expect second.saved_work().current == foxes[0]
 }
 
 // The lungs and then the sprout go from left to right, under the eight and within the screen.
@@ -214,16 +199,16 @@ fn expect_row(player: Player, wanted: [Text], size: Str, width: F64) {
 test "five lungs and the sprout fit on one row, even on a phone" {
   var work = Progress {}
   for mouse in grown_mice[..5] { expect shelf.add(edit work, :mouse, mouse) }
-  player = visit_with(json.encode(work))
+  player = visit(json.encode(work))
   width = each(390, 1200)
   player.tab.resize(width, 700)
-  player.tab.click(css("#chooser"))
+  player.open_list()
   expect_row(player, five("mouse"), "Mouse", F64(width))
 }
 
 test "the dialog says which fresh lungs are kept" {
-  player = first_visit()
-  player.tab.click(css("#chooser"))
+  player = visit()
+  player.open_list()
   expect player.tab.texts(css("dialog [role=status]")) == [
     "The sprout grows a fresh puzzle. Each size keeps its last five, and any that you're partway through.",
   ]

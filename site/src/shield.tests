@@ -4,7 +4,7 @@ import ./atlas
 import ./geometry { Point }
 import ./helpers { board }
 import ./lung { column_of, row_of }
-import ./player { Player, first_visit, saved_text, saved_work, title_of, visit_by_phone }
+import ./player { Player, visit }
 
 with test_tabs
 
@@ -17,29 +17,29 @@ fn press_twice(player: Player, target: Str, by_touch: Bool) {
 test "each of the 32 opens blank from a double click or a double tap" {
   set_time_limit(3m)
   by_touch = each(false, true)
-  player = if by_touch { visit_by_phone((390, 844)) } else { first_visit() }
+  player = if by_touch { visit(screen: (390, 844), has_touch: true) } else { visit() }
   player.tab.set_frame_rate(4)
   for label in atlas.entries.map(entry => entry.title()) {
-    player.tab.click(css("#chooser"))
+    player.open_list()
     press_twice(player, css(".choice[aria-label=\"{label}\"]"), by_touch)
     wait(1s)
-    expect title_of(player) == label and saved_work(player).sketches.is_empty()
-    expect player.tab.is_disabled("Undo") and player.tab.texts(css("#cursor")).join("") == ""
-    expect player.tab.count(css("dialog, .hint.open")) == 0
+    expect player.title() == label and player.saved_work().sketches.is_empty()
+    expect player.tab.is_disabled("Undo") and player.described() == ""
+    expect not player.has_dialog() and not player.is_hinting()
   }
 
   player.tab.reload()
-  player.tab.click(css("#chooser"))
-  expect player.tab.count(css(".choice")) == 32 and player.tab.count(css(".choice.started")) == 0
+  player.open_list()
+  expect player.choice_count() == 32 and player.tab.count(css(".choice.started")) == 0
 }
 
 test "a double click on Keep drawing adds nothing, and a tap a second later draws" {
-  player = first_visit()
+  player = visit()
   player.tap(2.5, 2.0)
-  before = saved_work(player)
+  before = player.saved_work()
   player.tab.click("Start over")
   player.tab.double_click("Keep drawing")
-  expect saved_work(player) == before and player.aired() == "2 of 23 cells have air"
+  expect player.saved_work() == before and player.aired() == "2 of 23 cells have air"
   wait(1s)
   player.tap(3.5, 2.0)
   expect player.aired() == "3 of 23 cells have air"
@@ -48,7 +48,12 @@ test "a double click on Keep drawing adds nothing, and a tap a second later draw
 type Closing = lung | cross | outside | escape | sprout | keep_drawing | clear
 
 fn close_dialog(player: Player, closing: Closing, by_touch: Bool) {
-  player.tab.click(if closing is :keep_drawing | :clear { "Start over" } else { css("#chooser") })
+  if closing is :keep_drawing | :clear {
+    player.tab.click("Start over")
+  } else {
+    player.open_list()
+  }
+
   match closing {
     :lung => player.press_at(player.middle_of("Mouse 1, started"), by_touch)
     :cross => player.press_at(player.middle_of(css("dialog [aria-label=Close]")), by_touch)
@@ -59,33 +64,33 @@ fn close_dialog(player: Player, closing: Closing, by_touch: Bool) {
     :clear => player.press_at(player.middle_of("Clear this lung"), by_touch)
   }
 
-  expect becomes_true(5s, () => player.tab.count(css("dialog")) == 0)
+  expect becomes_true(5s, () => not player.has_dialog())
 }
 
 // Undo, Redo, the notes and "Draw the passage" can all change the drawing, as the lung can.
 test "however a dialog closes, a press anywhere does nothing for half a second, and works after one" {
   set_time_limit(3m)
   (closing, by_touch) = (Closing.all[each(0..7)], each(false, true))
-  player = if by_touch { visit_by_phone((390, 844)) } else { first_visit() }
+  player = if by_touch { visit(screen: (390, 844), has_touch: true) } else { visit() }
   player.tab.set_frame_rate(60)
   for key in ["shift+left", "shift+left", "shift+left", "ctrl+z", "right", "h"] {
     player.tab.press(key)
   }
 
   close_dialog(player, closing, by_touch)
-  before = (saved_text(player), player.tab.screen())
+  before = (player.saved_text(), player.tab.screen())
   targets = player.tab.bounding_boxes(css("#lung, #chooser, aside button"))
   page = player.tab.bounding_box(css("main"))
   for delay in [0ms, 500ms] {
     wait(delay)
     for box in targets.filter(box => box.y + box.height <= page.height) {
       player.press_at(Point { x: box.x + box.width / 2.0, y: box.y + box.height / 2.0 }, by_touch)
-      expect (saved_text(player), player.tab.screen()) == before
+      expect (player.saved_text(), player.tab.screen()) == before
     }
   }
 
   wait(500ms)
-  lung = if closing == :sprout { board(saved_work(player).current).lung } else { player.lung }
+  lung = if closing == :sprout { board(player.saved_work().current).lung } else { player.lung }
   Player { ..player, lung }.tap(F64(column_of(lung.windpipe)) - 0.5, F64(row_of(lung.windpipe) - 1))
-  expect saved_text(player) != before.0
+  expect player.saved_text() != before.0
 }

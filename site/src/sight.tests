@@ -2,7 +2,7 @@
 import random
 import test_tabs { css }
 import ./atlas
-import ./player { Player, saved_text, switch_to, visit_by_phone }
+import ./player { Player, opened_at, visit }
 import ./sketch { Refusal }
 import ./wording { refusal_text }
 
@@ -20,15 +20,12 @@ fn can_read_hint(player: Player) -> Bool {
 }
 
 test "the first line of Mouse 1's eighth hint is in sight, with its button and its count" {
-  player = visit_by_phone((390, 844))
+  player = visit(screen: (390, 844), has_touch: true)
   for _ in 0..21 { player.tab.tap(hint_button) }
   expect player.tab.texts(newest_line) == ["A has nowhere to send air, so it's a tip, of rank 1."]
   expect can_read_hint(player) and player.sees("Go on")
   expect player.sees(css(".hint .muted", text: "1 of 3"))
 }
-
-fn is_hinting(player: Player) -> Bool { player.tab.count(css(".hint.open")) == 1 }
-fn is_finished(player: Player) -> Bool { player.tab.count(css(".finish")) == 1 }
 
 fn scroll_to_end_of_rules(player: Player) {
   player.tab.scroll_by(css("aside"), 0.0, 5000.0)
@@ -38,10 +35,10 @@ fn scroll_to_end_of_rules(player: Player) {
 test "at every step of every hint, its newest line, its button and the lung are in sight" {
   set_time_limit(5m)
   (screen, mouse) = each(((390, 844), 1), ((360, 640), 7), ((844, 390), 7), ((640, 360), 8))
-  player = visit_by_phone(screen, atlas.names(:mouse)[mouse - 1])
-  while not is_finished(player) {
+  player = visit(opened_at(atlas.names(:mouse)[mouse - 1]), screen: screen, has_touch: true)
+  while not player.is_finished() {
     player.tab.tap(hint_button)
-    if is_hinting(player) { expect can_read_hint(player) and player.sees_lung() }
+    if player.is_hinting() { expect can_read_hint(player) and player.sees_lung() }
   }
 }
 
@@ -49,16 +46,16 @@ test "at every step of every hint, its newest line, its button and the lung are 
 test "a hint's next line comes into sight from wherever the panel was, on any phone" {
   set_time_limit(5m)
   (width, height) = each((360, 640), (640, 360), (932, 430))
-  player = visit_by_phone((width, height), atlas.names(:whale)[7])
+  player = visit(opened_at(atlas.names(:whale)[7]), screen: (width, height), has_touch: true)
   for step in 0..120 {
     if step % 5 == 0 { scroll_to_end_of_rules(player) }
     player.tab.press("h")
-    if is_hinting(player) { expect can_read_hint(player) }
+    if player.is_hinting() { expect can_read_hint(player) }
   }
 }
 
 test "a hint stays in sight when the phone is turned" {
-  player = visit_by_phone((640, 360))
+  player = visit(screen: (640, 360), has_touch: true)
   for _ in 0..19 { player.tab.tap(hint_button) }
   expect player.tab.is_visible("4 of 4")
   for (width, height) in [(360, 640), (640, 360)] {
@@ -78,7 +75,7 @@ fn panel_offset(player: Player) -> F64 { player.tab.bounding_box(css(".status-ar
 
 test "after Mouse 7's long hints, Hint is in sight, and so are a refusal and the finish" {
   set_time_limit(120s)
-  player = visit_by_phone((390, 844), atlas.names(:mouse)[6])
+  player = visit(opened_at(atlas.names(:mouse)[6]), screen: (390, 844), has_touch: true)
   for _ in 0..5 { _ = player.follow_hint() }
   expect player.sees(css(".hint .primary", text: "Hint"))
   player.drag([(0.0, 3.0), (1.0, 3.0), (1.0, 4.0), (0.0, 4.0), (0.0, 3.0)])
@@ -86,12 +83,12 @@ test "after Mouse 7's long hints, Hint is in sight, and so are a refusal and the
     == "That would close a loop, and every cell has just one route to the windpipe."
   expect player.sees(trouble)
   player.tab.press("ctrl+z")
-  while not is_finished(player) { _ = player.follow_hint() }
+  while not player.is_finished() { _ = player.follow_hint() }
   expect sees_finish(player)
 }
 
 test "down in the rules, an ordinary mark leaves the panel where it is, and the last one doesn't" {
-  player = visit_by_phone(each((390, 844), (360, 640), (640, 360), (932, 430)))
+  player = visit(screen: each((390, 844), (360, 640), (640, 360), (932, 430)), has_touch: true)
   player.draw_all_but_the_last()
   player.tap(0.5, 4.0)
   scroll_to_end_of_rules(player)
@@ -119,12 +116,12 @@ fn make(player: Player, move: Move, edit rng: random.Rng) {
 test "wherever the panel is, it shows whatever a move brings up, and otherwise stays where it is" {
   set_time_limit(5m)
   (screen, seed) = each(((360, 640), 1), ((640, 360), 2), ((932, 430), 3))
-  player = visit_by_phone(screen)
+  player = visit(screen: screen, has_touch: true)
   var rng = random.new(seed), warning = "", met = Set<Text>()
   for count in 0..300 {
     if count >= 100 and met.size == 5 { break }
     player.tab.scroll_by(css("aside"), 0.0, F64(rng.below(900) - 300))
-    (offset, was_hinting, said) = (panel_offset(player), is_hinting(player), player.trouble())
+    (offset, was_hinting, said) = (panel_offset(player), player.is_hinting(), player.trouble())
     move = if rng.chance(0.5) { Move.tap } else { Move.all[rng.below(5)] }
     make(player, move, edit rng)
 
@@ -136,8 +133,8 @@ test "wherever the panel is, it shows whatever a move brings up, and otherwise s
       news.push(("warning", player.sees(trouble)))
     }
 
-    if was_hinting and not is_hinting(player) { news.push(("Hint", player.sees(hint_button))) }
-    if move == :hint and is_hinting(player) { news.push(("line", can_read_hint(player))) }
+    if was_hinting and not player.is_hinting() { news.push(("Hint", player.sees(hint_button))) }
+    if move == :hint and player.is_hinting() { news.push(("line", can_read_hint(player))) }
 
     // A refusal that was already showing may be the old one, or another like it.
     if news.is_empty() and not is_refusal { news.push(("nothing", panel_offset(player) == offset)) }
@@ -153,7 +150,7 @@ test "wherever the panel is, it shows whatever a move brings up, and otherwise s
 }
 
 test "a refusal comes into sight each time, and the warning that it hid isn't new" {
-  player = visit_by_phone((360, 640))
+  player = visit(screen: (360, 640), has_touch: true)
   player.drag([(3.0, 2.0), (5.0, 2.0)])
   player.tap(4.0, 2.5)
   player.tap(4.0, 2.0)
@@ -172,7 +169,7 @@ test "a refusal comes into sight each time, and the warning that it hid isn't ne
 }
 
 test "a warning that a refusal has hidden from the start comes into sight at the next mark" {
-  player = visit_by_phone((360, 640))
+  player = visit(screen: (360, 640), has_touch: true)
   player.drag([(3.0, 2.0), (5.0, 2.0)])
   player.drag([(4.0, 1.0), (5.0, 1.0), (5.0, 2.0)])
   player.drag([(4.0, 1.0), (4.0, 2.0), (4.0, 3.0)])
@@ -184,7 +181,7 @@ test "a warning that a refusal has hidden from the start comes into sight at the
 
 test "when one mark ends a hint and brings a warning, both show if they can, and otherwise Hint" {
   (screen, has_room) = each(((360, 640), true), ((412, 400), false))
-  player = visit_by_phone(screen)
+  player = visit(screen: screen, has_touch: true)
   for key in ["w", "h"] { player.tab.press(key) }
   scroll_to_end_of_rules(player)
   player.tab.press("shift+left")
@@ -194,17 +191,17 @@ test "when one mark ends a hint and brings a warning, both show if they can, and
 
 test "a lung that's opened shows its finish or its warning, even if the last had the same" {
   set_time_limit(120s)
-  player = visit_by_phone((360, 640))
+  player = visit(screen: (360, 640), has_touch: true)
   is_solved = each(true, false)
   for (name, next) in [(atlas.names(:mouse)[0], "Mouse 2"), (atlas.names(:mouse)[1], "Mouse 1")] {
     if is_solved {
-      player.draw_answer(name)
+      player.finish(name)
     } else {
       for key in ["escape", "w", "shift+left", "shift+right"] { player.tab.press(key) }
     }
 
     scroll_to_end_of_rules(player)
-    switch_to(player, css(".choice[aria-label^=\"{next}\"]"))
+    player.switch_to(css(".choice[aria-label^=\"{next}\"]"))
   }
 
   expect if is_solved {
@@ -215,9 +212,9 @@ test "a lung that's opened shows its finish or its warning, even if the last had
 }
 
 test "the notice of damage and the finish can both be read on the smallest phone" {
-  player = visit_by_phone((360, 640))
+  player = visit(screen: (360, 640), has_touch: true)
   player.solve_first()
-  player.tab.store(:local, "airways", saved_text(player).replace("finished", "finishel"))
+  player.tab.store(:local, "airways", player.saved_text().replace("finished", "finishel"))
   player.tab.reload()
   expect sees_finish(player) and player.sees(css(".lost-work span")) and player.sees("Dismiss")
 }

@@ -1,12 +1,12 @@
 // This has a file to itself, since its 2,000 presses take the browser about three minutes.
 import test_tabs
-import ./player { first_visit, wall }
+import ./player { visit, wall }
 
 with test_tabs
 
 test "Undo goes back 1,000 steps, and no further" {
   set_time_limit(10m)
-  player = first_visit()
+  player = visit()
   player.tab.press("w")
   for _ in 0..1001 { player.tab.press("shift+left") }
   for _ in 0..999 { player.tab.press("ctrl+z") }
