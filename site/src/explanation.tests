@@ -1,5 +1,5 @@
 import ./atlas
-import ./helpers { at, fresh_puzzle, part_of_answer, puzzle_from, sketch_from }
+import ./helpers { at, fresh_puzzle, mouse_1, part_of_answer, puzzle_from, sketch_from }
 import ./puzzle { Puzzle }
 import ./reader { Reading }
 import ./species { Species }
@@ -10,10 +10,8 @@ fn explain(text: Str, arrows: Str) -> Explanation {
   Explanation(puzzle.board, sketch, hint.find(puzzle, sketch) else panic("it isn't complete"))
 }
 
-const mouse = "--.-.--/-..-1.-/1.3.11./.1.-..1/..---.."
-
 test "a hint says which rank a branch needs, and shades the room that it has" {
-  explanation = explain(mouse, "--v-v--/-.v->v-/..>^<>v/...-^<v/..---^<")
+  explanation = explain(mouse_1, "--v-v--/-.v->v-/..>^<>v/...-^<v/..---^<")
   line = explanation.lines.last() else panic("there's always a line")
   expect line.text.starts_with("To reach rank 3, *F* needs one branch of rank 3 or two of rank 2.")
   expect line.fact == :feeds(at(2, 2), :left)

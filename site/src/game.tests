@@ -1,6 +1,6 @@
 import json
 import test_tabs { css }
-import ./helpers { at, gentle_mouse, steady_fox, tough_mouse }
+import ./helpers { at, gentle_mouse, mouse_1, steady_fox, tough_mouse }
 import ./player { loose_passage, opened_at, visit, wall }
 import ./puzzle { Puzzle }
 import ./saved_sketch { SavedCell }
@@ -154,7 +154,7 @@ test "lungs that breathe still count when the record of them is damaged, even af
 test "when the text is cut short before the record, a whole drawing counts and a part doesn't" {
   set_time_limit(120s)
   player = visit()
-  player.finish(atlas.names(:mouse)[0])
+  player.finish(mouse_1)
   player.tab.click("Next lung")
   player.tap(2.5, 2.0)
   player.tab.store(:local, "airways", player.saved_text().cut_text(`"finished"`).0, is_heard: false)

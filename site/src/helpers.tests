@@ -1,4 +1,5 @@
 import random
+import ./atlas
 import ./clues { Board, all_ranks }
 import ./explanation { Explanation }
 import ./hint
@@ -11,7 +12,14 @@ import ./species { Species }
 
 pub fn board(text: Str) -> Board { Board.parse(text) else panic("that isn't a board") }
 
-// Fresh lungs with outlines of their own, from the ticket.
+pub const mouse_1: Text = atlas.names(:mouse)[0]
+
+// Fresh lungs with the usual outlines, as an older page grew them. The mouse is Gentle and has
+// Mouse 1's answer, and the fox is Steady.
+pub const older_mouse = "--.-.--/-..-.1-/1.3.11./.1.-..1/..---.."
+pub const older_fox = "--.-.--/-.3-Y2-/3....../..1-Y../1..-.../2Y1--YY/..---.."
+
+// Fresh lungs with outlines of their own.
 pub const tough_mouse = "--.--.-/...-.../.1...Y./Y2--3../..---.-"
 pub const gentle_mouse = "--.-.--/.Y1-.2./.....Y./YY--YY-/..--..-"
 pub const steady_fox = "--.--.-/-.2-3.-/-.....2/1..-.../.2.-..Y/.3.-.../.---2.."
@@ -144,7 +152,7 @@ pub fn longest_hint(puzzle: Puzzle) -> Int {
   longest
 }
 
-// The level in the ticket's words, with none of level.stet's code.
+// The level as README.md defines it, with none of level.stet's code.
 pub fn label_by_hints(puzzle: Puzzle) -> Text {
   lines = longest_hint(puzzle)
   if lines <= 4 { "Gentle" } else if lines >= 8 { "Tough" } else { "Steady" }

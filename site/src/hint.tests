@@ -1,12 +1,9 @@
 import ./atlas
-import ./helpers { at, fresh_puzzle, part_of_answer, puzzle_from, right_mark }
+import ./helpers { at, fresh_puzzle, mouse_1, part_of_answer, puzzle_from, right_mark }
 import ./nursery
 import ./species { Species }
 
-const samples = [
-  "--.-.--/-..-1.-/1.3.11./.1.-..1/..---..",
-  "--.-.--/-.3-22-/3....../...-Y../1Y.-.../YY.--YY/..---..",
-]
+const samples: List<Text> = [mouse_1, atlas.names(:fox)[7]]
 
 test "hints lead to the answer from any part of it" (
   kept: [Bool; 34],

@@ -1,7 +1,6 @@
 import random
 import test_tabs
-import ./atlas
-import ./helpers { board }
+import ./helpers { board, mouse_1 }
 import ./lung { Side, column_of, neighbor, row_of }
 import ./player { visit }
 import ./sketch { Refusal, Sketch }
@@ -14,7 +13,7 @@ test "after any drag, the page gives its last refusal, or else the first warning
   set_time_limit(120s)
   player = visit()
   player.tab.set_frame_rate(4)
-  mouse = board(atlas.names(:mouse)[0])
+  mouse = board(mouse_1)
   var sketch = Sketch(mouse.lung), rng = random.new(each(0..3)), refused_drags = 0
   for _ in 0..10 {
     var cell = mouse.lung.cells[rng.below(mouse.lung.cells.size)]

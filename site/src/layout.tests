@@ -2,8 +2,7 @@
 import json
 import random
 import test_tabs { css }
-import ./atlas
-import ./helpers { board, grown_mice, largest_whale }
+import ./helpers { board, grown_mice, largest_whale, mouse_1 }
 import ./player { Player, encloses, visit }
 import ./progress { Progress }
 import ./shelf
@@ -15,7 +14,7 @@ test "in a small window, all of Mouse 1 shows, and it can be finished by tapping
   (screen, least) = each(((412, 400), 25.0), ((320, 256), 16.0))
   player = visit(screen: screen, has_touch: true)
   expect player.sees_lung() and player.cell_width() >= least
-  player.finish(atlas.names(:mouse)[0])
+  player.finish(mouse_1)
 }
 
 test "with touch, all of Start over can be reached without scrolling sideways" {
@@ -25,7 +24,7 @@ test "with touch, all of Start over can be reached without scrolling sideways" {
   expect not player.tab.overflows_horizontally(css("html, aside"))
 }
 
-// The sizes on each side of the ticket's limits and the style sheet's, and others at random.
+// The sizes on each side of README.md's limits and the style sheet's, and others at random.
 fn windows() -> List<(Int, Int)> {
   var rng = random.new(1)
   [320, 399, 400, 479, 480, 539, 540, 900, 901].flat_map(width => {

@@ -1,6 +1,6 @@
 import json
 import test_tabs { becomes_true, css }
-import ./helpers { label_by_hints, puzzle_from }
+import ./helpers { label_by_hints, older_fox, older_mouse, puzzle_from }
 import ./player { visit }
 import ./progress { Progress }
 
@@ -33,11 +33,9 @@ test "Mouse 4 is Steady when it's blank, half drawn and finished, and its longes
 }
 
 test "each saved fresh lung shows its own level, in the list and when it's opened" {
-  gentle = "--.-.--/-..-.1-/1.3.11./.1.-..1/..---.."
-  steady = "--.-.--/-.3-Y2-/3....../..1-Y../1..-.../2Y1--YY/..---.."
-  expect [gentle, steady].map(it => label_by_hints(puzzle_from(it))) == ["Gentle", "Steady"]
-  var saved = Progress { current: steady }
-  (saved.fresh["mouse"], saved.fresh["fox"]) = (gentle, steady)
+  expect [older_mouse, older_fox].map(it => label_by_hints(puzzle_from(it))) == ["Gentle", "Steady"]
+  var saved = Progress { current: older_fox }
+  (saved.fresh["mouse"], saved.fresh["fox"]) = (older_mouse, older_fox)
   player = visit(json.encode(saved))
   expect player.title() == "Fresh fox" and player.level_shown() == "Steady"
   player.open_list()

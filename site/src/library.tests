@@ -1,6 +1,8 @@
 import json
 import test_tabs { becomes_true, css, wait }
-import ./helpers { board, largest_whale, longest_hint, puzzle_from, shaped_puzzle, tough_mouse }
+import ./helpers {
+  board, largest_whale, longest_hint, older_mouse, puzzle_from, shaped_puzzle, tough_mouse,
+}
 import ./outlines { cells_apart, faults }
 import ./player { NothingGrew, Player, picture_of, visit }
 import ./progress { Progress }
@@ -206,7 +208,7 @@ test "an older page's fresh mouse is listed as Gentle, and keeps its passage whe
   player = visit(
     `{"current":"","sketches":{"NAME":[{"cell":51,"right":"passage","down":"blank","notes":[]}]},"finished":[],"fresh":{"mouse":"NAME"},"has_lost_work":false}`.replace(
       "NAME",
-      "--.-.--/-..-.1-/1.3.11./.1.-..1/..---..",
+      older_mouse,
     )
   )
 

@@ -1,4 +1,4 @@
-// The ticket's rules of shape, read off a board's text with none of the page's code.
+// README.md's rules of shape, read off a board's text with none of the page's code.
 import ./species { Species }
 
 // Each cell as the columns to the right of the windpipe's cell, and the rows below it.

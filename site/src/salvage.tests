@@ -1,20 +1,20 @@
 import ./atlas
-import ./helpers { fresh_puzzle, part_of_answer, puzzle_from, solved, steady_fox, tough_mouse }
+import ./helpers {
+  fresh_puzzle, mouse_1, older_fox, older_mouse, part_of_answer, puzzle_from, solved, steady_fox,
+  tough_mouse,
+}
 import ./puzzle { Puzzle }
 import ./shelf
 import ./species { Species }
 
-const earlier_mouse = "--.-.--/-..-.1-/1.3.11./.1.-..1/..---.."
-const fresh_fox = "--.-.--/-.3-Y2-/3....../..1-Y../1..-.../2Y1--YY/..---.."
-
-const lungs: List<Text> = [atlas.names(:mouse)[0], earlier_mouse, fresh_fox, atlas.names(:whale)[0]]
+const lungs: List<Text> = [mouse_1, older_mouse, older_fox, atlas.names(:whale)[0]]
 
 // Each lung has a passage, a wall and notes. All but one have been finished before. There's also a
 // blank mouse, which only its place in the list keeps.
 fn sample() -> Progress {
-  var saved = Progress { current: lungs[3], finished: [lungs[0], fresh_fox, lungs[3]] }
-  saved.grown = [tough_mouse, fresh_fox, earlier_mouse]
-  saved.fresh["fox"] = fresh_fox
+  var saved = Progress { current: lungs[3], finished: [lungs[0], older_fox, lungs[3]] }
+  saved.grown = [tough_mouse, older_fox, older_mouse]
+  saved.fresh["fox"] = older_fox
   for name in lungs {
     windpipe = puzzle_from(name).board.lung.windpipe
     saved.sketches[name] = [
@@ -35,7 +35,7 @@ fn parts() -> List<Part> {
   var pieces = [(saved.current, json.quote(saved.current))].list()
   for name, cells in saved.sketches { pieces.push((name, "\"{name}\":{json.encode(cells)}")) }
   for name in saved.grown + saved.finished { pieces.push((name, json.quote(name))) }
-  pieces.push((fresh_fox, "\"fox\":\"{fresh_fox}\""))
+  pieces.push((older_fox, "\"fox\":\"{older_fox}\""))
 
   var found = List<Part>(), end = 0
   for (lung, piece) in pieces {
@@ -132,7 +132,7 @@ test "work that's well formed but makes no sense is dropped and told, and the re
       lungs[3],
       text.replace(`"cell":70,"right":"wall","down":"blank"`, `"cell":70,"down":"passage"`),
     ),
-    (fresh_fox, text.replace("3......", "5......")),
+    (older_fox, text.replace("3......", "5......")),
   )
 
   expect damaged != text and opened(damaged).has_lost_work

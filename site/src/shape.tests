@@ -1,11 +1,11 @@
 import random
 import ./atlas
 import ./clues { Board }
-import ./helpers { board, gentle_mouse, steady_fox, tough_mouse }
+import ./helpers { board, gentle_mouse, mouse_1, steady_fox, tough_mouse }
 import ./outlines { cells_apart, faults }
 import ./species { Species }
 
-test "the usual outlines and the ticket's are each of their own size" {
+test "the usual outlines and three fresh ones are each of their own size" {
   for species in Species.all { expect Species.of(species.lung()) == species }
   expect [tough_mouse, gentle_mouse, steady_fox].map(text => Species.of(board(text).lung))
     == [some(Species.mouse), some(Species.mouse), some(Species.fox)]
@@ -40,7 +40,7 @@ test "an outline may be right at each limit, and have empty rows and columns rou
   expect faults(text, :mouse).is_empty() and Species.of(board(text).lung) == :mouse
 }
 
-test "a walk of moved cells is legal just where the ticket's words say so" {
+test "a walk of moved cells is legal just where the model of the rules says so" {
   set_time_limit(120s)
   species = Species.all[each(0..4)]
   rows = atlas.names(species)[0].split('/').list().map(row => "-{row}-")
@@ -62,7 +62,7 @@ test "a walk of moved cells is legal just where the ticket's words say so" {
 }
 
 test "moved cells are counted with the windpipes lined up, wherever those are in the grid" {
-  usual = atlas.names(:mouse)[0]
+  usual = mouse_1
   (text, moved) = each(
     ("---------/---.-.---/--..-..--/-.......-/-...-...-/-..---..-", 0),
     ("---.-.---/--..-..--/........-/-...-...-/--.---..-", 1),

@@ -2,8 +2,8 @@
 import json
 import random
 import ./helpers {
-  board, fresh_puzzle, gentle_mouse, grown_foxes, grown_mice, part_of_answer, puzzle_from, solved,
-  steady_fox, tough_mouse,
+  board, fresh_puzzle, gentle_mouse, grown_foxes, grown_mice, mouse_1, part_of_answer, puzzle_from,
+  solved, steady_fox, tough_mouse,
 }
 import ./salvage
 import ./saved_sketch { SavedCell }
@@ -12,7 +12,7 @@ import ./sketch { Sketch }
 
 test "a finished puzzle goes with the fifth after it, unless it's one of the 32 or is being drawn again" {
   own = each(fresh_puzzle(:mouse, 1).board.to_text(), gentle_mouse)
-  first = each(own, atlas.names(:mouse)[0])
+  first = each(own, mouse_1)
   is_drawn_again = each(false, true)
   puzzle = puzzle_from(first)
   var progress = Progress {}
@@ -135,8 +135,7 @@ data Grown {
 test "the shelf matches a model, whatever is drawn between one growing and the next" (seed: u8) {
   set_time_limit(120s)
   var progress = Progress {}, lungs = List<Grown>(), rng = random.new(seed)
-  first_mouse = atlas.names(:mouse)[0]
-  draw(edit progress, first_mouse, :whole)
+  draw(edit progress, mouse_1, :whole)
   for now in 1..=30 {
     species = if rng.chance(0.6) { Species.mouse } else { Species.fox }
     supply = if species == :mouse { grown_mice } else { grown_foxes }
@@ -166,7 +165,7 @@ test "the shelf matches a model, whatever is drawn between one growing and the n
 
   text = json.encode(progress)
   expect salvage.read(text) == progress
-  expect progress.sketch_of(board(first_mouse)) == drawn(first_mouse, :whole)
+  expect progress.sketch_of(board(mouse_1)) == drawn(mouse_1, :whole)
   for lung in lungs {
     expect progress.sketch_of(board(lung.name)) == drawn(lung.name, lung.drawing)
     expect progress.finished.has(lung.name) == lung.was_finished

@@ -88,7 +88,7 @@ test "the oldest goes whatever its level, even if it was just opened, and nothin
   expect_listed(player, five("mouse"), mice)
   expect levels(player).join(" ") == "Steady Steady Steady Steady Tough"
   expect not player.saved_text().contains(gentle)
-  expect player.tab.stored(:local, "airways.replaced") is none
+  expect player.tab.stored_keys(:local).sorted() == ["airways", "airways.level"]
 }
 
 test "growing six mice leaves five foxes as they were" {

@@ -2,6 +2,7 @@
 import random
 import test_tabs { css }
 import ./atlas
+import ./helpers { mouse_1 }
 import ./player { Player, opened_at, visit }
 import ./sketch { Refusal }
 import ./wording { refusal_text }
@@ -193,7 +194,7 @@ test "a lung that's opened shows its finish or its warning, even if the last had
   set_time_limit(120s)
   player = visit(screen: (360, 640), has_touch: true)
   is_solved = each(true, false)
-  for (name, next) in [(atlas.names(:mouse)[0], "Mouse 2"), (atlas.names(:mouse)[1], "Mouse 1")] {
+  for (name, next) in [(mouse_1, "Mouse 2"), (atlas.names(:mouse)[1], "Mouse 1")] {
     if is_solved {
       player.finish(name)
     } else {
