@@ -2,9 +2,10 @@
 import json
 import random
 import test_tabs { css }
-import ./helpers { board, grown_mice, largest_whale, mouse_1 }
-import ./player { Player, encloses, visit }
+import ./helpers { board, grown_mice, largest_whale, mouse_1, shaped_puzzle, tough_mouse }
+import ./player { Player, canvas, encloses, visit }
 import ./progress { Progress }
+import ./saved_sketch { SavedCell }
 import ./shelf
 
 with test_tabs
@@ -85,4 +86,44 @@ test "in a small window, the buttons of every screen can be reached without scro
     expect_in_reach(player, "dialog", ["Clear this lung", "Keep drawing"])
     player.pick("Keep drawing")
   }
+}
+
+test "the page fills a square window" {
+  player = visit()
+  player.tab.resize(800, 800)
+  expect player.tab.bounding_box(canvas).width == 800.0
+}
+
+test "the lung and the panel span the window without overlapping, on each side of every breakpoint" {
+  set_time_limit(120s)
+  player = visit()
+  for width in [360, 900, 901] {
+    for height in [width - 1, width, width + 1] {
+      player.tab.resize(width, height)
+      (lung, panel) = (player.tab.bounding_box(canvas), player.tab.bounding_box(css("aside")))
+      expect lung.x == 0.0 and panel.x + panel.width == F64(width) and not lung.overlaps(panel)
+    }
+  }
+}
+
+test "on a phone, the levels and every listed lung are in reach without scrolling sideways" {
+  set_time_limit(120s)
+  var work = Progress { current: tough_mouse }
+  for mouse in List.filled_by(12, seed => shaped_puzzle(:mouse, seed).board) {
+    work.sketches[mouse.to_text()] = [SavedCell { cell: mouse.lung.windpipe, right: :passage }]
+  }
+
+  (work.fresh["mouse"], work.fresh["whale"]) = (tough_mouse, largest_whale)
+  player = visit(json.encode(work))
+  player.tab.resize(390, 700)
+  expect player.level_shown() == "Tough" and not player.tab.overflows_horizontally(css("html"))
+  player.open_list()
+  expect player.choice_count() == 32 + 14 and not player.tab.overflows_horizontally(css("dialog"))
+  for label in ["Gentle", "Steady", "Tough"] {
+    box = player.tab.bounding_box(label)
+    expect box.x >= 0.0 and box.x + box.width <= 390.0 and box.y + box.height <= 700.0
+  }
+
+  player.tab.click("Fresh whale")
+  expect player.aired() == "1 of 76 cells have air"
 }

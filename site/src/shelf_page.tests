@@ -1,7 +1,11 @@
 // The row of fresh lungs that each size keeps, as the player sees it.
 import json
 import test_tabs { becomes_true, css, wait }
-import ./helpers { board, grown_mice, puzzle_from, shaped_puzzle, solved, tough_mouse }
+import ./atlas
+import ./helpers {
+  board, grown_mice, longest_hint, puzzle_from, shaped_puzzle, solved, tough_mouse,
+}
+import ./outlines { cells_apart, faults }
 import ./player { Player, picture_of, visit }
 import ./progress { Progress }
 import ./shelf
@@ -212,4 +216,68 @@ test "the dialog says which fresh lungs are kept" {
   expect player.tab.texts(css("dialog [role=status]")) == [
     "The sprout grows a fresh puzzle. Each size keeps its last five, and any that you're partway through.",
   ]
+}
+
+test "a fresh lung can be grown, played and found again, and a blank one stays beside the next" {
+  set_time_limit(120s)
+  player = visit()
+  player.switch_to("Grow a fresh fox")
+  expect becomes_true(5s, () => player.title() == "Fresh fox")
+  player.tab.press("shift+left")
+  player.tab.reload()
+  expect player.aired() == "2 of 34 cells have air"
+  player.switch_to("Mouse 2")
+  player.switch_to("Fresh fox, started")
+  expect player.aired() == "2 of 34 cells have air"
+  player.start_over()
+  _ = player.grow("fox")
+  player.open_list()
+  expect player.choice_count() == 34
+  expect (player.tab.stored(:local, "airways") else "").contains(`"sketches":{}`)
+}
+
+test "growing a fresh lung leaves a half-drawn one to go back to, even one in another tab" {
+  set_time_limit(120s)
+  (first, second) = (visit(), visit())
+  _ = first.grow("fox")
+  first.tab.press("shift+left")
+  _ = second.grow("fox")
+  expect first.aired() == "2 of 34 cells have air" and second.aired() == "1 of 34 cells have air"
+  second.switch_to("Earlier fox 1, started")
+  expect second.aired() == "2 of 34 cells have air"
+}
+
+test "a lung that's begun after another tab has grown the next can be found again" {
+  set_time_limit(120s)
+  (first, second) = (visit(), visit())
+  _ = first.grow("fox")
+  _ = second.grow("fox")
+  first.tab.press("shift+left")
+  first.tab.reload()
+  first.switch_to("Earlier fox 1, started")
+  expect first.aired() == "2 of 34 cells have air"
+}
+
+test "twelve steady mice are all listed as started, and each has a legal outline and picture of its own" {
+  set_time_limit(5m)
+  player = visit()
+  var grown = List<Text>()
+  for _ in 0..12 {
+    mouse = player.grow("mouse")
+    player.tab.press("escape")
+    player.tab.press("shift+left")
+    expect 5 <= longest_hint(puzzle_from(mouse)) <= 7 and player.level_shown() == "Steady"
+    expect faults(mouse, :mouse).is_empty() and player.aired() == "2 of 23 cells have air"
+    expect (atlas.names(:mouse) + grown).all(other => cells_apart(mouse, other) >= 2)
+    grown.push(mouse)
+  }
+
+  player.tab.reload()
+  player.open_list()
+  expect player.choice_count() == 32 + 12 and player.tab.count(css(".choice.started")) == 12
+  for index, mouse in grown[..11] {
+    expect player.pictured("Earlier mouse {index + 1}, started") == picture_of(mouse)
+  }
+
+  expect player.pictured("Fresh mouse, started") == picture_of(grown[11])
 }

@@ -3,7 +3,7 @@ import random
 import test_tabs { css }
 import ./atlas
 import ./helpers { mouse_1 }
-import ./player { Player, opened_at, visit }
+import ./player { Player, canvas, opened_at, visit }
 import ./sketch { Refusal }
 import ./wording { refusal_text }
 
@@ -35,11 +35,28 @@ fn scroll_to_end_of_rules(player: Player) {
 
 test "at every step of every hint, its newest line, its button and the lung are in sight" {
   set_time_limit(5m)
-  (screen, mouse) = each(((390, 844), 1), ((360, 640), 7), ((844, 390), 7), ((640, 360), 8))
-  player = visit(opened_at(atlas.names(:mouse)[mouse - 1]), screen: screen, has_touch: true)
+  (screen, mouse, has_touch) = each(
+    ((390, 844), 1, true),
+    ((360, 640), 7, true),
+    ((844, 390), 7, true),
+    ((640, 360), 8, true),
+    ((360, 640), 1, false),
+  )
+
+  (width, height) = screen
+  player = visit(opened_at(atlas.names(:mouse)[mouse - 1]), screen: screen, has_touch: has_touch)
+  player.tab.set_frame_rate(4)
   while not player.is_finished() {
-    player.tab.tap(hint_button)
-    if player.is_hinting() { expect can_read_hint(player) and player.sees_lung() }
+    if has_touch { player.tab.tap(hint_button) } else { player.tab.click(hint_button) }
+    expect not player.tab.overflows_horizontally(css("html, aside"))
+    if not player.is_hinting() { continue }
+    expect can_read_hint(player) and player.sees_lung()
+
+    // The newest line is the current one, and on an upright phone it's below all of the picture.
+    line = player.tab.bounding_box(css(".hint li:last-child[aria-current=true]"))
+    lung = player.tab.bounding_box(canvas)
+    expect lung.y >= 0.0 and line.y + line.height <= F64(height)
+    expect width > height or lung.y + lung.height <= line.y
   }
 }
 
