@@ -1,4 +1,4 @@
-import test_tabs { role, wait }
+import test_tabs { css, role, wait }
 import ./helpers { at }
 import ./player {
   bare_border, canvas, hollow_clue, loose_passage, rank_one, rank_three, rank_two, troubled_cell,
@@ -7,6 +7,21 @@ import ./player {
 import ./saved_sketch { SavedCell }
 
 with test_tabs
+
+test "the first game in README.md goes as it says" {
+  player = visit()
+  expect player.title() == "Mouse 1"
+  player.drag([(3.0, 2.0), (2.0, 2.0)])
+  expect player.aired() == "2 of 23 cells have air"
+  player.drag([(3.0, 2.0), (5.0, 2.0)])
+  expect player.aired() == "4 of 23 cells have air"
+  player.tap(4.0, 2.5)
+  expect player.trouble() == "The branches beyond a 1 already make rank 2."
+  player.tab.click("Hint")
+  expect player.tab.texts(css(".hint li")) == ["The passage between A and B is a mistake."]
+  player.tab.click("Rub it out")
+  expect player.trouble() == "" and player.aired() == "4 of 23 cells have air"
+}
 
 test "dragging from the windpipe draws a passage, and air follows it" {
   player = visit()
