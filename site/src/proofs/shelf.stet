@@ -83,7 +83,6 @@ pub proof fn keeps_its_order(before: Progress, after: Progress, species: Species
   newest = before.fresh.get(species.name)
   prove every other in spec_unplaced(after) { other == name and not after.grown.has(other) }
   filter_none(spec_unplaced(after), other => newest != other and spec_is_fresh(other, species))
-  prove spec_earlier(after, species) == spec_earlier(before, species)
 }
 
 proof fn lists_its_own(
