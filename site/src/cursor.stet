@@ -2,6 +2,7 @@
 import ./clues { ClueRank }
 import ./game
 import ./lung { Cell, Lung, Side, cell_at, column_of, neighbor, row_of }
+import ./sight
 import ./sketch { Mark }
 import ./stroke { Border }
 
@@ -40,8 +41,9 @@ pub fn draw(side: Side, mark: Mark) {
   from = @cell else game.lung.windpipe
   @chosen = from
   if not game.lung.spans(from, side) { return }
-  game.toggle(Border { cell: from, side }, mark)
-  if mark == :passage and game.refusal is none { @chosen = neighbor(from, side) }
+  refused = game.toggle(Border { cell: from, side }, mark)
+  sight.notice(refused)
+  if mark == :passage and refused is none { @chosen = neighbor(from, side) }
 }
 
 pub fn note(rank: ClueRank) {

@@ -10,7 +10,6 @@ import ./lung { Cell }
 import ./progress { Progress }
 import ./salvage
 import ./shelf
-import ./sight
 import ./sketch { Mark, Refusal, Sketch }
 import ./species { Species }
 import ./stroke { Border }
@@ -67,21 +66,24 @@ pub fn begin_step() {
   @refusal = none
 }
 
-// Makes one mark of a step, which `settle` ends. A finished lung takes no more marks.
-pub fn mark(border: Border, wanted: Mark) {
-  if @is_complete or not @lung.spans(border.cell, border.side) { return }
+// Makes one mark of a step, which `settle` ends. A finished lung takes no more marks. It returns
+// the reason if this mark was refused.
+pub fn mark(border: Border, wanted: Mark) -> Refusal? {
+  if @is_complete or not @lung.spans(border.cell, border.side) { return none }
   refused = @sketch.draw(@puzzle.board.lung, border.cell, border.side, wanted)
 
   // A drag goes on past a refusal, and the reason has to outlast it, unless it finishes the lung.
   if refused is not none or @is_complete { @refusal = refused }
-  if refused is not none { sight.notice_refusal() }
+  refused
 }
 
 // Makes a mark, or rubs it out if it's there already.
-pub fn toggle(border: Border, wanted: Mark) {
+pub fn toggle(border: Border, wanted: Mark) -> Refusal? {
   begin_step()
-  mark(border, if @sketch.mark(border.cell, border.side) == wanted { :blank } else { wanted })
+  is_there = @sketch.mark(border.cell, border.side) == wanted
+  refused = mark(border, if is_there { :blank } else { wanted })
   settle()
+  refused
 }
 
 pub fn toggle_note(cell: Cell, rank: ClueRank) {

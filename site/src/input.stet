@@ -2,6 +2,7 @@
 import ./cursor
 import ./game
 import ./geometry { Frame, Point }
+import ./sight
 import ./sketch { Mark }
 import ./stroke { Border, Stroke, Tool }
 
@@ -43,14 +44,14 @@ fn Drag.cross(edit self, border: Border) {
   is_erasing = @is_erasing else is_there
   @is_erasing = is_erasing
   if is_erasing == is_there {
-    game.mark(border, if is_erasing { Mark.blank } else { wanted })
+    sight.notice(game.mark(border, if is_erasing { Mark.blank } else { wanted }))
   }
 }
 
 pub fn release(event: PointerEvent) {
   held = end_drag(event) else return
   match held.stroke.tap() {
-    some(:border(border)) => game.toggle(border, held.stroke.tool.mark)
+    some(:border(border)) => sight.notice(game.toggle(border, held.stroke.tool.mark))
     some(:cell(cell)) => cursor.toggle_at(cell)
     none => cursor.clear()
   }

@@ -2,6 +2,7 @@
 // for news, and `show` is all that ever scrolls the panel.
 import ./clues { Board }
 import ./game
+import ./sketch { Refusal }
 import ./survey { Problem }
 import ./tutor
 
@@ -52,8 +53,11 @@ task watch_trouble {
   if is_new { show(:trouble) }
 }
 
-// A refusal that has the same reason as the last changes no var, so the game has to tell of it.
-pub fn notice_refusal() { watch_trouble.restart() }
+// A refusal that has the same reason as the last changes no var, so whoever makes a mark has to
+// pass on what became of it.
+pub fn notice(refused: Refusal?) {
+  if refused is not none { watch_trouble.restart() }
+}
 
 // Turning the phone moves the line, so it's shown again then.
 task watch_hint_lines {
